@@ -1,0 +1,74 @@
+// Works out how a line of text is shown, and which columns each part of it occupies.
+
+import unicode
+
+pub data Measure { tab_width: TabWidth, width: fn(Str) -> Size }
+
+pub type TabWidth = Size where it >= 1
+
+// From `start` up to but not including `end`.
+pub data Range { start: Size, end: Size } where start <= end
+
+// Where a symbol begins: in the line's own bytes, in the bytes that are shown, and on the display.
+data Edge { offset: Size, shown_at: Size, column: Size }
+
+// A line that's ready to be shown. It has an edge for each symbol, and one more for its end.
+pub type Line { shown: Text, edges: List<Edge> }
+
+// Gives 2 for East Asian wide characters and emoji, 0 for a mark that takes no room, and otherwise
+// 1, as most terminals do.
+pub fn default_width(symbol: Str) -> Size { unicode.display_width(symbol) }
+
+pub fn Line.new(text: Str, measure: Measure) -> Line {
+  var shown = "", edges = List<Edge>(), offset = 0, column = 0
+  for symbol in unicode.graphemes(text) {
+    edges.push(Edge { offset, shown_at: shown.size, column })
+    offset += symbol.size
+    if symbol == "\t" {
+      spaces = measure.tab_width - column % measure.tab_width
+      shown.add(" ".repeat(spaces))
+      column += spaces
+    } else if symbol.chars.any(c => c.is_unsafe_to_print()) {
+      escape = escaped(symbol)
+      shown.add(escape)
+      for part in unicode.graphemes(escape) { column += measure.width(part) }
+    } else {
+      shown.add(symbol)
+      column += measure.width(symbol)
+    }
+  }
+
+  edges.push(Edge { offset, shown_at: shown.size, column })
+  Line { shown, edges }
+}
+
+pub fn Line.text(self) -> Str { @shown }
+
+// Returns the columns of every symbol that has one of these bytes. Bytes past the line's end, such
+// as its ending, have none. With no bytes, it's the empty range where their symbol begins.
+pub fn Line.columns(self, bytes: Range) -> Range {
+  symbols = @symbols(bytes)
+  Range { start: @edges[symbols.start].column, end: @edges[symbols.end].column }
+}
+
+fn Line.symbols(self, bytes: Range) -> Range {
+  start = @edges.partition_point(edge => edge.offset <= bytes.start) - 1
+  if bytes.start == bytes.end { return Range { start, end: start } }
+  end = @edges[..@edges.size - 1].partition_point(edge => edge.offset < bytes.end)
+  Range { start, end }
+}
+
+// Spells out, as in "<U+001B>", each character that could move the cursor, reorder the row or send
+// a command to a terminal.
+pub fn escaped(text: Str) -> Text {
+  var safe = ""
+  for c in text.chars {
+    if c.is_unsafe_to_print() {
+      safe.add("<U+{Int(c).hex(4).upper_ascii()}>")
+    } else {
+      safe.push_char(c)
+    }
+  }
+
+  safe
+}
