@@ -15,10 +15,6 @@ data Edge { offset: Size, shown_at: Size, column: Size }
 // A line that's ready to be shown. It has an edge for each symbol, and one more for its end.
 pub type Line { shown: Text, edges: List<Edge> }
 
-// Gives 2 for East Asian wide characters and emoji, 0 for a mark that takes no room, and otherwise
-// 1, as most terminals do.
-pub fn default_width(symbol: Str) -> Size { unicode.display_width(symbol) }
-
 pub fn Line.new(text: Str, measure: Measure) -> Line {
   var shown = "", edges = List<Edge>(), offset = 0, column = 0
   for symbol in unicode.graphemes(text) {
@@ -43,6 +39,8 @@ pub fn Line.new(text: Str, measure: Measure) -> Line {
 }
 
 pub fn Line.text(self) -> Str { @shown }
+
+pub fn Line.width(self) -> Size { @edges[@edges.size - 1].column }
 
 // Returns the columns of every symbol that has one of these bytes. Bytes past the line's end, such
 // as its ending, have none. With no bytes, it's the empty range where their symbol begins.

@@ -1,3 +1,5 @@
+import ../excerpt { default_width }
+
 const usual = Measure { tab_width: 4, width: default_width }
 
 fn shown(text: Str) -> Text { Line(text, usual).text() }

@@ -1,0 +1,81 @@
+// The rows of a diagnostic, as they're collected before the width of its line numbers is known.
+
+import ./symbols { escaped }
+
+// What a piece of the output is for. A number is the position of a label in its diagnostic.
+pub type Role =
+  | padding
+  | severity
+  | message
+  | frame  // Line numbers and the bar beside them.
+  | location
+  | source
+  | title  // The "note:" before a note.
+  | note
+
+pub data Piece { text: Text, role: Role }
+
+// What's drawn between a row's line number and its contents.
+pub table Gutter | sign: Str | role: Role {
+  bar            | " |"      | :frame
+  location       | "-->"     | :frame
+  note           | " ="      | :frame
+  continued      | "  "      | :padding
+}
+
+// A row with no gutter starts at the left edge.
+data Row { gutter: Gutter?, line: Size?, pieces: List<Piece> }
+
+pub type Sheet { rows: List<Row> }
+
+pub fn Sheet.new() -> Sheet { Sheet { rows: [] } }
+
+// `line` is the line of the source that the row shows, counting from 0.
+pub fn Sheet.add(edit self, gutter: Gutter?, take pieces: List<Piece> = [], line: Size? = none) {
+  pieces.retain(piece => not piece.text.is_empty())
+  @rows.push(Row { gutter, line, pieces })
+}
+
+// Adds "title: message", with any later lines of the message below its first.
+pub fn Sheet.add_titled(edit self, gutter: Gutter?, title: Piece, message: Piece, indent: Size) {
+  for index, text in message_lines(message.text) {
+    lead = if index == 0 { title } else { padding(indent) }
+    var pieces: List<Piece> = if index > 0 and text.is_empty() { [] } else { [lead] }
+    if not text.is_empty() {
+      pieces.extend([padding(1), Piece { text, role: message.role }])
+    }
+
+    @add(if index == 0 { gutter } else { gutter.map(_ => Gutter.continued) }, pieces)
+  }
+}
+
+// Puts each row's gutter in front of it.
+pub fn Sheet.finish(take self) -> List<List<Piece>> {
+  digits = @rows.map(row => number(row.line).size).max() else 0
+  var finished = List<List<Piece>>()
+  for row in take @rows {
+    var pieces = List<Piece>()
+    if row.gutter is some(gutter) and (gutter is not :continued or not row.pieces.is_empty()) {
+      text = number(row.line).pad_start(digits) + gutter.sign
+      pieces.push(Piece { text, role: gutter.role })
+      if not row.pieces.is_empty() { pieces.push(padding(1)) }
+    }
+
+    pieces.append(take row.pieces)
+    finished.push(pieces)
+  }
+
+  finished
+}
+
+fn number(line: Size?) -> Text {
+  if line is some(index) { "{index + 1}" } else { "" }
+}
+
+pub fn padding(columns: Size) -> Piece { Piece { text: " ".repeat(columns), role: :padding } }
+
+// Splits a message into rows that are safe to print. There's always at least one.
+pub fn message_lines(message: Str) -> List<Text> {
+  if message.is_empty() { return [""] }
+  message.lines().map(line => escaped(line.replace("\t", " ")))
+}
