@@ -10,6 +10,9 @@ pub type Role =
   | frame  // Line numbers and the bar beside them.
   | location
   | source
+  | underline(Size)
+  | connector(Size)  // The lines that join a label to its underlines.
+  | label(Size)
   | title  // The "note:" before a note.
   | note
 
