@@ -3,6 +3,7 @@
 pub module
 
 import unicode
+import ./src/listing { Marker, add_listing }
 import ./src/sheet { Piece, Sheet }
 import ./src/source
 import ./src/symbols { Line, Measure, escaped }
@@ -15,47 +16,121 @@ pub type SpanFault = source.SpanFault
 pub type Role = sheet.Role
 
 // The severity is printed as it would be in a string, as in "error: the message".
-pub data Diagnostic<Severity: Owned> { severity: Severity, message: Text, notes: List<Text> = [] }
+pub data Diagnostic<Severity: Owned, Style: Owned> {
+  severity: Severity,
+  message: Text,
+  labels: List<Label<Style>> = [],
+  notes: List<Text> = [],
+}
+
+// A primary label marks the problem itself, with ^^^, and any other gives background, with ---.
+// Its style is handed back in each segment that's drawn for it.
+pub data Label<Style: Owned> {
+  span: Span,
+  message: Text = "",
+  is_primary: Bool = true,
+  style: Style? = none,
+}
+
+// Why a diagnostic wasn't rendered. Labels are numbered by their position, from 0.
+pub type Refusal = bad_label(label: Size, fault: SpanFault)
+
+pub Refusal is Shown {
+  fn text(self) -> Text {
+    match self {
+      :bad_label(label, fault) => "label {label} has a bad span: {fault}"
+    }
+  }
+}
 
 pub data Options {
   // The distance between tab stops, which are counted from the start of each line.
   tab_width: TabWidth = 4,
   // The number of columns that the display gives to a symbol, such as a letter with its accents.
   width: fn(Str) -> Size = default_width,
+  // How many lines to show above and below each end of a label's span. Others are left out.
+  context_lines: Size = 1,
 }
 
 // Gives 2 for East Asian wide characters and emoji, 0 for a mark that takes no room, and otherwise
 // 1, as most terminals do.
 pub fn default_width(symbol: Str) -> Size { unicode.display_width(symbol) }
 
-// A run of text in one row.
-pub data Segment { text: Text, role: Role }
+// A run of text in one row. It has a style if it's drawn for a label that has one.
+pub data Segment<Style: Owned> { text: Text, role: Role, style: Style? }
 
 // A diagnostic that's been laid out.
-pub data Page { rows: List<List<Segment>> }
+pub data Page<Style: Owned> { rows: List<List<Segment<Style>>> }
 
-pub fn render<Severity: Owned + Shown>(
-  diagnostic: Diagnostic<Severity>,
+// Lays out a diagnostic. Each of its spans names one of `sources` by its position.
+pub fn render<Severity: Owned + Shown, Style: Owned + Copy>(
+  sources: [Source],
+  diagnostic: Diagnostic<Severity, Style>,
   options: Options = Options {},
-) -> Page {
+) -> Page<Style> fails Refusal {
+  claim succeeds == every label in diagnostic.labels { label.span.is_inside(sources) }
+
+  for index, label in diagnostic.labels {
+    if label.span.fault(sources) is some(fault) { fail :bad_label(index, fault) }
+  }
+
+  lay_out(sources, diagnostic, options)
+}
+
+fn lay_out<Severity: Owned + Shown, Style: Owned + Copy>(
+  sources: [Source],
+  diagnostic: Diagnostic<Severity, Style>,
+  options: Options,
+) -> Page<Style> {
   measure = Measure { tab_width: options.tab_width, width: options.width }
+  labels = diagnostic.labels
   var drawn = Sheet()
   severity = Piece { text: escaped("{diagnostic.severity}:"), role: :severity }
   indent = Line(severity.text, measure).width()
   drawn.add_titled(none, severity, Piece { text: diagnostic.message, role: :message }, indent)
+
+  for position, markers in markers_by_source(sources, labels) {
+    add_listing(edit drawn, sources[position], markers, measure, options.context_lines)
+    drawn.add(:bar)
+  }
 
   for text in diagnostic.notes {
     title = Piece { text: "note:", role: :title }
     drawn.add_titled(:note, title, Piece { text, role: :note }, title.text.size)
   }
 
-  rows = drawn.finish()
-  Page { rows: rows.map(row => row.map(piece => Segment { text: piece.text, role: piece.role })) }
+  Page { rows: drawn.finish().map(row => row.map(piece => styled(piece, labels))) }
+}
+
+// Primary labels come first, so the page opens with the source and the location of the problem.
+fn markers_by_source<Style: Owned>(
+  sources: [Source],
+  labels: [Label<Style>],
+) -> Map<Int, List<Marker>> {
+  var groups = Map<Int, List<Marker>>()
+  for is_primary in [true, false] {
+    for index, label in labels {
+      if label.is_primary != is_primary { continue }
+      marker = Marker(sources[label.span.source], label.span, index, is_primary, label.message)
+      groups.get_or_insert(label.span.source, []).push(marker)
+    }
+  }
+
+  groups
+}
+
+fn styled<Style: Owned + Copy>(piece: Piece, labels: [Label<Style>]) -> Segment<Style> {
+  style = match piece.role {
+    :underline(label) | :connector(label) | :label(label) => labels[label].style
+    else => none
+  }
+
+  Segment { text: piece.text, role: piece.role, style }
 }
 
 // Joins the rows with line endings, and puts none after the last. `decorate` may wrap each segment
 // in colors or markup, but the columns only line up if it leaves the segment's width alone.
-pub fn Page.paint(self, decorate: fn(Segment) -> Text) -> Text {
+pub fn Page.paint(self, decorate: fn(Segment<Style>) -> Text) -> Text {
   var painted = ""
   for index, row in @rows {
     if index > 0 { painted.push('\n') }
@@ -65,6 +140,6 @@ pub fn Page.paint(self, decorate: fn(Segment) -> Text) -> Text {
   painted
 }
 
-pub Page is Shown {
+pub Page<Style: Owned> is Shown {
   fn text(self) -> Text { @paint(segment => segment.text) }
 }

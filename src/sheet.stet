@@ -21,6 +21,7 @@ pub data Piece { text: Text, role: Role }
 // What's drawn between a row's line number and its contents.
 pub table Gutter | sign: Str | role: Role {
   bar            | " |"      | :frame
+  gap            | " :"      | :frame
   location       | "-->"     | :frame
   note           | " ="      | :frame
   continued      | "  "      | :padding
@@ -37,6 +38,11 @@ pub fn Sheet.new() -> Sheet { Sheet { rows: [] } }
 pub fn Sheet.add(edit self, gutter: Gutter?, take pieces: List<Piece> = [], line: Size? = none) {
   pieces.retain(piece => not piece.text.is_empty())
   @rows.push(Row { gutter, line, pieces })
+}
+
+pub fn Sheet.add_location(edit self, location: Str) {
+  @add(:location, [Piece { text: escaped(location), role: :location }])
+  @add(:bar)
 }
 
 // Adds "title: message", with any later lines of the message below its first.

@@ -61,7 +61,7 @@ internal fn Source.location(self, offset: Size) -> Text {
 pub fn without_ending(line: Str) -> Str { line.strip_suffix("\r\n") else line.trim_suffix("\n") }
 
 // Says what's wrong with a span, if anything is.
-internal fn Span.fault(self, sources: [Source]) -> SpanFault? {
+pub fn Span.fault(self, sources: [Source]) -> SpanFault? {
   claim (result is none) == @is_inside(sources)
 
   source = sources.get(@source) else return :unknown_source(@source)

@@ -1,0 +1,25 @@
+import excerpt { Diagnostic, Label, Options, Source, Span, render }
+
+pub type Level = error | warning
+pub type Color = red | blue
+pub type Report = Diagnostic<Level, Color>
+
+// The span of the first place where `part` is found.
+pub fn span_of(text: Str, part: Str, source: Int = 0) -> Span {
+  start = text.find_bytes(part) else panic("the test's text has no {part}")
+  Span { source, start, end: start + part.size }
+}
+
+pub fn primary(span: Span, message: Str = "") -> Label<Color> { Label { span, message } }
+
+pub fn secondary(span: Span, message: Str = "") -> Label<Color> {
+  Label { span, message, is_primary: false }
+}
+
+// Renders labels on one text, and returns the rows between the heading and the closing bar.
+pub fn listing(text: Str, labels: [Label<Color>], options: Options = Options {}) -> Text {
+  page = render([Source("a", text)], Report { severity: :error, message: "", labels }, options)
+  plain = "{page}"
+  rows = plain.lines()
+  rows[3..rows.size - 1].join("\n")
+}

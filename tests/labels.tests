@@ -1,0 +1,95 @@
+import excerpt { Label, Options, Source, Span, render }
+import ./helpers { Report, listing, primary, secondary, span_of }
+
+test "labels in two files, with the primary one first" {
+  library = "// Prices.\nfn tax(cents: Int)\n"
+  program = "\n".repeat(8) + "start()\ntax(\"12\")\n"
+  labels = [
+    secondary(span_of(library, "Int"), "declared here"),
+    primary(span_of(program, `"12"`, 1), "this is text"),
+  ]
+
+  report = Report { severity: :error, message: "wrong type", labels, notes: ["see the manual"] }
+  expect "{render([Source("tax.x", library), Source("main.x", program)], report)}" == """
+    error: wrong type
+      --> main.x:10:5
+       |
+     9 | start()
+    10 | tax("12")
+       |     ^^^^ this is text
+       |
+      --> tax.x:2:15
+       |
+     1 | // Prices.
+     2 | fn tax(cents: Int)
+       |               --- declared here
+       |
+       = note: see the manual
+    """
+}
+
+test "underlines stay aligned through tabs, wide symbols and accents" {
+  text = "\t名前\t= cafe\u{301} + 1"
+  labels = [primary(span_of(text, "名前")), secondary(span_of(text, "cafe"))]
+  expect listing(text, labels) == "1 |     名前    = cafe\u{301} + 1\n  |     ^^^^      ----"
+}
+
+fn wide_greek(symbol: Str) -> Size {
+  if symbol == "α" { 2 } else { 1 }
+}
+
+test "the user's width function and tab width are used" {
+  options = Options { tab_width: 8, width: wide_greek }
+  labels = [primary(Span { start: 0, end: 2 }), primary(Span { start: 3, end: 4 })]
+  expect listing("α\tx", labels, options) == "1 | α      x\n  | ^^      ^"
+}
+
+test "a span that takes no columns is pointed at" {
+  expect listing("", [primary(Span { start: 0, end: 0 }, "empty")]) == "1 |\n  | \\ empty"
+  expect listing("ab\r\n", [primary(Span { start: 2, end: 4 })]) == "1 | ab\n  |   \\"
+  expect listing("ab\r\n", [primary(Span { start: 3, end: 3 })]) == "1 | ab\n  |   \\"
+  expect listing("ab\n", [primary(Span { start: 3, end: 3 })]) == "1 | ab\n2 |\n  | \\"
+}
+
+test "a span that ends with a line ending stays on its line" {
+  expect listing("ab\ncd", [primary(Span { start: 0, end: 3 })]) == "1 | ab\n  | ^^\n2 | cd"
+}
+
+test "lines far from any label are left out, unless that saves no rows" {
+  text = "a\nb\nc\nd\ne\nf\n"
+  labels = ["a", "c", "f"].map(part => primary(span_of(text, part)))
+  expect listing(text, labels, Options { context_lines: 0 }) == """
+    1 | a
+      | ^
+    2 | b
+    3 | c
+      | ^
+      :
+    6 | f
+      | ^
+    """
+
+  everything = Options { context_lines: 1 << 56 }
+  expect listing("a\nb\nc\n", labels[..1], everything) == "1 | a\n  | ^\n2 | b\n3 | c"
+}
+
+test "a label's style comes back on its underline, its stem and its words" {
+  labels = [
+    Label { ..primary(Span { start: 0, end: 1 }, "one"), style: :red },
+    Label { ..primary(Span { start: 2, end: 3 }, "two"), style: :blue },
+  ]
+
+  page = render([Source("a", "x y")], Report { severity: :error, message: "", labels })
+  styled = page.paint(segment => {
+    if segment.style is some(color) { "{color}({segment.text})" } else { "" }
+  })
+
+  expect styled.trim() == "red(^)blue(^)blue(two)\nred(|)\nred(one)"
+}
+
+test "a bad span is refused, and the reason says which label has it" {
+  labels = [primary(Span { start: 0, end: 1 }), primary(Span { start: 1, end: 9 })]
+  expect listing("abc", labels) fails :bad_label(1, :outside(9, 3))
+  reason = listing("abc", labels) catch refusal { "{refusal}" }
+  expect reason == "label 1 has a bad span: offset 9 is outside the text, which has 3 bytes"
+}
