@@ -37,6 +37,7 @@ pub fn Sheet.new() -> Sheet { Sheet { rows: [] } }
 // `line` is the line of the source that the row shows, counting from 0.
 pub fn Sheet.add(edit self, gutter: Gutter?, take pieces: List<Piece> = [], line: Size? = none) {
   pieces.retain(piece => not piece.text.is_empty())
+  while pieces.last() is some(last) and last.role is :padding { _ = pieces.pop() }
   @rows.push(Row { gutter, line, pieces })
 }
 
@@ -49,11 +50,7 @@ pub fn Sheet.add_location(edit self, location: Str) {
 pub fn Sheet.add_titled(edit self, gutter: Gutter?, title: Piece, message: Piece, indent: Size) {
   for index, text in message_lines(message.text) {
     lead = if index == 0 { title } else { padding(indent) }
-    var pieces: List<Piece> = if index > 0 and text.is_empty() { [] } else { [lead] }
-    if not text.is_empty() {
-      pieces.extend([padding(1), Piece { text, role: message.role }])
-    }
-
+    pieces: List<Piece> = [lead, padding(1), Piece { text, role: message.role }]
     @add(if index == 0 { gutter } else { gutter.map(_ => Gutter.continued) }, pieces)
   }
 }

@@ -19,7 +19,7 @@ fn Underline.extent(self) -> Range {
 }
 
 // The top of a backslash points at its column's left edge, which is where an empty span is.
-pub fn Underline.draw(self, edit pen: Pen) {
+fn Underline.draw(self, edit pen: Pen) {
   mark = if @columns.start == @columns.end { `\` } else if @is_primary { "^" } else { "-" }
   extent = @extent()
   pen.draw(extent.start, extent.end, mark, :underline(@label))
@@ -32,6 +32,14 @@ pub fn underline_rows(underlines: [Underline]) -> List<List<Piece>> {
   var tiers = List.filled(lane_count(lanes), List<Underline>())
   for index, underline in ordered { tiers[lanes[index]].push(underline) }
   tiers.flat_map(tier => tier_rows(tier))
+}
+
+// Draws an end of a span of several lines, with a leader from its rail at the left.
+pub fn leader_rows(underline: Underline) -> List<List<Piece>> {
+  var pen = Pen()
+  pen.draw(0, underline.columns.start, "_", :connector(underline.label))
+  underline.draw(edit pen)
+  message_rows(pen, underline, pen.column + 1, [])
 }
 
 // A label is always the last thing on its row, and only the stems of labels to its left pass it.
@@ -53,7 +61,7 @@ fn tier_rows(tier: [Underline]) -> List<List<Piece>> {
 }
 
 // Ends the pen's row with a label, and gives each of the label's later lines a row of its own.
-pub fn message_rows(
+fn message_rows(
   take pen: Pen,
   underline: Underline,
   column: Size,

@@ -1,0 +1,52 @@
+// The margin beside an excerpt, where a rail joins the two ends of each span of several lines.
+//
+//       x = if ready {
+//      _____^^^^^^^^^^
+//     | }
+//     |_^ the label
+
+import ./sheet { Piece, padding }
+
+// Each lane is two columns wide, and holds the label whose rail is passing, if there is one.
+pub type Rails { lanes: List<Size?> }
+
+pub fn Rails.new(lane_count: Size) -> Rails { Rails { lanes: List.filled(lane_count, none) } }
+
+// The rails that pass a row.
+pub fn Rails.margin(self) -> List<Piece> {
+  @lanes.flat_map(passing => [rail_or(passing, padding(1)), padding(1)])
+}
+
+// Starts a rail, and returns the margin of the row where it turns toward its underline.
+pub fn Rails.open(edit self, at: Size, label: Size) -> List<Piece> {
+  require at < @lanes.size, @lanes[at] is none
+
+  turning = @turn(at, label)
+  @lanes[at] = label
+  turning
+}
+
+// Ends a rail, and returns the margin of the row where it turns toward its underline.
+pub fn Rails.close(edit self, at: Size, label: Size) -> List<Piece> {
+  require at < @lanes.size, @lanes[at] == label
+
+  turning = @turn(at, label)
+  @lanes[at] = none
+  turning
+}
+
+// The turn passes behind the rails to its right, so none of them is broken.
+fn Rails.turn(self, at: Size, label: Size) -> List<Piece> {
+  var pieces = List<Piece>()
+  leader = Piece { text: "_", role: :connector(label) }
+  for index, passing in @lanes {
+    pieces.push(rail_or(passing, if index > at { leader } else { padding(1) }))
+    pieces.push(if index >= at { leader } else { padding(1) })
+  }
+
+  pieces
+}
+
+fn rail_or(passing: Size?, take otherwise: Piece) -> Piece {
+  if passing is some(label) { Piece { text: "|", role: :connector(label) } } else { otherwise }
+}
