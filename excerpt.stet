@@ -3,6 +3,7 @@
 pub module
 
 import unicode
+import ./src/edits { can_apply, edits_by_source, edits_fault, splice }
 import ./src/listing { Marker, add_listing }
 import ./src/sheet { Piece, Sheet }
 import ./src/source
@@ -13,6 +14,8 @@ pub type TabWidth = symbols.TabWidth
 pub type Source = source.Source
 pub type Span = source.Span
 pub type SpanFault = source.SpanFault
+pub type Edit = edits.Edit
+pub type EditFault = edits.EditFault
 pub type Role = sheet.Role
 
 // The severity is printed as it would be in a string, as in "error: the message".
@@ -31,6 +34,9 @@ pub data Label<Style: Owned> {
   is_primary: Bool = true,
   style: Style? = none,
 }
+
+// Edits that are made together. Their spans are all in the original texts, and may be in any order.
+pub data Fix { message: Text, edits: List<Edit> }
 
 // Why a diagnostic wasn't rendered. Labels are numbered by their position, from 0.
 pub type Refusal = bad_label(label: Size, fault: SpanFault)
@@ -142,4 +148,19 @@ pub fn Page.paint(self, decorate: fn(Segment<Style>) -> Text) -> Text {
 
 pub Page<Style: Owned> is Shown {
   fn text(self) -> Text { @paint(segment => segment.text) }
+}
+
+// The whole text of a source after a fix. `source` is its position.
+pub data Fixed { source: Size, text: Text }
+
+// Returns the new text of each source that the fix has an edit for, in the order of `sources`.
+pub fn Fix.apply(self, sources: [Source]) -> List<Fixed> fails EditFault {
+  claim succeeds == can_apply(sources, @edits)
+
+  if edits_fault(sources, @edits) is some(fault) { fail fault }
+  edits_by_source(@edits).map(changes => {
+    position = changes[0].span.source
+    text = sources[position].text
+    Fixed { source: position, text: splice(text, 0, text.size, changes) }
+  })
 }

@@ -1,4 +1,4 @@
-import excerpt { Diagnostic, Label, Options, Source, Span, render }
+import excerpt { Diagnostic, Edit, Label, Options, Source, Span, render }
 
 pub type Level = error | warning
 pub type Color = red | blue
@@ -14,6 +14,10 @@ pub fn primary(span: Span, message: Str = "") -> Label<Color> { Label { span, me
 
 pub fn secondary(span: Span, message: Str = "") -> Label<Color> {
   Label { span, message, is_primary: false }
+}
+
+pub fn change(start: Int, end: Int, replacement: Str, source: Int = 0) -> Edit {
+  Edit { span: Span { source, start, end }, replacement }
 }
 
 // Renders labels on one text, and returns the rows between the heading and the closing bar.
