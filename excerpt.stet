@@ -5,9 +5,10 @@ pub module
 import unicode
 import ./src/edits { can_apply, edits_by_source, edits_fault, splice }
 import ./src/listing { Marker, add_listing }
-import ./src/sheet { Piece, Sheet }
+import ./src/preview { add_preview }
+import ./src/sheet { Piece, Sheet, escaped }
 import ./src/source
-import ./src/symbols { Line, Measure, escaped }
+import ./src/symbols { Line, Measure }
 
 pub type TabWidth = symbols.TabWidth
 
@@ -24,6 +25,7 @@ pub data Diagnostic<Severity: Owned, Style: Owned> {
   message: Text,
   labels: List<Label<Style>> = [],
   notes: List<Text> = [],
+  fixes: List<Fix> = [],
 }
 
 // A primary label marks the problem itself, with ^^^, and any other gives background, with ---.
@@ -38,13 +40,14 @@ pub data Label<Style: Owned> {
 // Edits that are made together. Their spans are all in the original texts, and may be in any order.
 pub data Fix { message: Text, edits: List<Edit> }
 
-// Why a diagnostic wasn't rendered. Labels are numbered by their position, from 0.
-pub type Refusal = bad_label(label: Size, fault: SpanFault)
+// Why a diagnostic wasn't rendered. Labels and fixes are numbered by their position, from 0.
+pub type Refusal = bad_label(label: Size, fault: SpanFault) | bad_fix(fix: Size, fault: EditFault)
 
 pub Refusal is Shown {
   fn text(self) -> Text {
     match self {
       :bad_label(label, fault) => "label {label} has a bad span: {fault}"
+      :bad_fix(fix, fault) => "fix {fix} can't be applied: {fault}"
     }
   }
 }
@@ -74,10 +77,17 @@ pub fn render<Severity: Owned + Shown, Style: Owned + Copy>(
   diagnostic: Diagnostic<Severity, Style>,
   options: Options = Options {},
 ) -> Page<Style> fails Refusal {
-  claim succeeds == every label in diagnostic.labels { label.span.is_inside(sources) }
+  spec are_labels_inside = every label in diagnostic.labels { label.span.is_inside(sources) }
+  spec can_fixes_apply = every fix in diagnostic.fixes { can_apply(sources, fix.edits) }
+
+  claim succeeds == (are_labels_inside and can_fixes_apply)
 
   for index, label in diagnostic.labels {
     if label.span.fault(sources) is some(fault) { fail :bad_label(index, fault) }
+  }
+
+  for index, fix in diagnostic.fixes {
+    if edits_fault(sources, fix.edits) is some(fault) { fail :bad_fix(index, fault) }
   }
 
   lay_out(sources, diagnostic, options)
@@ -103,6 +113,14 @@ fn lay_out<Severity: Owned + Shown, Style: Owned + Copy>(
   for text in diagnostic.notes {
     title = Piece { text: "note:", role: :title }
     drawn.add_titled(:note, title, Piece { text, role: :note }, title.text.size)
+  }
+
+  for fix in diagnostic.fixes {
+    title = Piece { text: "help:", role: :title }
+    drawn.add_titled(none, title, Piece { text: fix.message, role: :fix }, title.text.size)
+    for changes in edits_by_source(fix.edits) {
+      add_preview(edit drawn, sources[changes[0].span.source], changes, measure)
+    }
   }
 
   Page { rows: drawn.finish().map(row => row.map(piece => styled(piece, labels))) }

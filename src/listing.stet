@@ -64,7 +64,7 @@ pub fn add_listing(
     for number in run.start..run.end {
       marks = marks_by_line.get(number) else Marks {}
       line = Line(source.line(number), measure)
-      sheet.add(:bar, rails.margin() + [Piece { text: line.text(), role: :source }], number)
+      sheet.add(:bar, rails.margin() + line.pieces(), number)
 
       // Spans that cover the whole line would all have the same underline, so they share one.
       open.retain(marker => marker.last_line > number)

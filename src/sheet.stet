@@ -1,7 +1,5 @@
 // The rows of a diagnostic, as they're collected before the width of its line numbers is known.
 
-import ./symbols { escaped }
-
 // What a piece of the output is for. A number is the position of a label in its diagnostic.
 pub type Role =
   | padding
@@ -13,8 +11,11 @@ pub type Role =
   | underline(Size)
   | connector(Size)  // The lines that join a label to its underlines.
   | label(Size)
-  | title  // The "note:" before a note.
+  | title  // The "note:" before a note, or the "help:" before a fix.
   | note
+  | fix
+  | removed
+  | added
 
 pub data Piece { text: Text, role: Role }
 
@@ -24,6 +25,9 @@ pub table Gutter | sign: Str | role: Role {
   gap            | " :"      | :frame
   location       | "-->"     | :frame
   note           | " ="      | :frame
+  removed        | " -"      | :removed
+  added          | " +"      | :added
+  remark         | ` \`      | :frame
   continued      | "  "      | :padding
 }
 
@@ -84,4 +88,19 @@ pub fn padding(columns: Size) -> Piece { Piece { text: " ".repeat(columns), role
 pub fn message_lines(message: Str) -> List<Text> {
   if message.is_empty() { return [""] }
   message.lines().map(line => escaped(line.replace("\t", " ")))
+}
+
+// Spells out, as in "<U+001B>", each character that could move the cursor, reorder the row or send
+// a command to a terminal.
+pub fn escaped(text: Str) -> Text {
+  var safe = ""
+  for c in text.chars {
+    if c.is_unsafe_to_print() {
+      safe.add("<U+{Int(c).hex(4).upper_ascii()}>")
+    } else {
+      safe.push_char(c)
+    }
+  }
+
+  safe
 }

@@ -1,6 +1,7 @@
 // Works out how a line of text is shown, and which columns each part of it occupies.
 
 import unicode
+import ./sheet { Piece, Role, escaped }
 
 pub data Measure { tab_width: TabWidth, width: fn(Str) -> Size }
 
@@ -38,7 +39,23 @@ pub fn Line.new(text: Str, measure: Measure) -> Line {
   Line { shown, edges }
 }
 
-pub fn Line.text(self) -> Str { @shown }
+// Returns what's shown, in which every symbol that has one of the `changes` bytes is given `role`.
+pub fn Line.pieces(self, changes: [Range] = [], role: Role = :source) -> List<Piece> {
+  var roles = List.filled(@edges.size - 1, Role.source)
+  for change in changes {
+    symbols = @symbols(change)
+    for index in symbols.start..symbols.end { roles[index] = role }
+  }
+
+  var pieces = List<Piece>(), start = 0
+  for run in roles.chunks_by(each => each) {
+    text = @shown[@edges[start].shown_at..@edges[start + run.size].shown_at]
+    pieces.push(Piece { text, role: run[0] })
+    start += run.size
+  }
+
+  pieces
+}
 
 pub fn Line.width(self) -> Size { @edges[@edges.size - 1].column }
 
@@ -54,19 +71,4 @@ fn Line.symbols(self, bytes: Range) -> Range {
   if bytes.start == bytes.end { return Range { start, end: start } }
   end = @edges[..@edges.size - 1].partition_point(edge => edge.offset < bytes.end)
   Range { start, end }
-}
-
-// Spells out, as in "<U+001B>", each character that could move the cursor, reorder the row or send
-// a command to a terminal.
-pub fn escaped(text: Str) -> Text {
-  var safe = ""
-  for c in text.chars {
-    if c.is_unsafe_to_print() {
-      safe.add("<U+{Int(c).hex(4).upper_ascii()}>")
-    } else {
-      safe.push_char(c)
-    }
-  }
-
-  safe
 }

@@ -1,0 +1,74 @@
+// Draws a fix as the lines that it removes, each run followed by the lines that take their place.
+
+import ./edits { Edit }
+import ./hunks { ChangedLine, Hunk, find_hunks }
+import ./pen { Pen }
+import ./sheet { Gutter, Piece, Role, Sheet }
+import ./source { Source, without_ending }
+import ./symbols { Line, Measure }
+
+table Side | gutter: Gutter | role: Role | mark: Str {
+  before   | :removed       | :removed   | "-"
+  after    | :added         | :added     | "+"
+}
+
+table Ending | remark: Str? {
+  lf         | none
+  crlf       | "the line ends with CR LF"
+  missing    | "the line has no ending"
+}
+
+// The edits have to be in order, inside the source and free of conflicts.
+pub fn add_preview(edit sheet: Sheet, source: Source, edits: [Edit], measure: Measure) {
+  hunks = find_hunks(source, edits)
+  if hunks.is_empty() { return }
+
+  sheet.add_location(source.location(edits[0].span.start))
+  for index, hunk in hunks {
+    if index > 0 { sheet.add(:bar) }
+
+    // A line's ending can't be seen, so it's remarked on where the fix may have changed it.
+    show_endings = has_mixed_endings(hunk)
+    for line in hunk.removed { add_line(edit sheet, line, :before, show_endings, measure) }
+    for line in hunk.added { add_line(edit sheet, line, :after, show_endings, measure) }
+  }
+
+  sheet.add(:bar)
+}
+
+fn add_line(
+  edit sheet: Sheet,
+  changed: ChangedLine,
+  side: Side,
+  show_ending: Bool,
+  measure: Measure,
+) {
+  line = Line(without_ending(changed.text), measure)
+  sheet.add(side.gutter, line.pieces(changed.changes, side.role), changed.number)
+
+  var pen = Pen(), marked = 0
+  for change in changed.changes {
+    // Two edits may be in one symbol, which is only marked once.
+    columns = line.columns(change)
+    start = max(columns.start, pen.column)
+    if start < columns.end {
+      pen.draw(start, columns.end, side.mark, side.role)
+      marked += columns.end - start
+    }
+  }
+
+  // Where the whole line changes, the sign in its gutter says enough.
+  if 0 < marked < line.width() { sheet.add(:bar, pen.finish()) }
+  if show_ending and ending(changed.text).remark is some(text) {
+    sheet.add(:remark, [Piece { text, role: :note }])
+  }
+}
+
+fn has_mixed_endings(hunk: Hunk) -> Bool {
+  endings = hunk.removed.map(line => ending(line.text)) + hunk.added.map(line => ending(line.text))
+  endings.any(each => each != endings[0])
+}
+
+fn ending(line: Str) -> Ending {
+  if line.ends_with("\r\n") { :crlf } else if line.ends_with("\n") { :lf } else { :missing }
+}

@@ -1,0 +1,78 @@
+import excerpt { Edit, Fix, Source, render }
+import ./helpers { Report, change }
+
+// Renders one fix, and returns the rows between its location and the closing bar.
+fn preview(text: Str, edits: [Edit]) -> Text {
+  report = Report { severity: :error, message: "", fixes: [Fix { message: "", edits }] }
+  plain = "{render([Source("a", text)], report)}"
+  rows = plain.lines()
+  rows[4..rows.size - 1].join("\n")
+}
+
+test "fixes follow the notes, and show each source that they change" {
+  sources = [Source("a.x", "fn sum()\n"), Source("b.x", "sum()\n\nprint(sum())\n")]
+  edits = [change(13, 16, "total", 1), change(3, 6, "total"), change(0, 3, "total", 1)]
+  fixes = [Fix { message: "rename it", edits }, Fix { message: "or leave it", edits: [] }]
+  report = Report { severity: :warning, message: "vague name", notes: ["it's public"], fixes }
+  expect "{render(sources, report)}" == """
+    warning: vague name
+      = note: it's public
+    help: rename it
+     --> a.x:1:4
+      |
+    1 - fn sum()
+      |    ---
+    1 + fn total()
+      |    +++++
+      |
+     --> b.x:1:1
+      |
+    1 - sum()
+      | ---
+    1 + total()
+      | +++++
+      |
+    3 - print(sum())
+      |       ---
+    3 + print(total())
+      |       +++++
+      |
+    help: or leave it
+    """
+}
+
+test "marks are aligned in the edited line, where tabs may have new widths" {
+  expect preview("a\tb", [change(0, 0, "語"), change(3, 3, ";")]) == """
+    1 - a   b
+    1 + 語a b;
+      | ++   +
+    """
+}
+
+test "whole lines have no marks" {
+  expect preview("a\nb\n", [change(2, 2, "one\n\n")]) == "2 + one\n3 +"
+}
+
+test "two edits in one symbol mark it once" {
+  expect preview("e\u{301}x", [change(0, 1, "a"), change(1, 3, "")])
+    == "1 - e\u{301}x\n  | -\n1 + ax\n  | +"
+}
+
+test "a change to a line ending is spelled out" {
+  expect preview("a", [change(1, 1, "\n")]) == "1 - a\n  \\ the line has no ending\n1 + a"
+  expect preview("a\r\n", [change(1, 2, "")]) == "1 - a\n  \\ the line ends with CR LF\n1 + a"
+  expect preview("a\r\n", [change(0, 1, "b")]) == "1 - a\n1 + b"
+}
+
+test "a bad fix is refused, and the reason says which one it is" {
+  clashing = Fix { message: "", edits: [change(0, 2, ""), change(1, 3, "")] }
+  report = Report {
+    severity: :error,
+    message: "",
+    fixes: [Fix { message: "", edits: [] }, clashing],
+  }
+
+  reason = "{render([Source("a", "abc")], report)}" catch refusal { "{refusal}" }
+  expect reason == "fix 1 can't be applied: edits 0 and 1 overlap, or insert at the same place"
+  expect preview("abc", [change(-1, 0, "")]) fails :bad_fix(0, :bad_span(0, :outside(-1, 3)))
+}
