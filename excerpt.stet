@@ -59,6 +59,10 @@ pub data Options {
   width: fn(Str) -> Size = default_width,
   // How many lines to show above and below each end of a label's span. Others are left out.
   context_lines: Size = 1,
+  // A line that's wider than this is shortened. With none, every line is shown whole.
+  shorten_over: Size? = 120,
+  // How many columns a shortened line keeps around each end of a span, and around each edit.
+  context_columns: Size = 40,
 }
 
 // Gives 2 for East Asian wide characters and emoji, 0 for a mark that takes no room, and otherwise
@@ -98,7 +102,13 @@ fn lay_out<Severity: Owned + Shown, Style: Owned + Copy>(
   diagnostic: Diagnostic<Severity, Style>,
   options: Options,
 ) -> Page<Style> {
-  measure = Measure { tab_width: options.tab_width, width: options.width }
+  measure = Measure {
+    tab_width: options.tab_width,
+    width: options.width,
+    shorten_over: options.shorten_over,
+    context_columns: options.context_columns,
+  }
+
   labels = diagnostic.labels
   var drawn = Sheet()
   severity = Piece { text: escaped("{diagnostic.severity}:"), role: :severity }

@@ -11,8 +11,13 @@ pub data ChangedLine { number: Size, text: Text, changes: List<Range> }
 // Removed lines are numbered as in the original text, and added ones as in the fixed text.
 pub data Hunk { removed: List<ChangedLine>, added: List<ChangedLine> }
 
-// The edits have to be in order, inside the source and free of conflicts.
 pub fn find_hunks(source: Source, edits: [Edit]) -> List<Hunk> {
+  require every change in edits {
+    source.text.slice(change.span.start, change.span.end) is not none
+  }
+
+  require every next in 1..edits.size { edits[next - 1].span.end <= edits[next].span.start }
+
   var hunks = List<Hunk>(), lines_gained = 0
   for group in groups(source, edits) {
     hunk = hunk_of(source, edits[group.start..group.end], lines_gained)

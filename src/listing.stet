@@ -46,6 +46,14 @@ data Railed { marker: Marker, lane: Size }
 // The markers that begin or end on one line.
 data Marks { whole: List<Marker> = [], closing: List<Railed> = [], opening: List<Railed> = [] }
 
+// Returns the places where the markers begin and end, counted from the start of their line.
+fn Marks.ends(self, line_start: Size) -> List<Range> {
+  offsets = @whole.flat_map(marker => [marker.bytes.start, marker.bytes.end])
+    + @closing.map(railed => railed.marker.bytes.end)
+    + @opening.map(railed => railed.marker.bytes.start)
+  offsets.map(offset => Range { start: offset - line_start, end: offset - line_start })
+}
+
 // The heading gives the location of the first marker.
 pub fn add_listing(
   edit sheet: Sheet,
@@ -63,7 +71,8 @@ pub fn add_listing(
     if index > 0 { sheet.add(:gap, rails.margin()) }
     for number in run.start..run.end {
       marks = marks_by_line.get(number) else Marks {}
-      line = Line(source.line(number), measure)
+      var line = Line(source.line(number), measure)
+      line.shorten(marks.ends(source.line_start(number)), measure)
       sheet.add(:bar, rails.margin() + line.pieces(), number)
 
       // Spans that cover the whole line would all have the same underline, so they share one.

@@ -43,7 +43,8 @@ fn add_line(
   show_ending: Bool,
   measure: Measure,
 ) {
-  line = Line(without_ending(changed.text), measure)
+  var line = Line(without_ending(changed.text), measure)
+  line.shorten(changed.changes, measure)
   sheet.add(side.gutter, line.pieces(changed.changes, side.role), changed.number)
 
   var pen = Pen(), marked = 0

@@ -8,6 +8,7 @@ pub type Role =
   | frame  // Line numbers and the bar beside them.
   | location
   | source
+  | omitted  // The "..." in a line that's been shortened.
   | underline(Size)
   | connector(Size)  // The lines that join a label to its underlines.
   | label(Size)

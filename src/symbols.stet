@@ -3,7 +3,15 @@
 import unicode
 import ./sheet { Piece, Role, escaped }
 
-pub data Measure { tab_width: TabWidth, width: fn(Str) -> Size }
+const ellipsis = "..."
+
+// These are described with the package's Options.
+pub data Measure {
+  tab_width: TabWidth,
+  width: fn(Str) -> Size,
+  shorten_over: Size? = none,
+  context_columns: Size = 0,
+}
 
 pub type TabWidth = Size where it >= 1
 
@@ -11,7 +19,8 @@ pub type TabWidth = Size where it >= 1
 pub data Range { start: Size, end: Size } where start <= end
 
 // Where a symbol begins: in the line's own bytes, in the bytes that are shown, and on the display.
-data Edge { offset: Size, shown_at: Size, column: Size }
+// A stretch that's left out counts as one symbol.
+data Edge { offset: Size, shown_at: Size, column: Size, is_omitted: Bool = false }
 
 // A line that's ready to be shown. It has an edge for each symbol, and one more for its end.
 pub type Line { shown: Text, edges: List<Edge> }
@@ -41,7 +50,8 @@ pub fn Line.new(text: Str, measure: Measure) -> Line {
 
 // Returns what's shown, in which every symbol that has one of the `changes` bytes is given `role`.
 pub fn Line.pieces(self, changes: [Range] = [], role: Role = :source) -> List<Piece> {
-  var roles = List.filled(@edges.size - 1, Role.source)
+  var roles =
+    @edges[..@edges.size - 1].map(edge => if edge.is_omitted { Role.omitted } else { :source })
   for change in changes {
     symbols = @symbols(change)
     for index in symbols.start..symbols.end { roles[index] = role }
@@ -71,4 +81,54 @@ fn Line.symbols(self, bytes: Range) -> Range {
   if bytes.start == bytes.end { return Range { start, end: start } }
   end = @edges[..@edges.size - 1].partition_point(edge => edge.offset < bytes.end)
   Range { start, end }
+}
+
+// If the line is long, puts an ellipsis in place of each stretch that's far from all of the
+// `wanted` bytes. A line with none keeps its beginning. Tabs keep the widths that they had.
+pub fn Line.shorten(edit self, wanted: [Range], measure: Measure) {
+  limit = measure.shorten_over else return
+  if @width() <= limit { return }
+
+  var kept = wanted.map(bytes => @symbols_near(bytes, measure.context_columns))
+  if kept.is_empty() {
+    kept.push(@symbols_near(Range { start: 0, end: 0 }, measure.context_columns))
+  }
+
+  kept.sort_by(symbols => symbols.start)
+
+  count = @edges.size - 1
+  kept.push(Range { start: count, end: count })
+  ellipsis_width = ellipsis.size * measure.width(".")
+  var short = Line { shown: "", edges: [Edge { offset: 0, shown_at: 0, column: 0 }] }, done = 0
+  for symbols in kept {
+    if @edges[symbols.start].column - @edges[done].column > ellipsis_width {
+      short.edges[short.edges.size - 1].is_omitted = true
+      short.push(ellipsis, ellipsis_width, @edges[symbols.start].offset)
+      done = symbols.start
+    }
+
+    while done < symbols.end {
+      (edge, next) = (@edges[done], @edges[done + 1])
+      short.push(@shown[edge.shown_at..next.shown_at], next.column - edge.column, next.offset)
+      done += 1
+    }
+  }
+
+  self = short
+}
+
+// Returns the symbols that come within `reach` columns of these bytes. Even with no reach that
+// includes those on both sides, so the end of an underline is never in an ellipsis.
+fn Line.symbols_near(self, bytes: Range, reach: Size) -> Range {
+  columns = @columns(bytes)
+  Range {
+    start: @edges[1..].partition_point(edge => edge.column < columns.start - reach),
+    end: @edges[..@edges.size - 1].partition_point(edge => edge.column <= columns.end + reach),
+  }
+}
+
+fn Line.push(edit self, shown: Str, width: Size, end_offset: Size) {
+  column = @width() + width
+  @shown.add(shown)
+  @edges.push(Edge { offset: end_offset, shown_at: @shown.size, column })
 }

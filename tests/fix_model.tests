@@ -1,7 +1,7 @@
 // Builds a text, its edits and the fixed text side by side, so that the right answer is known
 // without applying anything. Then patches the text by hand, as a reader of the page would.
 
-import excerpt { Edit, Fix, Page, Source, render }
+import excerpt { Edit, Fix, Options, Page, Source, render }
 import random
 import ./helpers { Color, Report, change }
 
@@ -78,5 +78,6 @@ test "a fix shows what applying it produces" (steps: List<Step>, seed: Int) {
   }
 
   expect (fix.apply(sources).first()?.text else story.before) == story.after
-  expect patched(shown_lines(story.before), render(sources, report)) == shown_lines(story.after)
+  page = render(sources, report, Options { shorten_over: none })
+  expect patched(shown_lines(story.before), page) == shown_lines(story.after)
 }

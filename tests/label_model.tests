@@ -111,7 +111,8 @@ test "underlines and labels are where the model puts them" (
   model = model_of([Symbol.letter].list() + symbols, tab_width)
   labels = labels_for(model.text, picks + [Pick { from: 0, to: 1, is_primary: true }].list())
   report = Report { severity: :error, message: "", labels }
-  page = render([Source("a", model.text)], report, Options { tab_width, context_lines })
+  options = Options { tab_width, context_lines, shorten_over: none }
+  page = render([Source("a", model.text)], report, options)
   seen = read_page(page)
 
   lines = seen.filter(each => each.role is :source)

@@ -1,0 +1,96 @@
+import excerpt { Fix, Options, Source, Span, render }
+import ./helpers { Report, change, listing, primary, secondary, span_of }
+
+const narrow = Options { shorten_over: 20, context_columns: 2 }
+const alphabet = "abcdefghijklmnopqrstuvwxyz"
+
+test "a long line keeps what's near the ends of its spans" {
+  expect listing(alphabet, [primary(span_of(alphabet, "mn"), "here")], narrow) == """
+    1 | ...jklmnopq...
+      |       ^^ here
+    """
+
+  expect listing(alphabet, [secondary(Span { start: 1, end: 25 })], narrow) == """
+    1 | abcd...wxyz
+      |  ---------
+    """
+}
+
+test "a line at the limit is shown whole, and so is any line if there's no limit" {
+  labels = [primary(Span { start: 0, end: 1 })]
+  expect listing(alphabet[..20], labels, narrow).contains(alphabet[..20])
+  expect listing(alphabet[..21], labels, narrow) == "1 | abcd...\n  | ^"
+  expect listing(alphabet, labels, Options { ..narrow, shorten_over: none }).contains(alphabet)
+}
+
+test "a span of several lines keeps its ends, and the beginning of each line between" {
+  text = "{alphabet}\n".repeat(3)
+  expect listing(text, [primary(Span { start: 12, end: 66 })], narrow) == """
+    1 |   ...jklmno...
+      |  _______^^^^^^
+    2 | | abc...
+      | | ^^^^^^
+    3 | | ...jklmno...
+      | |_^^^^^^
+    """
+}
+
+test "what a fix changes is never left out" {
+  fixes = [Fix { message: "shout", edits: [change(8, 18, alphabet.upper_ascii())] }]
+  page = render([Source("a", alphabet)], Report { severity: :error, message: "", fixes }, narrow)
+  expect "{page}".lines()[4..8].join("\n") == """
+    1 - ...fghijklmnopqrstu...
+      |       ----------
+    1 + ...fghABCDEFGHIJKLMNOPQRSTUVWXYZstu...
+      |       ++++++++++++++++++++++++++
+    """
+}
+
+type Widths = List<Bool> where it.size <= 60
+type Reach = Size where it <= 4
+
+// Every character of this line is different, so each that's shown says where it came from.
+test "underlines are exact on a shortened line" (
+  is_wide: Widths,
+  picks: [(u8, u8); 3],
+  context_columns: Reach,
+) {
+  var text = "", characters = List<Char>(), offsets: List<Int> = [0]
+  for index, wide in is_wide {
+    c = Char.of(u32(index + if wide { 0x4e00 } else { 0x410 })) else panic("these are all letters")
+    text.push_char(c)
+    characters.push(c)
+    offsets.push(text.size)
+  }
+
+  ranges = picks.map(((a, b)) => [Int(a) % offsets.size, Int(b) % offsets.size].sorted())
+  labels = ranges.map(ends => primary(Span { start: offsets[ends[0]], end: offsets[ends[1]] }))
+  options = Options { shorten_over: 0, context_columns }
+  page = render([Source("a", text)], Report { severity: :error, message: "", labels }, options)
+
+  // For each column, the character that's shown in it, or the first that its dots stand for.
+  var origins = List<Int>(), next = 0
+  for c in "{page}".lines()[3].trim_prefix("1 |").trim_start().chars {
+    if characters.find(c) is some(index) {
+      expect index == next or origins.last() == next
+      origins.grow_by(if is_wide[index] { 2 } else { 1 }, index)
+      next = index + 1
+    } else {
+      origins.push(next)
+    }
+  }
+
+  for label, ends in ranges {
+    row = page.rows.first_where(row => row.any(each => each.role == :underline(label)))
+      else panic("every label has an underline")
+    at = row.find_where(each => each.role == :underline(label)) else panic("it was just found")
+    column = row[..at].sum(each => each.text.size) - "1 | ".size
+    covered = origins.count(origin => ends[0] <= origin < ends[1])
+    expect column == origins.count(origin => origin < ends[0])
+    expect row[at].text == if covered == 0 { `\` } else { "^".repeat(covered) }
+    if covered > 0 {
+      expect "{page}".contains("{characters[ends[0]]}")
+      expect "{page}".contains("{characters[ends[1] - 1]}")
+    }
+  }
+}
