@@ -1,0 +1,45 @@
+// Renders inputs far larger than a person would read, to catch work that grows too fast.
+
+import excerpt { Diagnostic, Edit, Fix, Label, Source, Span, render }
+
+type Level = error
+type Report = Diagnostic<Level, Level>
+data Wrong { case: Text }
+
+const line = "\tlet 名前 = value;\n"
+
+fn check(case: Str, source: Source, report: Report, part: Str, times: Int) {
+  started = Clock.monotonic()
+  page = "{render([source], report)}"
+  Console.print("{case}: {page.size} bytes in {Clock.monotonic() - started}")
+  if page.count(part) != times { fail Wrong { case } }
+}
+
+// Makes `count` spans of `size` bytes, which start `step` bytes apart.
+fn spans(count: Size, step: Size, size: Size) -> List<Span> {
+  List.filled_by(count, index => Span { start: index * step, end: index * step + size })
+}
+
+fn labelled(spans: [Span]) -> Report {
+  labels = spans.map(span => Label<Level> { span, message: "HERE" })
+  Report { severity: :error, message: "", labels }
+}
+
+fn fixing(spans: [Span]) -> Report {
+  edits = spans.map(span => Edit { span, replacement: "NEW" })
+  Report { severity: :error, message: "", fixes: [Fix { message: "", edits }] }
+}
+
+fn main() {
+  tall = Source("tall", line.repeat(1_000_000))
+  check("a span of a million lines", tall, labelled(spans(1, 0, tall.text.size)), "HERE", 1)
+  check("50,000 labels", tall, labelled(spans(50_000, line.size * 20, 4)), "HERE", 50_000)
+  check("50,000 edits", tall, fixing(spans(50_000, line.size * 20, 4)), "NEW", 50_000)
+  check("200 crossing spans", tall, labelled(spans(200, line.size, line.size * 300)), "HERE", 200)
+
+  wide = Source("wide", "word ".repeat(1_000_000))
+  check("a line of 5 MB", wide, labelled(spans(2, 4_000_000, 4)), "HERE", 2)
+  check("1,000 labels on a line", wide, labelled(spans(1000, 5, 4)), "HERE", 1000)
+  check("5,000 labels on a word", wide, labelled(spans(5000, 0, 4)), "HERE", 5000)
+  check("50,000 edits on a line", wide, fixing(spans(50_000, 100, 4)), "NEW", 50_000)
+}
