@@ -94,8 +94,14 @@ pub fn message_lines(message: Str) -> List<Text> {
 // Spells out, as in "<U+001B>", each character that could move the cursor, reorder the row or send
 // a command to a terminal.
 pub fn escaped(text: Str) -> Text {
+  claim every c in result.chars { not c.is_unsafe_to_print() }
+  claim if every c in text.chars { not c.is_unsafe_to_print() } { result == text }
+
   var safe = ""
   for c in text.chars {
+    invariant every done in safe.chars { not done.is_unsafe_to_print() }
+    invariant if every each in text.chars { not each.is_unsafe_to_print() } { safe + _rest == text }
+
     if c.is_unsafe_to_print() {
       safe.add("<U+{Int(c).hex(4).upper_ascii()}>")
     } else {

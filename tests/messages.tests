@@ -1,5 +1,5 @@
-import excerpt { Diagnostic, render }
-import ./helpers { Color, Level, Report }
+import excerpt { Diagnostic, Fix, Label, Source, Span, render }
+import ./helpers { Color, Level, Report, change }
 
 test "a message with no labels is one row" {
   page = render([], Report { severity: :warning, message: "nothing to check" })
@@ -43,4 +43,21 @@ test "each segment is painted by its role" {
   })
 
   expect painted == "[error:] bad\n = note: [why]"
+}
+
+test "no part of a page can control the terminal" (extra: Text) {
+  text = "{extra}\u{1b}[2J\t\r\u{9b}\u{202e}\u{2028}\n{extra}"
+  page = render([Source(text, text)], Diagnostic<Text, Color> {
+    severity: text,
+    message: text,
+    labels: [Label { span: Span { start: 0, end: text.size }, message: text }],
+    notes: [text],
+    fixes: [Fix { message: text, edits: [change(0, 0, text)] }],
+  })
+
+  for row in page.rows {
+    for segment in row {
+      expect not segment.text.chars.any(c => c.is_unsafe_to_print())
+    }
+  }
 }
