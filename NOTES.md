@@ -15,3 +15,26 @@
 4. A span outside my text is refused with a reason, and a span inside it never is.
 5. A fix whose edits conflict is refused with a reason, and any other fix is accepted.
 6. Nothing in my text or my messages can move the cursor or send a command to the terminal.
+
+## Other rules
+- A line ends at LF or CR LF. A lone CR is a control character.
+- Control characters and marks that change the direction of text are shown as `<U+001B>`, and an
+  underline covers all of that. In a message, a tab is a space and a line ending starts a new row.
+- A span that's backwards, or that begins or ends inside a character's bytes, is refused too.
+- A span over part of a symbol, such as just its accent, underlines the whole symbol.
+- A span that takes no columns, such as a line ending or an invisible symbol, is marked as an empty
+  one is.
+- A span that ends with a line ending doesn't reach the next line.
+- A line that's wholly inside several longer spans has one underline for all of them, which is a
+  primary label's if any of them is primary.
+- The sources of primary labels come first. Each source's location is that of its first primary
+  label, or else of its first label, with a column that counts characters from 1.
+- A single line is never left out between two that are shown.
+- An underline that crosses a `...` covers it. Neither end of a span, and nothing that an edit
+  removes or adds, is ever inside one. A long line with no span's end keeps its beginning.
+- Two edits conflict if they replace the same byte, even with the same text, or if one inserts in
+  the middle of what the other replaces. Different fixes are alternatives, and never conflict.
+- A fix's `-` rows are numbered as in the original text, and its `+` rows as in the fixed text.
+- Where a run of a fix's rows doesn't all end alike, those with CR LF or with no ending say so.
+- A fix that changes nothing shows only its message.
+- One bad label or fix refuses the whole diagnostic.
