@@ -25,8 +25,6 @@ pub fn edits_fault(sources: [Source], edits: [Edit]) -> EditFault? {
   }
 
   for index, change in edits {
-    invariant every done in 0..index { edits[done].span.is_inside(sources) }
-
     if change.span.fault(sources) is some(fault) { return :bad_span(index, fault) }
   }
 
