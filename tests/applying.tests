@@ -23,6 +23,8 @@ test "edits that overlap or insert at one place are refused" {
 
 test "an edit outside the text is refused" {
   expect applied([change(0, 1, ""), change(6, 7, "")]) fails :bad_span(1, :outside(7, 6))
+  reason = applied([change(3, 2, "")]) catch fault { "{fault}" }
+  expect reason == "edit 0 has a bad span: it starts at 3, after its end at 2"
 }
 
 test "one fix may edit several sources, at the same offsets" {
