@@ -35,6 +35,19 @@ test "a span of several lines keeps its ends, and the beginning of each line bet
     """
 }
 
+test "a line keeps the end of every span that opens or closes on it" {
+  text = "{alphabet}\n{alphabet}"
+  labels = [primary(Span { start: 1, end: 52 }), secondary(Span { start: 20, end: 29 })]
+  expect listing(text, labels, Options { ..narrow, context_columns: 0 }) == """
+    1 |     ab...tu...
+      |  ____^^^^^^^^^
+      | |  _______----
+    2 | | | abc...yz
+      | | |_--
+      | |___^^^^^^^
+    """
+}
+
 test "what a fix changes is never left out" {
   fixes = [Fix { message: "shout", edits: [change(8, 18, alphabet.upper_ascii())] }]
   page = render([Source("a", alphabet)], Report { severity: :error, message: "", fixes }, narrow)

@@ -37,6 +37,21 @@ test "nested spans share the underline of a line that both cover" {
     """
 }
 
+test "a shared underline is a primary label's, even if that span begins later" {
+  text = "f(g(\n  a,\n))"
+  labels = [secondary(span_of(text, text)), primary(span_of(text, "g(\n  a,\n)"))]
+  expect listing(text, labels) == """
+    1 |     f(g(
+      |  ___----
+      | |  ___^^
+    2 | | |   a,
+      | | | ^^^^
+    3 | | | ))
+      | | |_^
+      | |___--
+    """
+}
+
 test "rails that cross are not broken, and a lane is used again" {
   text = "ab\ncd\nef\ngh\nij"
   labels = [

@@ -1,10 +1,10 @@
-import excerpt { Edit, Fix, Source, render }
+import excerpt { Edit, Fix, Options, Source, render }
 import ./helpers { Report, change }
 
 // Renders one fix, and returns the rows between its location and the closing bar.
-fn preview(text: Str, edits: [Edit]) -> Text {
+fn preview(text: Str, edits: [Edit], options: Options = Options {}) -> Text {
   report = Report { severity: :error, message: "", fixes: [Fix { message: "", edits }] }
-  plain = "{render([Source("a", text)], report)}"
+  plain = "{render([Source("a", text)], report, options)}"
   rows = plain.lines()
   rows[4..rows.size - 1].join("\n")
 }
@@ -41,6 +41,41 @@ test "fixes follow the notes, and show each source that they change" {
     """
 }
 
+test "a fix shows every source that it changes" {
+  sources = ["a", "b", "c", "d"].map(name => Source(name, "old")).list()
+  edits = [3, 0, 2].map(source => change(0, 3, "new", source))
+  report = Report { severity: :error, message: "", fixes: [Fix { message: "", edits }] }
+  shown = "{render(sources, report)}"
+  expect shown.lines().filter(row => row.contains("-->")).join("")
+    == " --> a:1:1 --> c:1:1 --> d:1:1"
+  expect shown.count("1 - old\n1 + new") == 3
+}
+
+fn wide_greek(symbol: Str) -> Size {
+  if symbol == "α" { 2 } else { 1 }
+}
+
+test "a fix's rows use the user's width function and tab width" {
+  options = Options { tab_width: 8, width: wide_greek }
+  expect preview("α\tx", [change(3, 4, "αα")], options) == """
+    1 - α      x
+      |         -
+    1 + α      αα
+      |         ++++
+    """
+}
+
+test "a long line keeps what's near each of its edits" {
+  edits = [change(0, 1, "A"), change(12, 13, ""), change(25, 25, "NEW")]
+  options = Options { shorten_over: 20, context_columns: 1 }
+  expect preview("abcdefghijklmnopqrstuvwxyz", edits, options) == """
+    1 - abc...klmno...xyz
+      | -       -
+    1 + Abc...klno...xyNEWz
+      | +              +++
+    """
+}
+
 test "marks are aligned in the edited line, where tabs may have new widths" {
   expect preview("a\tb", [change(0, 0, "語"), change(3, 3, ";")]) == """
     1 - a   b
@@ -62,6 +97,13 @@ test "a change to a line ending is spelled out" {
   expect preview("a", [change(1, 1, "\n")]) == "1 - a\n  \\ the line has no ending\n1 + a"
   expect preview("a\r\n", [change(1, 2, "")]) == "1 - a\n  \\ the line ends with CR LF\n1 + a"
   expect preview("a\r\n", [change(0, 1, "b")]) == "1 - a\n1 + b"
+}
+
+test "any row of a run can be the one that ends differently" {
+  expect preview("a\n", [change(0, 1, "b\nc\r")])
+    == "1 - a\n1 + b\n2 + c\n  \\ the line ends with CR LF"
+  expect preview("a\nb", [change(0, 3, "c\n")])
+    == "1 - a\n2 - b\n  \\ the line has no ending\n1 + c"
 }
 
 test "a bad fix is refused, and the reason says which one it is" {
