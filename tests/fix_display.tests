@@ -1,0 +1,177 @@
+// Compares how a fix's rows are drawn with a model that knows which characters each edit takes or
+// gives. Unlike fix_model.tests, it varies the options and edits several sources.
+
+import excerpt { Edit, Fix, Options, Role, Segment, Source, render }
+import ./helpers { Color, Report, change }
+
+table Character | text: Str {
+  letter        | "a"
+  greek         | "α"
+  tab           | "\t"
+  cr            | "\r"
+  lf            | "\n"
+}
+
+// No usual display agrees with this, so a row that's measured in any other way is wrong.
+fn width_of(symbol: Str) -> Size {
+  if symbol == "α" { 3 } else { 1 }
+}
+
+type Run = List<Character> where it.size <= 4
+data Step { kept: Run, taken: Run, given: Run }
+type Steps = List<Step> where it.size <= 5
+type Stories = List<Steps> where it.size <= 4
+type TabStop = Size where 1 <= it <= 8
+type Limit = Size where it <= 12
+type Reach = Size where it <= 2
+
+data Placed { character: Character, is_changed: Bool }
+data Story { before: List<Placed> = [], after: List<Placed> = [], edits: List<Edit> = [] }
+
+fn spelled(text: [Placed]) -> Text { text.map(each => copy each.character.text).join("") }
+
+fn placed(run: [Character], is_changed: Bool) -> List<Placed> {
+  run.map(character => Placed { character, is_changed })
+}
+
+fn story_of(steps: [Step], source: Int) -> Story {
+  var story = Story {}
+  for step in steps {
+    story.before.append(placed(step.kept, false))
+    story.after.append(placed(step.kept, false))
+    start = spelled(story.before).size
+
+    // A second insertion at one place would be refused, which fix_model.tests checks.
+    if step.taken.is_empty() and story.edits.last()?.span.start == start { continue }
+    story.before.append(placed(step.taken, true))
+    story.after.append(placed(step.given, true))
+    given = spelled(placed(step.given, true))
+    story.edits.push(change(start, spelled(story.before).size, given, source))
+  }
+
+  story
+}
+
+// A line as it's shown if it isn't shortened, the part of that which changed, and how it ends.
+data Whole { shown: Text = "", changed: Text = "", remark: Text? = "the line has no ending" }
+
+fn lines_of(text: [Placed], tab_width: Size) -> List<Whole> {
+  var lines: List<Whole> = [Whole {}]
+  for at, Placed { character, is_changed } in text {
+    edit line = lines[lines.size - 1]
+    if character is :cr and text.get(at + 1)?.character is some(:lf) { continue }
+    if character is :lf {
+      is_crlf = text.get(at - 1)?.character is some(:cr)
+      line.remark = if is_crlf { "the line ends with CR LF" } else { none }
+      lines.push(Whole {})
+      continue
+    }
+
+    shown: Text = match character {
+      :tab => " ".repeat(tab_width - columns(line.shown) % tab_width)
+      :cr => "<U+000D>"
+      else => character.text
+    }
+
+    line.shown.add(shown)
+    if is_changed { line.changed.add(shown) }
+  }
+
+  lines
+}
+
+fn columns(shown: Str) -> Size { shown.char_list().sum(c => width_of("{c}")) }
+
+// A "-" or "+" row, with the marks and the remark below it. Rows in one run have the same `run`.
+data Seen {
+  source: Size,
+  run: Size,
+  side: Role,
+  number: Size,
+  segments: List<Segment<Color>>,
+  marks: Text = "",
+  remark: Text? = none,
+}
+
+fn read_rows(rows: [List<Segment<Color>>]) -> List<Seen> {
+  var seen = List<Seen>(), source = 0, run = 0
+  for row in rows {
+    segments = row[min(2, row.size)..]
+    text = segments.map(segment => segment.text).join("")
+    match row[0].text.words().list() {
+      ["-->"] => source = text.cut(':').0.to_int() else panic("each source is named by a number")
+      ["|"] => if text.is_empty() { run += 1 } else { seen[seen.size - 1].marks = text }
+      ["\\"] => seen[seen.size - 1].remark = text
+      [line, sign] => {
+        number = line.to_int() else panic("a row of a fix has a number")
+        side: Role = if sign == "-" { :removed } else { :added }
+        seen.push(Seen { source, run, side, number, segments })
+      }
+      else => panic("a fix has no other rows")
+    }
+  }
+
+  seen
+}
+
+// Whether the text is these parts, with more than three columns left out between each two.
+fn is_shortened_to(text: Str, parts: [Text]) -> Bool {
+  rest = text.strip_prefix(parts[0]) else return false
+  if parts.size == 1 { return rest.is_empty() }
+  List.filled_by(rest.size + 1, at => at).any(at => {
+    rest.is_boundary(at) and columns(rest[..at]) > 3 and is_shortened_to(rest[at..], parts[1..])
+  })
+}
+
+fn Seen.expect_to_show(self, whole: Whole, limit: Size?) {
+  parts = @segments
+    .split_where(segment => segment.role is :omitted)
+    .map(part => part.map(segment => segment.text).join(""))
+  expect is_shortened_to(whole.shown, parts)
+  expect parts.size == 1 or (limit is some(most) and columns(whole.shown) > most)
+
+  changed = @segments.filter(segment => segment.role == @side)
+  expect changed.map(segment => segment.text).join("") == whole.changed
+
+  mark = if @side is :removed { "-" } else { "+" }
+  below = @segments
+    .map(segment => (if segment.role == @side { mark } else { " " }).repeat(columns(segment.text)))
+    .join("")
+  expect @marks == if whole.changed == whole.shown { "" } else { below.trim_end() }
+}
+
+test "a fix's rows, marks and remarks are as the model draws them" (
+  all_steps: Stories,
+  tab_width: TabStop,
+  shorten_over: Limit?,
+  context_columns: Reach,
+) {
+  stories = List.filled_by(all_steps.size, source => story_of(all_steps[source], source))
+  sources = List.filled_by(stories.size, at => Source("{at}", spelled(stories[at].before)))
+  fix = Fix { message: "", edits: stories.flat_map(story => story.edits).reversed() }
+  limit = shorten_over.map(most => Size(most))
+  options = Options { tab_width, width: width_of, shorten_over: limit, context_columns }
+  page = render(sources, Report { severity: :error, message: "", fixes: [fix] }, options)
+  seen = read_rows(page.rows[2..])
+
+  expect seen.map(row => row.source).is_sorted()
+  for source, story in stories {
+    if spelled(story.before) != spelled(story.after) {
+      expect seen.any(row => row.source == source)
+    }
+  }
+
+  for run in seen.chunks_by(row => row.run) {
+    story = stories[run[0].source]
+    wholes = run.map(row => {
+      lines_of(if row.side is :removed { story.before } else { story.after }, tab_width)[row.number
+        - 1]
+    })
+
+    is_mixed = wholes.any(whole => whole.remark != wholes[0].remark)
+    for at, row in run {
+      row.expect_to_show(wholes[at], limit)
+      expect row.remark == if is_mixed { wholes[at].remark } else { none }
+    }
+  }
+}
