@@ -85,10 +85,13 @@ fn number(line: Size?) -> Text {
 
 pub fn padding(columns: Size) -> Piece { Piece { text: " ".repeat(columns), role: :padding } }
 
-// Splits a message into rows that are safe to print. There's always at least one.
+// Splits a message into rows that are safe to print. `lines` wouldn't do, since it finds no line in
+// a message that's only a byte order mark.
 pub fn message_lines(message: Str) -> List<Text> {
-  if message.is_empty() { return [""] }
-  message.lines().map(line => escaped(line.replace("\t", " ")))
+  claim result.size > 0
+
+  plain = message.replace("\r\n", "\n").replace("\t", " ")
+  plain.trim_suffix("\n").split('\n').map(line => escaped(line))
 }
 
 // Spells out, as in "<U+001B>", each character that could move the cursor, reorder the row or send

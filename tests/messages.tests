@@ -36,6 +36,26 @@ test "a message can't send commands to the terminal" {
   expect "{page}" == "error: a<U+001B>[2J b<U+000D>c"
 }
 
+test "a message that's only a byte order mark keeps its row" {
+  text = "\u{feff}"
+  labels = [Label<Color> { span: Span { start: 0, end: 1 }, message: text }]
+  report = Report { severity: :error, message: text, labels, notes: [text] }
+  expect "{render([Source("a", "x")], report)}".replace(text, "BOM") == """
+    error: BOM
+     --> a:1:1
+      |
+    1 | x
+      | ^ BOM
+      |
+      = note: BOM
+    """
+}
+
+test "a message's rows end at LF or CR LF, and its last ending adds none" {
+  page = render([], Report { severity: :error, message: "a\r\nb\r\r\n\nc\r\n" })
+  expect "{page}" == "error: a\n       b<U+000D>\n\n       c"
+}
+
 test "each segment is painted by its role" {
   page = render([], Report { severity: :error, message: "bad", notes: ["why"] })
   painted = page.paint(segment => {
