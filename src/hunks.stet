@@ -18,6 +18,8 @@ pub fn find_hunks(source: Source, edits: [Edit]) -> List<Hunk> {
 
   require every next in 1..edits.size { edits[next - 1].span.end <= edits[next].span.start }
 
+  if cancel_out(source.text, edits) { return [] }
+
   var hunks = List<Hunk>(), lines_gained = 0
   for group in groups(source, edits) {
     hunk = hunk_of(source, edits[group.start..group.end], lines_gained)
@@ -26,6 +28,18 @@ pub fn find_hunks(source: Source, edits: [Edit]) -> List<Hunk> {
   }
 
   hunks
+}
+
+// Edits on different lines can undo each other, as when they move a line past its twin. That takes
+// one that grows and one that shrinks, so for most fixes the text between them isn't read.
+fn cancel_out(text: Str, edits: [Edit]) -> Bool {
+  if edits.all(change => growth(change) == 0) or edits.sum(growth) != 0 { return false }
+  (start, end) = (edits[0].span.start, edits[edits.size - 1].span.end)
+  splice(text, start, end, edits) == text[start..end]
+}
+
+fn growth(change: Edit) -> Int {
+  change.replacement.size - (change.span.end - change.span.start)
 }
 
 // Edits that touch the same line belong together. One that removes a line ending touches the next
@@ -53,7 +67,7 @@ fn hunk_of(source: Source, edits: [Edit], lines_gained: Int) -> Hunk {
     at = change.span.start - start
     taken.push(Range { start: at, end: change.span.end - start })
     given.push(Range { start: at + bytes_gained, end: at + bytes_gained + change.replacement.size })
-    bytes_gained += change.replacement.size - (change.span.end - change.span.start)
+    bytes_gained += growth(change)
   }
 
   without_unchanged_ends(

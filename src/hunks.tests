@@ -27,6 +27,11 @@ test "removing a line ending joins two lines, and renumbers those after them" {
 
 test "edits that change nothing have no hunk" {
   expect diff("ab\n", [(0, 1, "a"), (2, 2, "")]) == ""
+  expect diff("a\na\na\n", [(0, 2, ""), (6, 6, "a\n")]) == ""
+}
+
+test "edits that only keep the text's size still have their hunks" {
+  expect diff("a\nb\na\n", [(0, 2, ""), (6, 6, "a\n")]) == "-0:a\n+2:a\n"
 }
 
 test "each line knows which of its bytes changed" {

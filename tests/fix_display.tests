@@ -156,9 +156,7 @@ test "a fix's rows, marks and remarks are as the model draws them" (
 
   expect seen.map(row => row.source).is_sorted()
   for source, story in stories {
-    if spelled(story.before) != spelled(story.after) {
-      expect seen.any(row => row.source == source)
-    }
+    expect seen.any(row => row.source == source) == (spelled(story.before) != spelled(story.after))
   }
 
   for run in seen.chunks_by(row => row.run) {
