@@ -3,7 +3,7 @@
 pub module
 
 import unicode
-import ./src/edits { can_apply, edits_by_source, edits_fault, splice }
+import ./src/edits { can_apply, edits_by_source, edits_fault, have_fault, splice }
 import ./src/listing { Marker, add_listing }
 import ./src/preview { add_preview }
 import ./src/sheet { Piece, Sheet, escaped }
@@ -85,6 +85,20 @@ pub fn render<Severity: Owned + Shown, Style: Owned + Copy>(
   spec can_fixes_apply = every fix in diagnostic.fixes { can_apply(sources, fix.edits) }
 
   claim succeeds == (are_labels_inside and can_fixes_apply)
+
+  // A refusal names the first bad label, or else the first bad fix, and its reason is true.
+  claim if fails :bad_label(index, fault) {
+    index < diagnostic.labels.size
+      and diagnostic.labels[index].span.has_fault(sources, fault)
+      and diagnostic.labels.find_where(label => not label.span.is_inside(sources)) == index
+  }
+
+  claim if fails :bad_fix(index, fault) {
+    are_labels_inside
+      and index < diagnostic.fixes.size
+      and have_fault(sources, diagnostic.fixes[index].edits, fault)
+      and diagnostic.fixes.find_where(fix => not can_apply(sources, fix.edits)) == index
+  }
 
   for index, label in diagnostic.labels {
     if label.span.fault(sources) is some(fault) { fail :bad_label(index, fault) }
@@ -184,6 +198,7 @@ pub data Fixed { source: Size, text: Text }
 // Returns the new text of each source that the fix has an edit for, in the order of `sources`.
 pub fn Fix.apply(self, sources: [Source]) -> List<Fixed> fails EditFault {
   claim succeeds == can_apply(sources, @edits)
+  claim if fails fault { have_fault(sources, @edits, fault) }
 
   if edits_fault(sources, @edits) is some(fault) { fail fault }
   edits_by_source(@edits).map(changes => {

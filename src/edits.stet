@@ -20,9 +20,7 @@ pub EditFault is Shown {
 // Says what's wrong with a fix's edits, if anything is.
 pub fn edits_fault(sources: [Source], edits: [Edit]) -> EditFault? {
   claim (result is none) == can_apply(sources, edits)
-  claim if result is some(:conflict(first, second)) {
-    first < second < edits.size and conflict(edits[first].span, edits[second].span)
-  }
+  claim if result is some(fault) { have_fault(sources, edits, fault) }
 
   for index, change in edits {
     if change.span.fault(sources) is some(fault) { return :bad_span(index, fault) }
@@ -99,6 +97,15 @@ pub fn splice(text: Str, start: Size, end: Size, edits: [Edit]) -> Text {
 
 pub spec fn can_apply(sources: [Source], edits: [Edit]) -> Bool {
   has_no_conflict(edits) and every change in edits { change.span.is_inside(sources) }
+}
+
+// Whether the edits that a fault names exist, and are wrong in the way that it says.
+pub spec fn have_fault(sources: [Source], edits: [Edit], fault: EditFault) -> Bool {
+  match fault {
+    :bad_span(index, reason) => index < edits.size and edits[index].span.has_fault(sources, reason)
+    :conflict(first, second) =>
+      first < second < edits.size and conflict(edits[first].span, edits[second].span)
+  }
 }
 
 spec fn has_no_conflict(edits: [Edit]) -> Bool {

@@ -63,6 +63,7 @@ pub fn without_ending(line: Str) -> Str { line.strip_suffix("\r\n") else line.tr
 // Says what's wrong with a span, if anything is.
 pub fn Span.fault(self, sources: [Source]) -> SpanFault? {
   claim (result is none) == @is_inside(sources)
+  claim if result is some(fault) { @has_fault(sources, fault) }
 
   source = sources.get(@source) else return :unknown_source(@source)
   if @start > @end { return :backwards(@start, @end) }
@@ -78,4 +79,19 @@ fn offset_fault(text: Str, offset: Int) -> SpanFault? {
 // Whether the span is a run of whole characters, perhaps of none, in one of the sources.
 pub spec fn Span.is_inside(self, sources: [Source]) -> Bool {
   0 <= @source < sources.size and sources[@source].text.slice(@start, @end) is not none
+}
+
+// Whether what a fault says is true of the span.
+pub spec fn Span.has_fault(self, sources: [Source], fault: SpanFault) -> Bool {
+  source = sources.get(@source) else return fault is :unknown_source(named) and named == @source
+  text = source.text
+  match fault {
+    :unknown_source(_) => false
+    :backwards(start, end) => start == @start and end == @end and start > end
+    :outside(offset, size) =>
+      (offset == @start or offset == @end) and size == text.size and not 0 <= offset <= size
+    :inside_character(offset) => (offset == @start or offset == @end)
+      and 0 <= offset < text.size
+      and not text.is_boundary(offset)
+  }
 }
