@@ -3,7 +3,9 @@
 pub module
 
 import unicode
-import ./src/edits { can_apply, edits_by_source, edits_fault, have_fault, splice }
+import ./src/edits {
+  can_apply, edited, edits_by_source, edits_fault, group_splices, have_fault, splice,
+}
 import ./src/listing { Marker, add_listing }
 import ./src/preview { add_preview }
 import ./src/sheet { Piece, Sheet, escaped }
@@ -116,6 +118,8 @@ fn lay_out<Severity: Owned + Shown, Style: Owned + Copy>(
   diagnostic: Diagnostic<Severity, Style>,
   options: Options,
 ) -> Page<Style> {
+  proved require every fix in diagnostic.fixes { can_apply(sources, fix.edits) }
+
   measure = Measure {
     tab_width: options.tab_width,
     width: options.width,
@@ -199,9 +203,28 @@ pub data Fixed { source: Size, text: Text }
 pub fn Fix.apply(self, sources: [Source]) -> List<Fixed> fails EditFault {
   claim succeeds == can_apply(sources, @edits)
   claim if fails fault { have_fault(sources, @edits, fault) }
+  claim if succeeds {
+    every fixed in result {
+      fixed.source < sources.size
+        and fixed.text == edited(sources[fixed.source].text, fixed.source, @edits)
+    }
+  }
+
+  claim if succeeds {
+    every change in @edits {
+      any fixed in result { fixed.source == change.span.source }
+    }
+      and every fixed in result {
+        any change in @edits { fixed.source == change.span.source }
+      }
+      and every j in 0..result.size {
+        every i in 0..j { result[i].source < result[j].source }
+      }
+  }
 
   if edits_fault(sources, @edits) is some(fault) { fail fault }
   edits_by_source(@edits).map(changes => {
+    proof group_splices(sources, @edits, changes)
     position = changes[0].span.source
     text = sources[position].text
     Fixed { source: position, text: splice(text, 0, text.size, changes) }

@@ -1,5 +1,7 @@
 // Checks a fix's edits, and applies them.
 
+part proofs/edits
+
 import ./source { Source, Span, SpanFault }
 
 // Replaces a span's text. An empty span inserts, and an empty replacement deletes.
@@ -78,21 +80,152 @@ fn precedes(a: Span, b: Span) -> Bool {
 
 // Returns a list for each source that's edited, with its edits in the order of their spans.
 pub fn edits_by_source(edits: [Edit]) -> List<List<Edit>> {
-  ordered = positions_in_order(edits).map(position => edits[position])
-  ordered.chunks_by(change => change.span.source).map(chunk => copy chunk)
+  proved require has_no_conflict(edits),
+    every change in edits { change.span.start <= change.span.end }
+  claim every group in result { is_group_of(edits, group) }
+  claim every change in edits {
+    any group in result { group[0].span.source == change.span.source }
+  }
+
+  claim every j in 0..result.size {
+    every i in 0..j { result[i][0].span.source < result[j][0].span.source }
+  }
+
+  ordered = in_order(edits)
+  var groups = List<List<Edit>>(), start = 0
+  for end in 1..ordered.size + 1 {
+    invariant 0 <= start < end and (start < ordered.size or start == end - 1)
+    invariant every i in start..min(end, ordered.size) {
+      ordered[i].span.source == ordered[start].span.source
+    }
+
+    invariant if start < ordered.size {
+      every i in 0..start { ordered[i].span.source < ordered[start].span.source }
+    }
+
+    invariant if end > ordered.size { start == ordered.size }
+    invariant every group in groups { is_group_of(edits, group) }
+    invariant if start < ordered.size {
+      every group in groups { group[0].span.source < ordered[start].span.source }
+    }
+
+    invariant every i in 0..start {
+      any group in groups { group[0].span.source == ordered[i].span.source }
+    }
+
+    invariant every j in 0..groups.size {
+      every i in 0..j { groups[i][0].span.source < groups[j][0].span.source }
+    }
+
+    if end == ordered.size or ordered[end].span.source != ordered[start].span.source {
+      proof run_is_group(edits, ordered, start, end)
+      groups.push(ordered[start..end])
+      start = end
+    }
+  }
+
+  groups
+}
+
+fn in_order(edits: [Edit]) -> List<Edit> {
+  proved require has_no_conflict(edits),
+    every change in edits { change.span.start <= change.span.end }
+  claim are_in_order(result)
+  claim every change in result { edits.has(change) }
+  claim every change in edits { result.has(change) }
+
+  positions_in_order(edits).map(position => edits[position])
 }
 
 // Returns what the bytes from `start` to `end` become. The edits have to be in order, and inside
 // that range.
 pub fn splice(text: Str, start: Size, end: Size, edits: [Edit]) -> Text {
-  var spliced = "", done: Int = start
-  for change in edits {
-    spliced.add(text[done..change.span.start])
-    spliced.add(change.replacement)
+  claim result == spliced(text, start, end, edits)
+
+  var output = "", done: Int = start
+  for at, change in edits {
+    invariant done == if at == 0 { start } else { edits[at - 1].span.end }
+    invariant output == spliced(text, start, done, edits[..at])
+
+    output.add(text[done..change.span.start])
+    output.add(change.replacement)
     done = change.span.end
   }
 
-  spliced + text[done..end]
+  output + text[done..end]
+}
+
+// What a source's text becomes. It's said byte by byte, so nothing here depends on sorting.
+pub spec fn edited(text: [u8], source: Int, edits: [Edit]) -> [u8] {
+  edited_before(text, source, edits, text.size) + inserted_at(source, edits, text.size)
+}
+
+spec fn edited_before(text: [u8], source: Int, edits: [Edit], end: Int) -> [u8] {
+  if not 0 < end <= text.size { return [] }
+  at = end - 1
+  edited_before(text, source, edits, at)
+    + inserted_at(source, edits, at)
+    + byte_becomes(text[at], source, edits, at)
+}
+
+spec fn inserted_at(source: Int, edits: [Edit], at: Int) -> [u8] {
+  index = edits.find_where(
+    change => change.span.source == source and change.span.start == at == change.span.end
+  ) else return []
+  edits[index].replacement
+}
+
+// A byte stays unless an edit takes it. The replacement stands where the edit's first byte was.
+spec fn byte_becomes(byte: u8, source: Int, edits: [Edit], at: Int) -> [u8] {
+  index = edits.find_where(
+    change => change.span.source == source and change.span.start <= at < change.span.end
+  ) else return [byte]
+  if edits[index].span.start == at { edits[index].replacement } else { [] }
+}
+
+// What part of a text becomes, if the edits are in order.
+pub spec fn spliced(text: [u8], start: Int, end: Int, edits: [Edit]) -> [u8] {
+  last = edits.last() else return between(text, start, end)
+  spliced(text, start, last.span.start, edits[..edits.size - 1])
+    + last.replacement
+    + between(text, last.span.end, end)
+}
+
+spec fn between(text: [u8], start: Int, end: Int) -> [u8] {
+  if 0 <= start <= end <= text.size { text[start..end] } else { [] }
+}
+
+// Whether the edits are in order, and replace whole characters from `start` to `end`.
+pub spec fn fit_between(text: [u8], start: Int, end: Int, edits: [Edit]) -> Bool {
+  0 <= start <= end <= text.size
+    and text.is_boundary(start)
+    and text.is_boundary(end)
+    and every change in edits {
+      start <= change.span.start <= change.span.end <= end
+        and text.is_boundary(change.span.start)
+        and text.is_boundary(change.span.end)
+    }
+    and every j in 0..edits.size {
+      every i in 0..j { edits[i].span.end <= edits[j].span.start }
+    }
+}
+
+// Whether a list has all of a fix's edits for one source, and no others.
+pub spec fn is_group_of(edits: [Edit], group: [Edit]) -> Bool {
+  group.size > 0
+    and are_in_order(group)
+    and every change in group {
+      edits.has(change) and change.span.source == group[0].span.source
+    }
+    and every change in edits {
+      if change.span.source == group[0].span.source { group.has(change) }
+    }
+}
+
+spec fn are_in_order(edits: [Edit]) -> Bool {
+  every j in 0..edits.size {
+    every i in 0..j { precedes(edits[i].span, edits[j].span) }
+  }
 }
 
 pub spec fn can_apply(sources: [Source], edits: [Edit]) -> Bool {
