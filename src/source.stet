@@ -1,8 +1,16 @@
 // Texts, their lines, and the spans that point into them.
 
+part proofs/source
+
+must only panic explicitly
+
 // A text and the name that it's shown under. Its lines are found once, so keep it for all of the
 // diagnostics about that text.
 pub type Source { pub readonly name: Text, pub readonly text: Text, line_starts: List<Size> }
+  claim @line_starts.size == @text.bytes.count_of('\n') + 1
+  claim every line, start in @line_starts {
+    starts_line(@text, start) and line_of(@text, start) == line
+  }
 
 // The bytes from `start` up to but not including `end`. `source` is a position in the list of
 // sources that's passed along with the span.
@@ -28,6 +36,11 @@ pub SpanFault is Shown {
 pub fn Source.new(take name: Text, take text: Text) -> Source {
   var line_starts: List<Size> = [0]
   for at, byte in text.bytes {
+    invariant line_starts.size == line_of(text, at) + 1
+    invariant every line, start in line_starts {
+      starts_line(text, start) and line_of(text, start) == line
+    }
+
     if byte == '\n' { line_starts.push(at + 1) }
   }
 
@@ -39,21 +52,41 @@ pub fn Source.new(take name: Text, take text: Text) -> Source {
 internal fn Source.line_count(self) -> Size { @line_starts.size }
 
 internal fn Source.line_at(self, offset: Size) -> Size {
+  require offset <= @text.size
+  claim result == line_of(@text, offset) and result < @line_count()
+  claim @line_start(result) <= offset <= @line_start(result + 1)
+  claim offset < @line_start(result + 1) or result + 1 == @line_count()
+
+  proof lines_are_in_order(self)
+  proof is_on_line(self, offset)
   @line_starts.partition_point(start => start <= offset) - 1
 }
 
 // The line after the last one starts at the end of the text.
 internal fn Source.line_start(self, line: Size) -> Size {
+  require line <= @line_count()
+  claim result <= @text.size and @text.is_boundary(result)
+  claim if line < @line_count() {
+    starts_line(@text, result) and line_of(@text, result) == line
+  } else {
+    result == @text.size
+  }
+
   if line == @line_starts.size { @text.size } else { @line_starts[line] }
 }
 
 // Returns a line without its ending.
 internal fn Source.line(self, line: Size) -> Str {
+  require line < @line_count()
+
+  proof lines_are_in_order(self)
   without_ending(@text[@line_start(line)..@line_start(line + 1)])
 }
 
 // Returns "name:line:column" as editors expect it: both count from 1, and the column in characters.
 internal fn Source.location(self, offset: Size) -> Text {
+  require @text.is_boundary(offset)
+
   line = @line_at(offset)
   "{@name}:{line + 1}:{@text[@line_start(line)..offset].char_count() + 1}"
 }
@@ -94,4 +127,13 @@ pub spec fn Span.has_fault(self, sources: [Source], fault: SpanFault) -> Bool {
       and 0 <= offset < text.size
       and not text.is_boundary(offset)
   }
+}
+
+// The line that an offset is on, counting from 0.
+pub spec fn line_of(text: [u8], offset: Int) -> Int {
+  text[..min(max(offset, 0), text.size)].count_of('\n')
+}
+
+pub spec fn starts_line(text: [u8], offset: Int) -> Bool {
+  offset == 0 or (0 < offset <= text.size and text[offset - 1] == '\n')
 }
