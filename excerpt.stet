@@ -147,6 +147,7 @@ fn lay_out<Severity: Owned + Shown, Style: Owned + Copy>(
     title = Piece { text: "help:", role: :title }
     drawn.add_titled(none, title, Piece { text: fix.message, role: :fix }, title.text.size)
     for changes in edits_by_source(fix.edits) {
+      proof group_splices(sources, fix.edits, changes)
       add_preview(edit drawn, sources[changes[0].span.source], changes, measure)
     }
   }

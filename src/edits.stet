@@ -2,6 +2,8 @@
 
 part proofs/edits
 
+must only panic explicitly
+
 import ./source { Source, Span, SpanFault }
 
 // Replaces a span's text. An empty span inserts, and an empty replacement deletes.
@@ -137,9 +139,9 @@ fn in_order(edits: [Edit]) -> List<Edit> {
   positions_in_order(edits).map(position => edits[position])
 }
 
-// Returns what the bytes from `start` to `end` become. The edits have to be in order, and inside
-// that range.
+// Returns what the bytes from `start` to `end` become.
 pub fn splice(text: Str, start: Size, end: Size, edits: [Edit]) -> Text {
+  proved require fit_between(text, start, end, edits)
   claim result == spliced(text, start, end, edits)
 
   var output = "", done: Int = start

@@ -1,7 +1,11 @@
 // Works out which lines a fix removes, and which it adds in their place.
 
-import ./edits { Edit, splice }
-import ./source { Source }
+part proofs/hunks
+
+must only panic explicitly
+
+import ./edits { Edit, fit_between, splice, splice_in_two, spliced }
+import ./source { Source, later_is_no_higher, line_of, lines_are_in_order, starts_line }
 import ./symbols { Range }
 
 // A line with its ending. `changes` has the bytes that each edit took from it or put in it, in
@@ -12,95 +16,244 @@ pub data ChangedLine { number: Size, text: Text, changes: List<Range> }
 pub data Hunk { removed: List<ChangedLine>, added: List<ChangedLine> }
 
 pub fn find_hunks(source: Source, edits: [Edit]) -> List<Hunk> {
-  require every change in edits {
-    source.text.slice(change.span.start, change.span.end) is not none
-  }
+  spec text = source.text
 
-  require every next in 1..edits.size { edits[next - 1].span.end <= edits[next].span.start }
+  proved require fit_between(text, 0, text.size, edits)
+  claim is_diff(lines_of(text), lines_of(spliced(text, 0, text.size, edits)), result)
 
   if cancel_out(source.text, edits) { return [] }
 
-  var hunks = List<Hunk>(), lines_gained = 0
-  for group in groups(source, edits) {
-    hunk = hunk_of(source, edits[group.start..group.end], lines_gained)
+  var hunks = List<Hunk>(), lines_gained = 0, first = 0
+  spec var done = 0
+  while first < edits.size {
+    invariant is_shown_up_to(text, edits, first, done, hunks, lines_gained)
+    invariant lines_gained <= 1 << 57
+
+    next = group_end(source, edits, first)
+    group = edits[first..next]
+    first_line = source.line_at(group[0].span.start)
+    start = source.line_start(first_line)
+    end = source.line_start(source.line_at(group[group.size - 1].span.end) + 1)
+    proof group_has_its_lines(source, edits, first, next)
+    proof skip_to(text, edits, first, done, start, hunks, lines_gained)
+
+    first_added = line_number(first_line + lines_gained)
+    hunk = hunk_of(source.text, start, end, group, first_line, first_added)
+    proof add_hunk(text, edits, first, next, start, end, hunks, lines_gained, hunk)
     lines_gained += hunk.added.size - hunk.removed.size
     if not (hunk.removed.is_empty() and hunk.added.is_empty()) { hunks.push(hunk) }
+    first = next
+    spec done = end
   }
 
+  proof skip_to(text, edits, first, done, text.size, hunks, lines_gained)
+  prove text[..text.size] == text and edits[..first] == edits
   hunks
 }
 
 // Edits on different lines can undo each other, as when they move a line past its twin. That takes
 // one that grows and one that shrinks, so for most fixes the text between them isn't read.
 fn cancel_out(text: Str, edits: [Edit]) -> Bool {
-  if edits.all(change => growth(change) == 0) or edits.sum(growth) != 0 { return false }
+  proved require fit_between(text, 0, text.size, edits)
+  claim if result { spliced(text, 0, text.size, edits) == text }
+
+  if edits.all(change => growth(change) == 0) { return false }
+  var total: i128 = 0
+  for change in edits { total += growth(change) }
+  if total != 0 { return false }
+
   (start, end) = (edits[0].span.start, edits[edits.size - 1].span.end)
+  proof splice_in_two(text, 0, start, text.size, edits, 0)
+  proof splice_in_two(text, start, end, text.size, edits, edits.size)
+  prove edits[0..] == edits and edits[..edits.size] == edits
   splice(text, start, end, edits) == text[start..end]
 }
 
-fn growth(change: Edit) -> Int {
+inline fn growth(change: Edit) -> Int {
   change.replacement.size - (change.span.end - change.span.start)
 }
 
 // Edits that touch the same line belong together. One that removes a line ending touches the next
 // line too, since it joins that line to its own.
-fn groups(source: Source, edits: [Edit]) -> List<Range> {
-  var found = List<Range>(), start = 0
-  for next in 1..=edits.size {
-    if next == edits.size
-        or source.line_at(edits[next - 1].span.end) < source.line_at(edits[next].span.start) {
-      found.push(Range { start, end: next })
-      start = next
+fn group_end(source: Source, edits: [Edit], first: Size) -> Size {
+  proved require fit_between(source.text, 0, source.text.size, edits) and first < edits.size
+  claim first < result <= edits.size and ends_group(source.text, edits, result)
+
+  for next in first + 1..edits.size {
+    if source.line_at(edits[next - 1].span.end) < source.line_at(edits[next].span.start) {
+      return next
     }
   }
 
-  found
+  edits.size
 }
 
-fn hunk_of(source: Source, edits: [Edit], lines_gained: Int) -> Hunk {
-  first_line = source.line_at(edits[0].span.start)
-  start = source.line_start(first_line)
-  end = source.line_start(source.line_at(edits[edits.size - 1].span.end) + 1)
+// The fixed text is never built whole, so nothing else limits its lines.
+fn line_number(number: Int) -> Size {
+  require number >= 0
+  claim result == number
 
-  var taken = List<Range>(), given = List<Range>(), bytes_gained = 0
-  for change in edits {
-    at = change.span.start - start
-    taken.push(Range { start: at, end: change.span.end - start })
-    given.push(Range { start: at + bytes_gained, end: at + bytes_gained + change.replacement.size })
-    bytes_gained += growth(change)
+  Size.of(number) else panic("a fixed text has fewer than 2^56 lines")
+}
+
+// Compares the lines from `start` to `end` with what the edits make of them.
+fn hunk_of(
+  text: Str,
+  start: Size,
+  end: Size,
+  edits: [Edit],
+  first_removed: Size,
+  first_added: Size,
+) -> Hunk {
+  proved require fit_between(text, start, end, edits)
+  claim is_hunk_of(
+    lines_of(text[start..end]),
+    lines_of(spliced(text, start, end, edits)),
+    first_removed,
+    first_added,
+    result,
+  )
+
+  fixed = splice(text, start, end, edits)
+  var taken = List<Range>(), given = List<Range>(), done: Int = start, written = 0
+  for at, change in edits {
+    invariant done == if at == 0 { start } else { edits[at - 1].span.end }
+    invariant written == spliced(text, start, done, edits[..at]).size
+    invariant are_in_order(taken) and every range in taken { range.end <= done - start }
+    invariant are_in_order(given) and every range in given { range.end <= written }
+
+    proof splice_in_two(text, start, change.span.end, end, edits, at + 1)
+    prove edits[..at + 1][..at] == edits[..at]
+    prove spliced(text, start, change.span.start, edits[..at]).size
+      == written + change.span.start - done
+    prove spliced(text, start, change.span.end, edits[..at + 1]).size
+      == written + change.span.start - done + change.replacement.size
+    taken.push(Range { start: change.span.start - start, end: change.span.end - start })
+    written += change.span.start - done
+    given.push(Range { start: written, end: written + change.replacement.size })
+    written += change.replacement.size
+    done = change.span.end
   }
 
-  without_unchanged_ends(
-    split_lines(source.text[start..end], first_line, taken),
-    split_lines(splice(source.text, start, end, edits), first_line + lines_gained, given),
+  before = split_lines(text[start..end], first_removed, taken)
+  after = split_lines(fixed, first_added, given)
+  hunk = without_unchanged_ends(before, after)
+  proof trimmed_is_hunk(
+    lines_of(text[start..end]),
+    lines_of(fixed),
+    first_removed,
+    first_added,
+    before,
+    after,
+    hunk,
   )
+  hunk
 }
 
 fn split_lines(text: Str, first_number: Size, changes: [Range]) -> List<ChangedLine> {
+  proved require are_in_order(changes)
+  claim result.size == lines_of(text).size and are_run_of(result, lines_of(text), first_number, 0)
+
   var lines = List<ChangedLine>(), start = 0
-  for index, line in text.split_inclusive('\n') {
-    end = start + line.size
-    first = changes.partition_point(change => change.end < start)
-    last = changes.partition_point(change => change.start <= end)
-    here = changes[first..last].map(change => {
-      Range { start: max(change.start, start) - start, end: min(change.end, end) - start }
+  while start < text.size {
+    invariant 0 <= start <= text.size and text.is_boundary(start)
+    invariant lines.size <= lines_of(text).size
+      and lines_of(text)[lines.size..] == lines_of(text[start..])
+    invariant are_run_of(lines, lines_of(text), first_number, 0)
+
+    end = if text[start..].find('\n') is some(at) { start + at + 1 } else { text.size }
+    prove first_line_size(text[start..]) == end - start
+    prove text[start..][end - start..] == text[end..]
+      and text[start..][..end - start] == text[start..end]
+    prove lines_of(text[start..]) == [text[start..end].bytes] + lines_of(text[end..])
+    number = line_number(first_number + lines.size)
+    lines.push(ChangedLine {
+      number,
+      text: text[start..end],
+      changes: changes_on(changes, start, end),
     })
 
-    lines.push(ChangedLine { number: first_number + index, text: line, changes: here })
     start = end
   }
 
   lines
 }
 
+// Returns the part of each change that's on a line, counted from the line's start.
+fn changes_on(changes: [Range], start: Size, end: Size) -> List<Range> {
+  proved require are_in_order(changes) and start <= end
+
+  first = changes.partition_point(change => change.end < start)
+  last = changes.partition_point(change => change.start <= end)
+  changes[first..last].map(change => {
+    Range { start: max(change.start, start) - start, end: min(change.end, end) - start }
+  })
+}
+
 // Adding or removing whole lines touches a neighbor, but leaves it as it was.
 fn without_unchanged_ends(before: [ChangedLine], after: [ChangedLine]) -> Hunk {
+  claim any kept in 0..min(before.size, after.size) + 1 { is_trimmed(before, after, kept, result) }
+
   shared = min(before.size, after.size)
   var front = 0, back = 0
   while back < shared and before[before.size - 1 - back].text == after[after.size - 1 - back].text {
+    invariant every i in before.size - back..before.size {
+      before[i].text == after[i - before.size + after.size].text
+    }
+
     back += 1
   }
 
-  while front + back < shared and before[front].text == after[front].text { front += 1 }
-  Hunk { removed: before[front..before.size - back], added: after[front..after.size - back] }
+  while front + back < shared and before[front].text == after[front].text {
+    invariant every i in 0..front { before[i].text == after[i].text }
+
+    front += 1
+  }
+
+  hunk = Hunk { removed: before[front..before.size - back], added: after[front..after.size - back] }
+  prove is_trimmed(before, after, front, hunk)
+  hunk
+}
+
+// A text's lines, each with its ending.
+pub spec fn lines_of(text: [u8]) -> List<List<u8>> {
+  decreases text.size
+
+  if text.size == 0 { return [] }
+  [text[..first_line_size(text)]] + lines_of(text[first_line_size(text)..])
+}
+
+spec fn first_line_size(text: [u8]) -> Int {
+  if text.find('\n') is some(at) { at + 1 } else { text.size }
+}
+
+// Each removed row is the old line with its number, each added row is the new line with its number,
+// and the lines that no row shows are the same in both texts.
+pub spec fn is_diff(before: [List<u8>], after: [List<u8>], hunks: [Hunk]) -> Bool {
+  removed = hunks.flat_map(hunk => hunk.removed)
+  added = hunks.flat_map(hunk => hunk.added)
+  are_rows_of(removed, before)
+    and are_rows_of(added, after)
+    and without(before, removed) == without(after, added)
+}
+
+spec fn are_rows_of(rows: [ChangedLine], lines: [List<u8>]) -> Bool {
+  every row in rows { row.number < lines.size and row.text == lines[row.number] }
+    and every j in 0..rows.size {
+      every i in 0..j { rows[i].number < rows[j].number }
+    }
+}
+
+spec fn without(lines: [List<u8>], rows: [ChangedLine]) -> List<List<u8>> {
+  decreases rows.size
+
+  last = rows.last() else return lines
+  if last.number >= lines.size { return lines }
+  without(lines[..last.number], rows[..rows.size - 1]) + lines[last.number + 1..]
+}
+
+spec fn are_in_order(ranges: [Range]) -> Bool {
+  every j in 0..ranges.size {
+    every i in 0..j { ranges[i].end <= ranges[j].start }
+  }
 }

@@ -1,10 +1,16 @@
+import ./edits { edits_fault }
 import ./source { Span }
 
 // Each edit is a start, an end and a replacement.
 fn diff(text: Str, cases: [(Int, Int, Str)]) -> Text {
   edits = cases.map(((start, end, replacement)) => Edit { span: Span { start, end }, replacement })
+  source = Source("a", text)
+
+  // As in `render`, this comes first. A thorough run damages the text, and its edits may not fit.
+  if edits_fault([source], edits) is some(fault) { fail fault }
+
   var listed = ""
-  for hunk in find_hunks(Source("a", text), edits) {
+  for hunk in find_hunks(source, edits) {
     for line in hunk.removed { listed.add("-{line.number}:{line.text}") }
     for line in hunk.added { listed.add("+{line.number}:{line.text}") }
   }

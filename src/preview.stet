@@ -1,6 +1,6 @@
 // Draws a fix as the lines that it removes, each run followed by the lines that take their place.
 
-import ./edits { Edit }
+import ./edits { Edit, fit_between }
 import ./hunks { ChangedLine, Hunk, find_hunks }
 import ./pen { Pen }
 import ./sheet { Gutter, Piece, Role, Sheet }
@@ -18,8 +18,9 @@ table Ending | remark: Str? {
   missing    | "the line has no ending"
 }
 
-// The edits have to be in order, inside the source and free of conflicts.
 pub fn add_preview(edit sheet: Sheet, source: Source, edits: [Edit], measure: Measure) {
+  proved require fit_between(source.text, 0, source.text.size, edits)
+
   hunks = find_hunks(source, edits)
   if hunks.is_empty() { return }
 

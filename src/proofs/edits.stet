@@ -102,3 +102,22 @@ proof fn is_replaced(text: [u8], edits: [Edit], group: [Edit], index: Int, end: 
     insertion_is_last(text, edits, group, index, at)
   }
 }
+
+// A text can be spliced in two parts, if no edit crosses the cut.
+pub proof fn splice_in_two(text: [u8], start: Int, cut: Int, end: Int, edits: [Edit], count: Int) {
+  require fit_between(text, start, end, edits), 0 <= count <= edits.size, start <= cut <= end
+  require count == 0 or edits[count - 1].span.end <= cut
+  require count == edits.size or cut <= edits[count].span.start
+  decreases edits.size
+  claim spliced(text, start, end, edits)
+    == spliced(text, start, cut, edits[..count]) + spliced(text, cut, end, edits[count..])
+
+  if count < edits.size {
+    others = edits[..edits.size - 1]
+    splice_in_two(text, start, cut, edits[edits.size - 1].span.start, others, count)
+    prove others[..count] == edits[..count]
+      and others[count..] == edits[count..][..edits.size - count - 1]
+  } else {
+    prove edits[..count] == edits
+  }
+}
