@@ -5,6 +5,9 @@ import ./sheet { Piece, Role, escaped }
 
 const ellipsis = "..."
 
+// Far more than could be printed, with room left in a Size for what's drawn after a line's end.
+pub const max_columns = 1 << 55
+
 // These are described with the package's Options.
 pub data Measure {
   tab_width: TabWidth,
@@ -24,28 +27,70 @@ data Edge { offset: Size, shown_at: Size, column: Size, is_omitted: Bool = false
 
 // A line that's ready to be shown. It has an edge for each symbol, and one more for its end.
 pub type Line { shown: Text, edges: List<Edge> }
+  claim are_edges_of(@shown, @edges)
 
 pub fn Line.new(text: Str, measure: Measure) -> Line {
-  var shown = "", edges = List<Edge>(), offset = 0, column = 0
-  for symbol in unicode.graphemes(text) {
-    edges.push(Edge { offset, shown_at: shown.size, column })
+  // The symbols make up the whole text, and each takes the columns that the display gives it.
+  claim result.offset(result.count()) == text.size
+  claim every i in 0..result.count() { result.is_measured(i, text, measure) }
+
+  var line = Line { shown: "", edges: [Edge { offset: 0, shown_at: 0, column: 0 }] }
+  var symbols = unicode.graphemes(text), offset = 0
+  while offset < text.size {
+    invariant offset == line.offset(line.count())
+      and offset <= text.size
+      and symbols.rest == text[offset..]
+    invariant every i in 0..line.count() { line.is_measured(i, text, measure) }
+
+    symbol = symbols.next() else never
+    prove symbol == text[offset..offset + symbol.size]
+    spec before = line
     offset += symbol.size
     if symbol == "\t" {
-      spaces = measure.tab_width - column % measure.tab_width
-      shown.add(" ".repeat(spaces))
-      column += spaces
+      spaces = measure.tab_width - line.width() % measure.tab_width
+      line.push(" ".repeat(spaces), spaces, offset)
+      prove is_shown_as(
+        symbol,
+        " ".repeat(spaces),
+        before.width(),
+        before.width() + spaces,
+        measure,
+      )
     } else if symbol.chars.any(c => c.is_unsafe_to_print()) {
       escape = escaped(symbol)
-      shown.add(escape)
-      for part in unicode.graphemes(escape) { column += measure.width(part) }
+      line.push(escape, measure.width_of_all(escape), offset)
+      prove is_shown_as(symbol, escape, before.width(), line.width(), measure)
     } else {
-      shown.add(symbol)
-      column += measure.width(symbol)
+      line.push(symbol, measure.width(symbol), offset)
+      prove is_shown_as(symbol, symbol, before.width(), line.width(), measure)
     }
+
+    prove line.is_measured(line.count() - 1, text, measure)
+    prove every i in 0..before.count() {
+      line.offset(i) == before.offset(i)
+        and line.offset(i + 1) == before.offset(i + 1)
+        and line.column(i) == before.column(i)
+        and line.column(i + 1) == before.column(i + 1)
+    }
+
+    prove every i in 0..before.count() { line.is_measured(i, text, measure) }
   }
 
-  edges.push(Edge { offset, shown_at: shown.size, column })
-  Line { shown, edges }
+  line
+}
+
+fn Measure.width_of_all(self, text: Str) -> Size {
+  var total: Size = 0
+  for symbol in unicode.graphemes(text) { total = column_after(total, @width(symbol)) }
+  total
+}
+
+// Only an absurd tab width, or a width function that returns one, can make this panic.
+fn column_after(column: Size, width: Size) -> Size {
+  claim result == column + width and result <= max_columns
+
+  if column + width > max_columns { panic("a line is at most 2^55 columns wide") }
+  column + width
 }
 
 // Returns what's shown, in which every symbol that has one of the `changes` bytes is given `role`.
@@ -67,16 +112,29 @@ pub fn Line.pieces(self, changes: [Range] = [], role: Role = :source) -> List<Pi
   pieces
 }
 
-pub fn Line.width(self) -> Size { @edges[@edges.size - 1].column }
+pub fn Line.width(self) -> Size {
+  claim result == @column(@count()) and result <= max_columns
+
+  @edges[@edges.size - 1].column
+}
 
 // Returns the columns of every symbol that has one of these bytes. Bytes past the line's end, such
 // as its ending, have none. With no bytes, it's the empty range where their symbol begins.
 pub fn Line.columns(self, bytes: Range) -> Range {
+  claim @are_columns_of(result, bytes.start, bytes.end)
+
   symbols = @symbols(bytes)
   Range { start: @edges[symbols.start].column, end: @edges[symbols.end].column }
 }
 
 fn Line.symbols(self, bytes: Range) -> Range {
+  claim result.end <= @count()
+  claim @offset(result.start) <= bytes.start
+    and (result.start == @count() or bytes.start < @offset(result.start + 1))
+  claim every i in 0..@count() {
+    (result.start <= i < result.end) == @has_byte(i, bytes.start, bytes.end)
+  }
+
   start = @edges.partition_point(edge => edge.offset <= bytes.start) - 1
   if bytes.start == bytes.end { return Range { start, end: start } }
   end = @edges[..@edges.size - 1].partition_point(edge => edge.offset < bytes.end)
@@ -101,6 +159,8 @@ pub fn Line.shorten(edit self, wanted: [Range], measure: Measure) {
   ellipsis_width = ellipsis.size * measure.width(".")
   var short = Line { shown: "", edges: [Edge { offset: 0, shown_at: 0, column: 0 }] }, done = 0
   for symbols in kept {
+    invariant 0 <= done <= count and short.offset(short.count()) == @offset(done)
+
     if @edges[symbols.start].column - @edges[done].column > ellipsis_width {
       short.edges[short.edges.size - 1].is_omitted = true
       short.push(ellipsis, ellipsis_width, @edges[symbols.start].offset)
@@ -108,6 +168,8 @@ pub fn Line.shorten(edit self, wanted: [Range], measure: Measure) {
     }
 
     while done < symbols.end {
+      invariant 0 <= done <= count and short.offset(short.count()) == @offset(done)
+
       (edge, next) = (@edges[done], @edges[done + 1])
       short.push(@shown[edge.shown_at..next.shown_at], next.column - edge.column, next.offset)
       done += 1
@@ -120,6 +182,8 @@ pub fn Line.shorten(edit self, wanted: [Range], measure: Measure) {
 // Returns the symbols that come within `reach` columns of these bytes. Even with no reach that
 // includes those on both sides, so the end of an underline is never in an ellipsis.
 fn Line.symbols_near(self, bytes: Range, reach: Size) -> Range {
+  claim result.end <= @count()
+
   columns = @columns(bytes)
   Range {
     start: @edges[1..].partition_point(edge => edge.column < columns.start - reach),
@@ -128,7 +192,89 @@ fn Line.symbols_near(self, bytes: Range, reach: Size) -> Range {
 }
 
 fn Line.push(edit self, shown: Str, width: Size, end_offset: Size) {
-  column = @width() + width
+  proved require @offset(@count()) < end_offset
+  claim @shown_of(@count() - 1) == shown
+  claim every i in 0..@count() - 1 { @shown_of(i) == (old self).shown_of(i) }
+  claim @edges.size == old @edges.size + 1 and @edges[..@edges.size - 1] == old @edges
+  claim @edges.last() is some(edge)
+    and edge.offset == end_offset
+    and edge.column == (old self).width() + width
+    and not edge.is_omitted
+
+  column = column_after(@width(), width)
   @shown.add(shown)
   @edges.push(Edge { offset: end_offset, shown_at: @shown.size, column })
+}
+
+// Symbols are numbered from 0, and the one after the last stands for the line's end.
+pub spec fn Line.count(self) -> Int { @edges.size - 1 }
+
+pub spec fn Line.offset(self, symbol: Int) -> Int { @edges.get(symbol)?.offset else 0 }
+
+pub spec fn Line.column(self, symbol: Int) -> Int { @edges.get(symbol)?.column else 0 }
+
+spec fn Line.has_byte(self, symbol: Int, start: Int, end: Int) -> Bool {
+  max(@offset(symbol), start) < min(@offset(symbol + 1), end)
+}
+
+// Whether these are all of the columns of the symbols that have a byte from `start` to `end`, and
+// no others. Even if there are none, they begin with the symbol at `start`.
+pub spec fn Line.are_columns_of(self, columns: Range, start: Int, end: Int) -> Bool {
+  columns.end <= @column(@count())
+    and every i in 0..@count() {
+      every column in @column(i)..@column(i + 1) {
+        (columns.start <= column < columns.end) == @has_byte(i, start, end)
+      }
+    }
+    and every i in 0..@count() + 1 {
+      if @offset(i) <= max(start, 0) and (i == @count() or max(start, 0) < @offset(i + 1)) {
+        columns.start == @column(i)
+      }
+    }
+}
+
+spec fn Line.shown_of(self, symbol: Int) -> [u8] {
+  if 0 <= symbol < @count() {
+    @shown.bytes[@edges[symbol].shown_at..@edges[symbol + 1].shown_at]
+  } else {
+    []
+  }
+}
+
+spec fn Line.is_measured(self, i: Int, text: Str, measure: Measure) -> Bool {
+  symbol = text.slice(@offset(i), @offset(i + 1)) else return false
+  is_shown_as(symbol, @shown_of(i), @column(i), @column(i + 1), measure)
+}
+
+// Whether a symbol that begins at column `start` should be shown like this, and end at column
+// `end`.
+spec fn is_shown_as(symbol: Str, shown: [u8], start: Int, end: Int, measure: Measure) -> Bool {
+  opaque
+
+  width = end - start
+  if symbol == "\t" {
+    0 < width <= measure.tab_width
+      and end % measure.tab_width == 0
+      and shown == repeated_byte(' ', width)
+  } else if every c in symbol.chars { not c.is_unsafe_to_print() } {
+    shown == symbol and width == measure.width(symbol)
+  } else {
+    shown == escaped(symbol) and width == measure.width_of_all(escaped(symbol))
+  }
+}
+
+spec fn are_edges_of(shown: [u8], edges: [Edge]) -> Bool {
+  edges.size > 0
+    and edges[0].offset == edges[0].shown_at == edges[0].column == 0
+    and edges[edges.size - 1].shown_at == shown.size
+    and every edge in edges {
+      shown.is_boundary(edge.shown_at) and edge.column <= max_columns
+    }
+    and every j in 0..edges.size {
+      every i in 0..j {
+        edges[i].offset < edges[j].offset
+          and edges[i].shown_at <= edges[j].shown_at
+          and edges[i].column <= edges[j].column
+      }
+    }
 }
