@@ -1,5 +1,9 @@
 // Works out how a line of text is shown, and which columns each part of it occupies.
 
+part proofs/symbols
+
+must only panic explicitly
+
 import unicode
 import ./sheet { Piece, Role, escaped }
 
@@ -42,7 +46,7 @@ pub fn Line.new(text: Str, measure: Measure) -> Line {
       and symbols.rest == text[offset..]
     invariant every i in 0..line.count() { line.is_measured(i, text, measure) }
 
-    symbol = symbols.next() else never
+    symbol = symbols.next() else panic("text that isn't empty has a symbol")
     prove symbol == text[offset..offset + symbol.size]
     spec before = line
     offset += symbol.size
@@ -95,6 +99,8 @@ fn column_after(column: Size, width: Size) -> Size {
 
 // Returns what's shown, in which every symbol that has one of the `changes` bytes is given `role`.
 pub fn Line.pieces(self, changes: [Range] = [], role: Role = :source) -> List<Piece> {
+  claim result.flat_map(piece => piece.text.bytes) == @shown
+
   var roles =
     @edges[..@edges.size - 1].map(edge => if edge.is_omitted { Role.omitted } else { :source })
   for change in changes {
@@ -103,10 +109,17 @@ pub fn Line.pieces(self, changes: [Range] = [], role: Role = :source) -> List<Pi
   }
 
   var pieces = List<Piece>(), start = 0
-  for run in roles.chunks_by(each => each) {
-    text = @shown[@edges[start].shown_at..@edges[start + run.size].shown_at]
-    pieces.push(Piece { text, role: run[0] })
-    start += run.size
+  for index, each in roles {
+    invariant start <= index and (index < roles.size or start == index)
+    invariant pieces.flat_map(piece => piece.text.bytes) == @shown.bytes[..@edges[start].shown_at]
+
+    if roles.get(index + 1) == each { continue }
+    pieces.push(Piece {
+      text: @shown[@edges[start].shown_at..@edges[index + 1].shown_at],
+      role: each,
+    })
+
+    start = index + 1
   }
 
   pieces
@@ -144,34 +157,57 @@ fn Line.symbols(self, bytes: Range) -> Range {
 // If the line is long, puts an ellipsis in place of each stretch that's far from all of the
 // `wanted` bytes. A line with none keeps its beginning. Tabs keep the widths that they had.
 pub fn Line.shorten(edit self, wanted: [Range], measure: Measure) {
+  claim @offset(@count()) == (old self).offset((old self).count())
+  claim if not (measure.shorten_over is some(limit) and (old self).width() > limit) {
+    identical(self, old self)
+  }
+
+  // Each symbol is either as it was, or an ellipsis that doesn't even touch the wanted bytes.
+  claim every i in 0..@count() {
+    @is_kept_from(i, old self) or @is_ellipsis(i, wanted, measure)
+  }
+
   limit = measure.shorten_over else return
   if @width() <= limit { return }
 
-  var kept = wanted.map(bytes => @symbols_near(bytes, measure.context_columns))
-  if kept.is_empty() {
-    kept.push(@symbols_near(Range { start: 0, end: 0 }, measure.context_columns))
-  }
-
-  kept.sort_by(symbols => symbols.start)
-
-  count = @edges.size - 1
-  kept.push(Range { start: count, end: count })
+  kept = @symbols_to_keep(wanted, measure.context_columns)
   ellipsis_width = ellipsis.size * measure.width(".")
   var short = Line { shown: "", edges: [Edge { offset: 0, shown_at: 0, column: 0 }] }, done = 0
-  for symbols in kept {
-    invariant 0 <= done <= count and short.offset(short.count()) == @offset(done)
+  for at, symbols in kept {
+    invariant 0 <= done <= @count() and short.offset(short.count()) == @offset(done)
+    invariant every earlier in kept[..at] { earlier.end <= done }
+    invariant every i in 0..short.count() {
+      short.is_kept_from(i, self) or short.is_ellipsis(i, wanted, measure)
+    }
 
     if @edges[symbols.start].column - @edges[done].column > ellipsis_width {
+      spec before = short
+      prove every other in kept { other.end <= done or symbols.start <= other.start }
+      prove every bytes in wanted {
+        bytes.end < @offset(done) or @offset(symbols.start) < bytes.start
+      }
+
       short.edges[short.edges.size - 1].is_omitted = true
       short.push(ellipsis, ellipsis_width, @edges[symbols.start].offset)
+      prove short.is_ellipsis(short.count() - 1, wanted, measure)
+      prove short.extends(before)
+      proof keeps_symbols(before, short, self, wanted, measure)
       done = symbols.start
     }
 
     while done < symbols.end {
-      invariant 0 <= done <= count and short.offset(short.count()) == @offset(done)
+      invariant 0 <= done <= @count() and short.offset(short.count()) == @offset(done)
+      invariant every earlier in kept[..at] { earlier.end <= done }
+      invariant every i in 0..short.count() {
+        short.is_kept_from(i, self) or short.is_ellipsis(i, wanted, measure)
+      }
 
       (edge, next) = (@edges[done], @edges[done + 1])
+      spec before = short
       short.push(@shown[edge.shown_at..next.shown_at], next.column - edge.column, next.offset)
+      prove short.has_same_symbol(short.count() - 1, self, done)
+      prove short.extends(before)
+      proof keeps_symbols(before, short, self, wanted, measure)
       done += 1
     }
   }
@@ -179,10 +215,34 @@ pub fn Line.shorten(edit self, wanted: [Range], measure: Measure) {
   self = short
 }
 
+// They're in order of their starts, and one of them is the line's end.
+fn Line.symbols_to_keep(self, wanted: [Range], reach: Size) -> List<Range> {
+  claim every j in 0..result.size {
+    every i in 0..j { result[i].start <= result[j].start }
+  }
+
+  claim every symbols in result { symbols.end <= @count() }
+  claim result.last() is some(last) and last.end == @count()
+  claim every bytes in wanted {
+    any symbols in result { @surrounds(symbols, bytes) }
+  }
+
+  var kept = wanted.map(bytes => @symbols_near(bytes, reach))
+  if kept.is_empty() { kept.push(@symbols_near(Range { start: 0, end: 0 }, reach)) }
+  prove every i, bytes in wanted { @surrounds(kept[i], bytes) }
+  spec unsorted = kept
+  kept.sort_by(symbols => symbols.start)
+  prove every symbols in unsorted { kept.has(symbols) }
+
+  count = @edges.size - 1
+  kept.push(Range { start: count, end: count })
+  kept
+}
+
 // Returns the symbols that come within `reach` columns of these bytes. Even with no reach that
 // includes those on both sides, so the end of an underline is never in an ellipsis.
 fn Line.symbols_near(self, bytes: Range, reach: Size) -> Range {
-  claim result.end <= @count()
+  claim result.end <= @count() and @surrounds(result, bytes)
 
   columns = @columns(bytes)
   Range {
@@ -261,6 +321,23 @@ spec fn is_shown_as(symbol: Str, shown: [u8], start: Int, end: Int, measure: Mea
   } else {
     shown == escaped(symbol) and width == measure.width_of_all(escaped(symbol))
   }
+}
+
+spec fn Line.is_kept_from(self, i: Int, whole: Line) -> Bool {
+  any j in 0..whole.count() { @has_same_symbol(i, whole, j) }
+}
+
+spec fn Line.has_same_symbol(self, i: Int, other: Line, j: Int) -> Bool {
+  @offset(i) == other.offset(j)
+    and @offset(i + 1) == other.offset(j + 1)
+    and @shown_of(i) == other.shown_of(j)
+    and @column(i + 1) - @column(i) == other.column(j + 1) - other.column(j)
+}
+
+spec fn Line.is_ellipsis(self, i: Int, wanted: [Range], measure: Measure) -> Bool {
+  @shown_of(i) == "..."
+    and @column(i + 1) - @column(i) == 3 * measure.width(".")
+    and every bytes in wanted { bytes.end < @offset(i) or @offset(i + 1) < bytes.start }
 }
 
 spec fn are_edges_of(shown: [u8], edges: [Edge]) -> Bool {
