@@ -1,16 +1,19 @@
 // Keeps ranges apart by putting them in numbered lanes. It's used both for underlines, whose lanes
 // are rows, and for the rails beside spans of several lines, whose lanes are columns.
 
+must only panic explicitly
+
 import ./symbols { Range }
 
 // Returns a lane for each range. Ranges that come in order of their starts take the fewest lanes.
 pub fn assign_lanes(ranges: [Range]) -> List<Size> {
-  claim result.size == ranges.size
+  claim result.size == ranges.size and every lane in result { lane < ranges.size }
   claim are_apart(ranges, result)
 
   var lanes = List<Size>(), lane_ends = List<Size>()
   for at, range in ranges {
     invariant lanes.size == at and are_apart(ranges, lanes)
+    invariant lane_ends.size <= at
     invariant every i, used in lanes { used < lane_ends.size and ranges[i].end <= lane_ends[used] }
 
     lane = lane_ends.find_where(end => end < range.start) else lane_ends.size
@@ -22,6 +25,9 @@ pub fn assign_lanes(ranges: [Range]) -> List<Size> {
 }
 
 pub fn lane_count(lanes: [Size]) -> Size {
+  proved require every lane in lanes { lane < lanes.size }
+  claim every lane in lanes { lane < result }
+
   if lanes.max() is some(last) { last + 1 } else { 0 }
 }
 

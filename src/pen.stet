@@ -1,26 +1,67 @@
 // Draws one row from left to right. It can't go back, so nothing that it draws is overwritten.
 
+must only panic explicitly
+
 import ./sheet { Piece, Role, padding }
 
-pub type Pen { pieces: List<Piece>, pub readonly column: Size }
+pub type Pen { pub readonly pieces: List<Piece>, pub readonly column: Size }
+  claim is_ascii_of_width(@pieces, @column)
 
 pub fn Pen.new() -> Pen { Pen { pieces: [], column: 0 } }
 
-// Fills some columns with a mark, which has to be one column wide.
+// Fills some columns with a mark, which is one ASCII character.
 pub fn Pen.draw(edit self, start: Size, end: Size, mark: Str, role: Role) {
   require @column <= start <= end
+  proved require mark.size == 1 and mark[0] < 128
+  claim @column == end and (old @pieces).is_prefix_of(@pieces)
+  claim has_mark(@pieces, start, end, mark[0], role)
 
   @pieces.push(padding(start - @column))
+  prove is_ascii_of_width(@pieces, start)
   @pieces.push(Piece { text: mark.repeat(end - start), role })
   @column = end
+  prove @pieces[..@pieces.size - 1] == old @pieces + [@pieces[@pieces.size - 2]]
+  prove is_mark(@pieces, @pieces.size - 1, start, end, mark[0], role)
 }
 
 // Ends the row with text of any width. Since nothing follows it, it never has to be measured.
 pub fn Pen.finish_with(take self, start: Size, text: Str, role: Role) -> List<Piece> {
   require @column <= start
+  claim (old @pieces).is_prefix_of(result)
 
   if text.is_empty() { return @pieces }
   @pieces + [padding(start - @column), Piece { text, role }]
 }
 
 pub fn Pen.finish(take self) -> List<Piece> { @pieces }
+
+// Whether one of the row's pieces is this mark, in exactly the columns from `start` to `end`.
+pub spec fn has_mark(row: [Piece], start: Int, end: Int, mark: u8, role: Role) -> Bool {
+  any i in 0..row.size { is_mark(row, i, start, end, mark, role) }
+}
+
+spec fn is_mark(row: [Piece], i: Int, start: Int, end: Int, mark: u8, role: Role) -> Bool {
+  0 <= i < row.size
+    and is_ascii_of_width(row[..i], start)
+    and row[i].role == role
+    and row[i].text.size == end - start
+    and every byte in row[i].text.bytes { byte == mark }
+}
+
+// The display draws ASCII one column wide, so the width of such pieces is their size.
+spec fn is_ascii_of_width(pieces: [Piece], width: Int) -> Bool {
+  pieces.sum(piece => piece.text.size) == width and every piece in pieces {
+    every byte in piece.text.bytes { byte < 128 }
+  }
+}
+
+pub proof fn mark_stays(row: [Piece], longer: [Piece], start: Int, end: Int, mark: u8, role: Role) {
+  require row.is_prefix_of(longer), has_mark(row, start, end, mark, role)
+  claim has_mark(longer, start, end, mark, role)
+
+  prove every i in 0..row.size {
+    if is_mark(row, i, start, end, mark, role) { is_mark(longer, i, start, end, mark, role) }
+  } by {
+    prove longer[..i] == row[..i]
+  }
+}

@@ -5,13 +5,16 @@
 //             |
 //             the others hang below, from right to left
 
+must only panic explicitly
+
 import ./lanes { assign_lanes, lane_count }
-import ./pen { Pen }
+import ./pen { Pen, has_mark, mark_stays }
 import ./sheet { Piece, message_lines }
-import ./symbols { Range }
+import ./symbols { Range, max_columns }
 
 // The part of a label that's on one line.
 pub data Underline { label: Size, is_primary: Bool, columns: Range, message: Str }
+  where columns.end <= max_columns
 
 // What takes no columns still needs one for its mark.
 fn Underline.extent(self) -> Range {
@@ -20,6 +23,10 @@ fn Underline.extent(self) -> Range {
 
 // The top of a backslash points at its column's left edge, which is where an empty span is.
 fn Underline.draw(self, edit pen: Pen) {
+  require pen.column <= @columns.start
+  claim pen.column == @extent().end and (old pen.pieces).is_prefix_of(pen.pieces)
+  claim @is_drawn_in(pen.pieces)
+
   mark = if @columns.start == @columns.end { `\` } else if @is_primary { "^" } else { "-" }
   extent = @extent()
   pen.draw(extent.start, extent.end, mark, :underline(@label))
@@ -27,32 +34,96 @@ fn Underline.draw(self, edit pen: Pen) {
 
 // Underlines that overlap or touch go on separate rows, each of which is followed by its labels.
 pub fn underline_rows(underlines: [Underline]) -> List<List<Piece>> {
+  claim every underline in underlines {
+    any row in result { underline.is_drawn_in(row) }
+  }
+
+  tiers = tiers_of(underlines)
+  var rows = List<List<Piece>>()
+  for at, tier in tiers {
+    invariant every done in tiers[..at] {
+      every underline in done {
+        any row in rows { underline.is_drawn_in(row) }
+      }
+    }
+
+    spec before = rows
+    if not tier.is_empty() { rows.append(tier_rows(tier)) }
+    prove every underline in tier { underline.is_drawn_in(rows[before.size]) }
+    prove every i in 0..before.size { identical(rows[i], before[i]) }
+  }
+
+  rows
+}
+
+fn tiers_of(underlines: [Underline]) -> List<List<Underline>> {
+  claim every tier in result { are_apart(tier) }
+  claim every underline in underlines {
+    any tier in result { tier.has(underline) }
+  }
+
   ordered = underlines.sorted_by(underline => (underline.columns.start, underline.columns.end))
   lanes = assign_lanes(ordered.map(underline => underline.extent()))
   var tiers = List.filled(lane_count(lanes), List<Underline>())
-  for index, underline in ordered { tiers[lanes[index]].push(underline) }
-  tiers.flat_map(tier => tier_rows(tier))
+  for index, underline in ordered {
+    invariant every tier in tiers { are_apart(tier) }
+    invariant every i in 0..index { tiers[lanes[i]].has(ordered[i]) }
+    invariant every i in index..ordered.size {
+      every placed in tiers[lanes[i]] { placed.extent().end < ordered[i].columns.start }
+    }
+
+    tiers[lanes[index]].push(underline)
+  }
+
+  prove every underline in underlines { ordered.has(underline) }
+  tiers
 }
 
 // Draws an end of a span of several lines, with a leader from its rail at the left.
 pub fn leader_rows(underline: Underline) -> List<List<Piece>> {
+  claim result.size > 0 and underline.is_drawn_in(result[0])
+
   var pen = Pen()
   pen.draw(0, underline.columns.start, "_", :connector(underline.label))
   underline.draw(edit pen)
-  message_rows(pen, underline, pen.column + 1, [])
+  spec drawn = pen.pieces
+  rows = message_rows(pen, underline, pen.column + 1, [])
+  proof underline_stays(underline, drawn, rows[0])
+  rows
 }
 
 // A label is always the last thing on its row, and only the stems of labels to its left pass it.
 fn tier_rows(tier: [Underline]) -> List<List<Piece>> {
+  proved require tier.size > 0 and are_apart(tier)
+  claim result.size > 0 and every underline in tier { underline.is_drawn_in(result[0]) }
+
   var pen = Pen()
-  for underline in tier { underline.draw(edit pen) }
+  for at, underline in tier {
+    invariant pen.column == if at == 0 { 0 } else { tier[at - 1].extent().end }
+    invariant every i in 0..at { tier[i].is_drawn_in(pen.pieces) }
+
+    spec before = pen.pieces
+    underline.draw(edit pen)
+    prove every i in 0..at { tier[i].is_drawn_in(pen.pieces) } by {
+      underline_stays(tier[i], before, pen.pieces)
+    }
+  }
 
   last = tier[tier.size - 1]
   hanging = tier[..tier.size - 1].filter(underline => not underline.message.is_empty())
+  prove are_apart(hanging)
+  spec drawn = pen.pieces
   var rows = message_rows(pen, last, last.extent().end + 1, hanging)
+  spec top = rows[0]
+  prove every underline in tier { underline.is_drawn_in(top) } by {
+    underline_stays(underline, drawn, top)
+  }
+
   if rows.size == 1 and not hanging.is_empty() { rows.push(stems(hanging).finish()) }
 
   for index, underline in reverse hanging {
+    invariant rows.size > 0 and identical(rows[0], top)
+
     passing = hanging[..index]
     rows.append(message_rows(stems(passing), underline, underline.columns.start, passing))
   }
@@ -67,6 +138,10 @@ fn message_rows(
   column: Size,
   passing: [Underline],
 ) -> List<List<Piece>> {
+  require pen.column <= column
+  proved require are_apart(passing) and every other in passing { other.columns.start < column }
+  claim result.size > 0 and (old pen.pieces).is_prefix_of(result[0])
+
   lines = message_lines(underline.message)
   var rows: List<List<Piece>> = [pen.finish_with(column, lines[0], :label(underline.label))]
   for line in lines[1..] {
@@ -77,11 +152,51 @@ fn message_rows(
 }
 
 fn stems(underlines: [Underline]) -> Pen {
+  proved require are_apart(underlines)
+  claim result.column == if underlines.last() is some(last) { last.columns.start + 1 } else { 0 }
+
   var pen = Pen()
-  for underline in underlines {
+  for at, underline in underlines {
+    invariant pen.column == if at == 0 { 0 } else { underlines[at - 1].columns.start + 1 }
+
     start = underline.columns.start
     pen.draw(start, start + 1, "|", :connector(underline.label))
   }
 
   pen
+}
+
+// Whether the row has the underline's mark in exactly its columns, or a backslash if it has none.
+pub spec fn Underline.is_drawn_in(self, row: [Piece]) -> Bool {
+  (start, end) = (@columns.start, @columns.end)
+  if start == end {
+    return has_mark(row, start, start + 1, '\\', :underline(@label))
+  }
+
+  has_mark(row, start, end, if @is_primary { '^' } else { '-' }, :underline(@label))
+}
+
+spec fn are_apart(underlines: [Underline]) -> Bool {
+  every j in 0..underlines.size {
+    every i in 0..j { underlines[i].extent().end < underlines[j].columns.start }
+  }
+}
+
+proof fn underline_stays(underline: Underline, row: [Piece], longer: [Piece]) {
+  require row.is_prefix_of(longer), underline.is_drawn_in(row)
+  claim underline.is_drawn_in(longer)
+
+  (start, end) = (underline.columns.start, underline.columns.end)
+  if start == end {
+    mark_stays(row, longer, start, start + 1, '\\', :underline(underline.label))
+  } else {
+    mark_stays(
+      row,
+      longer,
+      start,
+      end,
+      if underline.is_primary { '^' } else { '-' },
+      :underline(underline.label),
+    )
+  }
 }
