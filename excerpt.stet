@@ -2,9 +2,14 @@
 
 pub module
 
+// This covers the modules in src/ too. If code is generic or reaches the width function, a user's
+// release proves its guards again, without our claims. So a guard that needs them goes in a helper
+// such as `source_at`. test/as_user.sh checks that a user can release.
+must only panic explicitly
+
 import unicode
 import ./src/edits {
-  can_apply, edited, edits_by_source, edits_fault, group_splices, have_fault, splice,
+  can_apply, edited, edits_by_source, edits_fault, first_span, group_splices, have_fault, splice,
 }
 import ./src/listing { Marker, add_listing }
 import ./src/preview { add_preview }
@@ -118,6 +123,7 @@ fn lay_out<Severity: Owned + Shown, Style: Owned + Copy>(
   diagnostic: Diagnostic<Severity, Style>,
   options: Options,
 ) -> Page<Style> {
+  proved require every label in diagnostic.labels { label.span.is_inside(sources) }
   proved require every fix in diagnostic.fixes { can_apply(sources, fix.edits) }
 
   measure = Measure {
@@ -134,7 +140,7 @@ fn lay_out<Severity: Owned + Shown, Style: Owned + Copy>(
   drawn.add_titled(none, severity, Piece { text: diagnostic.message, role: :message }, indent)
 
   for position, markers in markers_by_source(sources, labels) {
-    add_listing(edit drawn, sources[position], markers, measure, options.context_lines)
+    add_listing(edit drawn, source_at(sources, position), markers, measure, options.context_lines)
     drawn.add(:bar)
   }
 
@@ -148,11 +154,17 @@ fn lay_out<Severity: Owned + Shown, Style: Owned + Copy>(
     drawn.add_titled(none, title, Piece { text: fix.message, role: :fix }, title.text.size)
     for changes in edits_by_source(fix.edits) {
       proof group_splices(sources, fix.edits, changes)
-      add_preview(edit drawn, sources[changes[0].span.source], changes, measure)
+      add_preview(edit drawn, source_at(sources, first_span(changes).source), changes, measure)
     }
   }
 
   Page { rows: drawn.finish().map(row => row.map(piece => styled(piece, labels))) }
+}
+
+fn source_at(sources: [Source], position: Int) -> read Source {
+  proved require 0 <= position < sources.size
+
+  sources[position]
 }
 
 // Primary labels come first, so the page opens with the source and the location of the problem.
@@ -160,11 +172,19 @@ fn markers_by_source<Style: Owned>(
   sources: [Source],
   labels: [Label<Style>],
 ) -> Map<Int, List<Marker>> {
+  proved require every label in labels { label.span.is_inside(sources) }
+  claim are_groups_in(sources, result)
+
   var groups = Map<Int, List<Marker>>()
   for is_primary in [true, false] {
+    invariant are_groups_in(sources, groups)
+
     for index, label in labels {
+      invariant are_groups_in(sources, groups)
+
       if label.is_primary != is_primary { continue }
-      marker = Marker(sources[label.span.source], label.span, index, is_primary, label.message)
+      marker =
+        Marker(source_at(sources, label.span.source), label.span, index, is_primary, label.message)
       groups.get_or_insert(label.span.source, []).push(marker)
     }
   }
@@ -172,9 +192,18 @@ fn markers_by_source<Style: Owned>(
   groups
 }
 
+spec fn are_groups_in(sources: [Source], groups: Map<Int, List<Marker>>) -> Bool {
+  every position, markers in groups {
+    0 <= position < sources.size
+      and markers.size > 0
+      and every marker in markers { marker.is_in(sources[position]) }
+  }
+}
+
 fn styled<Style: Owned + Copy>(piece: Piece, labels: [Label<Style>]) -> Segment<Style> {
   style = match piece.role {
-    :underline(label) | :connector(label) | :label(label) => labels[label].style
+    :underline(label) | :connector(label) | :label(label) =>
+      (labels.get(label) else panic("a piece is drawn for one of the labels")).style
     else => none
   }
 

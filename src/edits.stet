@@ -2,8 +2,6 @@
 
 part proofs/edits
 
-must only panic explicitly
-
 import ./source { Source, Span, SpanFault }
 
 // Replaces a span's text. An empty span inserts, and an empty replacement deletes.
@@ -137,6 +135,12 @@ fn in_order(edits: [Edit]) -> List<Edit> {
   claim every change in edits { result.has(change) }
 
   positions_in_order(edits).map(position => edits[position])
+}
+
+pub fn first_span(edits: [Edit]) -> Span {
+  proved require edits.size > 0
+
+  edits[0].span
 }
 
 // Returns what the bytes from `start` to `end` become.

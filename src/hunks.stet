@@ -2,8 +2,6 @@
 
 part proofs/hunks
 
-must only panic explicitly
-
 import ./edits { Edit, fit_between, splice, splice_in_two, spliced }
 import ./source { Source, later_is_no_higher, line_of, lines_are_in_order, starts_line }
 import ./symbols { Range }

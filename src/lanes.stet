@@ -1,8 +1,6 @@
 // Keeps ranges apart by putting them in numbered lanes. It's used both for underlines, whose lanes
 // are rows, and for the rails beside spans of several lines, whose lanes are columns.
 
-must only panic explicitly
-
 import ./symbols { Range }
 
 // Returns a lane for each range. Ranges that come in order of their starts take the fewest lanes.

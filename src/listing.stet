@@ -3,7 +3,7 @@
 import ./lanes { assign_lanes, lane_count }
 import ./rails { Rails }
 import ./sheet { Piece, Sheet }
-import ./source { Source, Span }
+import ./source { Source, Span, later_is_no_higher, line_of, lines_are_in_order }
 import ./symbols { Line, Measure, Range }
 import ./underlines { Underline, leader_rows, underline_rows }
 
@@ -15,7 +15,7 @@ pub type Marker {
   bytes: Range,
   first_line: Size,
   last_line: Size,
-}
+} where first_line <= last_line
 
 pub fn Marker.new(
   source: Source,
@@ -24,6 +24,10 @@ pub fn Marker.new(
   is_primary: Bool,
   message: Str,
 ) -> Marker {
+  proved require source.text.slice(span.start, span.end) is not none
+  claim result.is_in(source) and result.bytes.start == span.start and result.bytes.end == span.end
+
+  proof later_is_no_higher(source.text, span.start, max(span.start, span.end - 1))
   bytes = Range { start: span.start, end: span.end }
   first_line = source.line_at(span.start)
 
@@ -34,6 +38,12 @@ pub fn Marker.new(
 
 // Returns the part of the marker that's on a line. Its label goes with the last part.
 fn Marker.underline(self, source: Source, number: Size, line: Line) -> Underline {
+  proved require @is_in(source) and number <= @last_line
+  spec line_start = source.line_start(number)
+  claim line.are_columns_of(result.columns, @bytes.start - line_start, @bytes.end - line_start)
+  claim result.label == @label and result.is_primary == @is_primary
+
+  proof lines_are_in_order(source)
   offset = source.line_start(number)
   columns = line.columns(Range { start: max(@bytes.start - offset, 0), end: @bytes.end - offset })
   message = if number == @last_line { @message } else { "" }
@@ -48,13 +58,16 @@ data Marks { whole: List<Marker> = [], closing: List<Railed> = [], opening: List
 
 // Returns the places where the markers begin and end, counted from the start of their line.
 fn Marks.ends(self, line_start: Size) -> List<Range> {
+  proved require every marker in @whole { line_start <= marker.bytes.start }
+  proved require every railed in @closing { line_start <= railed.marker.bytes.end }
+  proved require every railed in @opening { line_start <= railed.marker.bytes.start }
+
   offsets = @whole.flat_map(marker => [marker.bytes.start, marker.bytes.end])
     + @closing.map(railed => railed.marker.bytes.end)
     + @opening.map(railed => railed.marker.bytes.start)
   offsets.map(offset => Range { start: offset - line_start, end: offset - line_start })
 }
 
-// The heading gives the location of the first marker.
 pub fn add_listing(
   edit sheet: Sheet,
   source: Source,
@@ -62,14 +75,18 @@ pub fn add_listing(
   measure: Measure,
   context_lines: Size,
 ) {
-  require not markers.is_empty()
+  proved require markers.size > 0 and every marker in markers { marker.is_in(source) }
 
   (marks_by_line, lanes) = place(markers)
   var rails = Rails(lanes), open = List<Marker>()
-  sheet.add_location(source.location(markers[0].bytes.start))
+  sheet.add_location(first_location(source, markers))
   for index, run in shown_lines(source, markers, context_lines) {
+    invariant every marker in open { marker.is_in(source) }
+
     if index > 0 { sheet.add(:gap, rails.margin()) }
     for number in run.start..run.end {
+      invariant every marker in open { marker.is_in(source) }
+
       marks = marks_by_line.get(number) else Marks {}
       var line = Line(source.line(number), measure)
       line.shorten(marks.ends(source.line_start(number)), measure)
@@ -89,12 +106,20 @@ pub fn add_listing(
       }
 
       for Railed { marker, lane } in marks.opening {
+        invariant every each in open { each.is_in(source) }
+
         turn = rails.open(lane, marker.label)
         add_turn(edit sheet, rails, turn, marker.underline(source, number, line))
         open.push(marker)
       }
     }
   }
+}
+
+fn first_location(source: Source, markers: [Marker]) -> Text {
+  proved require markers.size > 0 and markers[0].is_in(source)
+
+  source.location(markers[0].bytes.start)
 }
 
 fn add_turn(edit sheet: Sheet, rails: Rails, turn: [Piece], underline: Underline) {
@@ -106,8 +131,13 @@ fn add_turn(edit sheet: Sheet, rails: Rails, turn: [Piece], underline: Underline
 // Files the markers by line, and returns the number of lanes that their rails need. Outer spans
 // choose first, so that the rails of nested ones don't cross.
 fn place(markers: [Marker]) -> (Map<Size, Marks>, Size) {
+  claim every number, marks in result.0 { marks.are_from(markers, number) }
+
   var by_line = Map<Size, Marks>(), long = List<Marker>()
   for marker in markers {
+    invariant every number, marks in by_line { marks.are_from(markers, number) }
+    invariant every each in long { markers.has(each) }
+
     if marker.first_line == marker.last_line {
       by_line.get_or_insert(marker.first_line, Marks {}).whole.push(marker)
     } else {
@@ -119,6 +149,8 @@ fn place(markers: [Marker]) -> (Map<Size, Marks>, Size) {
   lanes =
     assign_lanes(long.map(marker => Range { start: marker.first_line, end: marker.last_line }))
   for index, marker in long {
+    invariant every number, marks in by_line { marks.are_from(markers, number) }
+
     railed = Railed { marker, lane: lanes[index] }
     by_line.get_or_insert(marker.first_line, Marks {}).opening.push(railed)
     by_line.get_or_insert(marker.last_line, Marks {}).closing.push(railed)
@@ -130,11 +162,20 @@ fn place(markers: [Marker]) -> (Map<Size, Marks>, Size) {
 // Returns the runs of lines that are near either end of a marker, in order. A single line between
 // two runs is shown too, since leaving it out would save no rows.
 fn shown_lines(source: Source, markers: [Marker], context_lines: Size) -> List<Range> {
+  proved require every marker in markers { marker.is_in(source) }
+  claim every run in result { run.end <= source.line_count() }
+
   // The empty line after a final line ending is only shown if a marker is on it.
   line_count = source.line_at(max(source.text.size - 1, 0)) + 1
 
   var runs = List<Range>()
-  for line in markers.flat_map(marker => [marker.first_line, marker.last_line]).sorted() {
+  ends = markers.flat_map(marker => [marker.first_line, marker.last_line]).sorted()
+  prove every line in ends { line < source.line_count() }
+  for at, line in ends {
+    invariant every run in runs {
+      run.end <= source.line_count() and at > 0 and run.start <= ends[at - 1]
+    }
+
     start = max(line - context_lines, 0)
     end = max(min(line + 1 + context_lines, line_count), line + 1)
     if edit runs.last() is some(run) and start <= run.end + 1 {
@@ -145,4 +186,26 @@ fn shown_lines(source: Source, markers: [Marker], context_lines: Size) -> List<R
   }
 
   runs
+}
+
+// Whether the marker's bytes are in the source, on the lines that it says.
+pub spec fn Marker.is_in(self, source: Source) -> Bool {
+  source.text.slice(@bytes.start, @bytes.end) is not none
+    and @last_line < source.line_count()
+    and @first_line == line_of(source.text, @bytes.start)
+    and @last_line == line_of(source.text, max(@bytes.start, @bytes.end - 1))
+    and source.line_start(@first_line) <= @bytes.start
+    and source.line_start(@last_line) <= @bytes.end
+}
+
+spec fn Marks.are_from(self, markers: [Marker], number: Int) -> Bool {
+  every marker in @whole {
+    markers.has(marker) and marker.first_line == number == marker.last_line
+  }
+    and every railed in @closing {
+      markers.has(railed.marker) and railed.marker.last_line == number
+    }
+    and every railed in @opening {
+      markers.has(railed.marker) and railed.marker.first_line == number
+    }
 }

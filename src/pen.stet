@@ -1,7 +1,5 @@
 // Draws one row from left to right. It can't go back, so nothing that it draws is overwritten.
 
-must only panic explicitly
-
 import ./sheet { Piece, Role, padding }
 
 pub type Pen { pub readonly pieces: List<Piece>, pub readonly column: Size }

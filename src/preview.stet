@@ -1,6 +1,6 @@
 // Draws a fix as the lines that it removes, each run followed by the lines that take their place.
 
-import ./edits { Edit, fit_between }
+import ./edits { Edit, first_span, fit_between }
 import ./hunks { ChangedLine, Hunk, find_hunks }
 import ./pen { Pen }
 import ./sheet { Gutter, Piece, Role, Sheet }
@@ -24,7 +24,7 @@ pub fn add_preview(edit sheet: Sheet, source: Source, edits: [Edit], measure: Me
   hunks = find_hunks(source, edits)
   if hunks.is_empty() { return }
 
-  sheet.add_location(source.location(edits[0].span.start))
+  sheet.add_location(source.location(first_span(edits).start))
   for index, hunk in hunks {
     if index > 0 { sheet.add(:bar) }
 
@@ -50,6 +50,8 @@ fn add_line(
 
   var pen = Pen(), marked = 0
   for change in changed.changes {
+    invariant 0 <= marked <= pen.column
+
     // Two edits may be in one symbol, which is only marked once.
     columns = line.columns(change)
     start = max(columns.start, pen.column)

@@ -19,8 +19,7 @@ pub fn Rails.margin(self) -> List<Piece> {
 
 // Starts a rail, and returns the margin of the row where it turns toward its underline.
 pub fn Rails.open(edit self, at: Size, label: Size) -> List<Piece> {
-  require at < @lanes.size, @lanes[at] is none
-
+  if at >= @lanes.size or @lanes[at] is not none { panic("a rail opens in a free lane") }
   turning = @turn(at, label)
   @lanes[at] = label
   turning
@@ -28,8 +27,7 @@ pub fn Rails.open(edit self, at: Size, label: Size) -> List<Piece> {
 
 // Ends a rail, and returns the margin of the row where it turns toward its underline.
 pub fn Rails.close(edit self, at: Size, label: Size) -> List<Piece> {
-  require at < @lanes.size, @lanes[at] == label
-
+  if at >= @lanes.size or @lanes[at] != label { panic("a rail closes in the lane where it opened") }
   turning = @turn(at, label)
   @lanes[at] = none
   turning

@@ -2,8 +2,6 @@
 
 part proofs/source
 
-must only panic explicitly
-
 // A text and the name that it's shown under. Its lines are found once, so keep it for all of the
 // diagnostics about that text.
 pub type Source { pub readonly name: Text, pub readonly text: Text, line_starts: List<Size> }
@@ -77,15 +75,15 @@ internal fn Source.line_start(self, line: Size) -> Size {
 
 // Returns a line without its ending.
 internal fn Source.line(self, line: Size) -> Str {
-  require line < @line_count()
+  proved require line < @line_count()
 
   proof lines_are_in_order(self)
   without_ending(@text[@line_start(line)..@line_start(line + 1)])
 }
 
 // Returns "name:line:column" as editors expect it: both count from 1, and the column in characters.
-internal fn Source.location(self, offset: Size) -> Text {
-  require @text.is_boundary(offset)
+internal fn Source.location(self, offset: Int) -> Text {
+  proved require @text.is_boundary(offset)
 
   line = @line_at(offset)
   "{@name}:{line + 1}:{@text[@line_start(line)..offset].char_count() + 1}"

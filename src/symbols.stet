@@ -2,8 +2,6 @@
 
 part proofs/symbols
 
-must only panic explicitly
-
 import unicode
 import ./sheet { Piece, Role, escaped }
 

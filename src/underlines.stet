@@ -5,8 +5,6 @@
 //             |
 //             the others hang below, from right to left
 
-must only panic explicitly
-
 import ./lanes { assign_lanes, lane_count }
 import ./pen { Pen, has_mark, mark_stays }
 import ./sheet { Piece, message_lines }
