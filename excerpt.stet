@@ -13,7 +13,7 @@ import ./src/edits {
 }
 import ./src/listing { Marker, add_listing }
 import ./src/preview { add_preview }
-import ./src/sheet { Piece, Sheet, escaped }
+import ./src/sheet { Piece, Sheet, escaped, is_safe }
 import ./src/source
 import ./src/symbols { Line, Measure }
 
@@ -107,6 +107,9 @@ pub fn render<Severity: Owned + Shown, Style: Owned + Copy>(
       and diagnostic.fixes.find_where(fix => not can_apply(sources, fix.edits)) == index
   }
 
+  // Nothing on the page can move the cursor, reorder a row or send a command to the terminal.
+  claim if succeeds { result.is_safe_to_print() }
+
   for index, label in diagnostic.labels {
     if label.span.fault(sources) is some(fault) { fail :bad_label(index, fault) }
   }
@@ -125,6 +128,7 @@ fn lay_out<Severity: Owned + Shown, Style: Owned + Copy>(
 ) -> Page<Style> {
   proved require every label in diagnostic.labels { label.span.is_inside(sources) }
   proved require every fix in diagnostic.fixes { can_apply(sources, fix.edits) }
+  claim result.is_safe_to_print()
 
   measure = Measure {
     tab_width: options.tab_width,
@@ -135,9 +139,9 @@ fn lay_out<Severity: Owned + Shown, Style: Owned + Copy>(
 
   labels = diagnostic.labels
   var drawn = Sheet()
-  severity = Piece { text: escaped("{diagnostic.severity}:"), role: :severity }
+  severity = Piece(escaped("{diagnostic.severity}:"), :severity)
   indent = Line(severity.text, measure).width()
-  drawn.add_titled(none, severity, Piece { text: diagnostic.message, role: :message }, indent)
+  drawn.add_titled(none, severity, diagnostic.message, :message, indent)
 
   for position, markers in markers_by_source(sources, labels) {
     add_listing(edit drawn, source_at(sources, position), markers, measure, options.context_lines)
@@ -145,13 +149,13 @@ fn lay_out<Severity: Owned + Shown, Style: Owned + Copy>(
   }
 
   for text in diagnostic.notes {
-    title = Piece { text: "note:", role: :title }
-    drawn.add_titled(:note, title, Piece { text, role: :note }, title.text.size)
+    title = Piece("note:", :title)
+    drawn.add_titled(:note, title, text, :note, title.text.size)
   }
 
   for fix in diagnostic.fixes {
-    title = Piece { text: "help:", role: :title }
-    drawn.add_titled(none, title, Piece { text: fix.message, role: :fix }, title.text.size)
+    title = Piece("help:", :title)
+    drawn.add_titled(none, title, fix.message, :fix, title.text.size)
     for changes in edits_by_source(fix.edits) {
       proof group_splices(sources, fix.edits, changes)
       add_preview(edit drawn, source_at(sources, first_span(changes).source), changes, measure)
@@ -224,6 +228,12 @@ pub fn Page.paint(self, decorate: fn(Segment<Style>) -> Text) -> Text {
 
 pub Page<Style: Owned> is Shown {
   fn text(self) -> Text { @paint(segment => segment.text) }
+}
+
+spec fn Page.is_safe_to_print(self) -> Bool {
+  every row in @rows {
+    every segment in row { is_safe(segment.text) }
+  }
 }
 
 // The whole text of a source after a fix. `source` is its position.

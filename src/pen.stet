@@ -1,6 +1,6 @@
 // Draws one row from left to right. It can't go back, so nothing that it draws is overwritten.
 
-import ./sheet { Piece, Role, padding }
+import ./sheet { Piece, Role, is_printable, is_safe, padding, printable_is_safe }
 
 pub type Pen { pub readonly pieces: List<Piece>, pub readonly column: Size }
   claim is_ascii_of_width(@pieces, @column)
@@ -10,13 +10,15 @@ pub fn Pen.new() -> Pen { Pen { pieces: [], column: 0 } }
 // Fills some columns with a mark, which is one ASCII character.
 pub fn Pen.draw(edit self, start: Size, end: Size, mark: Str, role: Role) {
   require @column <= start <= end
-  proved require mark.size == 1 and mark[0] < 128
+  proved require mark.size == 1 and is_printable(mark)
   claim @column == end and (old @pieces).is_prefix_of(@pieces)
   claim has_mark(@pieces, start, end, mark[0], role)
 
   @pieces.push(padding(start - @column))
   prove is_ascii_of_width(@pieces, start)
-  @pieces.push(Piece { text: mark.repeat(end - start), role })
+  marks = mark.repeat(end - start)
+  proof printable_is_safe(marks)
+  @pieces.push(Piece(marks, role))
   @column = end
   prove @pieces[..@pieces.size - 1] == old @pieces + [@pieces[@pieces.size - 2]]
   prove is_mark(@pieces, @pieces.size - 1, start, end, mark[0], role)
@@ -25,10 +27,11 @@ pub fn Pen.draw(edit self, start: Size, end: Size, mark: Str, role: Role) {
 // Ends the row with text of any width. Since nothing follows it, it never has to be measured.
 pub fn Pen.finish_with(take self, start: Size, text: Str, role: Role) -> List<Piece> {
   require @column <= start
+  proved require is_safe(text)
   claim (old @pieces).is_prefix_of(result)
 
   if text.is_empty() { return @pieces }
-  @pieces + [padding(start - @column), Piece { text, role }]
+  @pieces + [padding(start - @column), Piece(text, role)]
 }
 
 pub fn Pen.finish(take self) -> List<Piece> { @pieces }

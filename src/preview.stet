@@ -64,7 +64,7 @@ fn add_line(
   // Where the whole line changes, the sign in its gutter says enough.
   if 0 < marked < line.width() { sheet.add(:bar, pen.finish()) }
   if show_ending and ending(changed.text).remark is some(text) {
-    sheet.add(:remark, [Piece { text, role: :note }])
+    sheet.add(:remark, [Piece(text, :note)])
   }
 }
 

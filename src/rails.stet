@@ -36,7 +36,7 @@ pub fn Rails.close(edit self, at: Size, label: Size) -> List<Piece> {
 // The turn passes behind the rails to its right, so none of them is broken.
 fn Rails.turn(self, at: Size, label: Size) -> List<Piece> {
   var pieces = List<Piece>()
-  leader = Piece { text: "_", role: :connector(label) }
+  leader = Piece("_", :connector(label))
   for index, passing in @lanes {
     pieces.push(rail_or(passing, if index > at { leader } else { padding(1) }))
     pieces.push(if index >= at { leader } else { padding(1) })
@@ -46,5 +46,5 @@ fn Rails.turn(self, at: Size, label: Size) -> List<Piece> {
 }
 
 fn rail_or(passing: Size?, take otherwise: Piece) -> Piece {
-  if passing is some(label) { Piece { text: "|", role: :connector(label) } } else { otherwise }
+  if passing is some(label) { Piece("|", :connector(label)) } else { otherwise }
 }

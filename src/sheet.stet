@@ -1,5 +1,7 @@
 // The rows of a diagnostic, as they're collected before the width of its line numbers is known.
 
+part proofs/sheet
+
 // What a piece of the output is for. A number is the position of a label in its diagnostic.
 pub type Role =
   | padding
@@ -18,7 +20,15 @@ pub type Role =
   | removed
   | added
 
-pub data Piece { text: Text, role: Role }
+// Everything on a page is a piece, so nothing on it can control the terminal.
+pub type Piece { pub readonly text: Text, pub readonly role: Role }
+  claim is_safe(@text)
+
+pub fn Piece.new(take text: Text, role: Role) -> Piece {
+  proved require is_safe(text)
+
+  Piece { text, role }
+}
 
 // What's drawn between a row's line number and its contents.
 pub table Gutter | sign: Str | role: Role {
@@ -47,15 +57,22 @@ pub fn Sheet.add(edit self, gutter: Gutter?, take pieces: List<Piece> = [], line
 }
 
 pub fn Sheet.add_location(edit self, location: Str) {
-  @add(:location, [Piece { text: escaped(location), role: :location }])
+  @add(:location, [Piece(escaped(location), :location)])
   @add(:bar)
 }
 
 // Adds "title: message", with any later lines of the message below its first.
-pub fn Sheet.add_titled(edit self, gutter: Gutter?, title: Piece, message: Piece, indent: Size) {
-  for index, text in message_lines(message.text) {
+pub fn Sheet.add_titled(
+  edit self,
+  gutter: Gutter?,
+  title: Piece,
+  message: Str,
+  role: Role,
+  indent: Size,
+) {
+  for index, text in message_lines(message) {
     lead = if index == 0 { title } else { padding(indent) }
-    pieces: List<Piece> = [lead, padding(1), Piece { text, role: message.role }]
+    pieces: List<Piece> = [lead, padding(1), Piece(text, role)]
     @add(if index == 0 { gutter } else { gutter.map(_ => Gutter.continued) }, pieces)
   }
 }
@@ -68,7 +85,8 @@ pub fn Sheet.finish(take self) -> List<List<Piece>> {
     var pieces = List<Piece>()
     if row.gutter is some(gutter) and (gutter is not :continued or not row.pieces.is_empty()) {
       text = number(row.line).pad_start(digits) + gutter.sign
-      pieces.push(Piece { text, role: gutter.role })
+      proof printable_is_safe(text)
+      pieces.push(Piece(text, gutter.role))
       if not row.pieces.is_empty() { pieces.push(padding(1)) }
     }
 
@@ -80,15 +98,21 @@ pub fn Sheet.finish(take self) -> List<List<Piece>> {
 }
 
 fn number(line: Size?) -> Text {
+  claim is_printable(result)
+
   if line is some(index) { "{index + 1}" } else { "" }
 }
 
-pub fn padding(columns: Size) -> Piece { Piece { text: " ".repeat(columns), role: :padding } }
+pub fn padding(columns: Size) -> Piece {
+  spaces = " ".repeat(columns)
+  proof printable_is_safe(spaces)
+  Piece(spaces, :padding)
+}
 
 // Splits a message into rows that are safe to print. `lines` wouldn't do, since it finds no line in
 // a message that's only a byte order mark.
 pub fn message_lines(message: Str) -> List<Text> {
-  claim result.size > 0
+  claim result.size > 0 and every line in result { is_safe(line) }
 
   plain = message.replace("\r\n", "\n").replace("\t", " ")
   plain.trim_suffix("\n").split('\n').map(line => escaped(line))
@@ -97,13 +121,13 @@ pub fn message_lines(message: Str) -> List<Text> {
 // Spells out, as in "<U+001B>", each character that could move the cursor, reorder the row or send
 // a command to a terminal.
 pub fn escaped(text: Str) -> Text {
-  claim every c in result.chars { not c.is_unsafe_to_print() }
-  claim if every c in text.chars { not c.is_unsafe_to_print() } { result == text }
+  claim is_safe(result)
+  claim if is_safe(text) { result == text }
 
   var safe = ""
   for c in text.chars {
-    invariant every done in safe.chars { not done.is_unsafe_to_print() }
-    invariant if every each in text.chars { not each.is_unsafe_to_print() } { safe + _rest == text }
+    invariant is_safe(safe)
+    invariant if is_safe(text) { safe + _rest == text }
 
     if c.is_unsafe_to_print() {
       safe.add("<U+{Int(c).hex(4).upper_ascii()}>")
@@ -113,4 +137,14 @@ pub fn escaped(text: Str) -> Text {
   }
 
   safe
+}
+
+// Every real text is short enough, but a proof's text needn't be.
+pub spec fn is_safe(text: Str) -> Bool {
+  text.size <= Size.max_items() and every c in text.chars { not c.is_unsafe_to_print() }
+}
+
+// Whether it's all ASCII letters, digits, punctuation and spaces.
+pub spec fn is_printable(text: [u8]) -> Bool {
+  every byte in text { ' ' <= byte <= '~' }
 }

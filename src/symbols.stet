@@ -3,7 +3,7 @@
 part proofs/symbols
 
 import unicode
-import ./sheet { Piece, Role, escaped }
+import ./sheet { Piece, Role, escaped, is_safe, part_is_safe, printable_is_safe }
 
 const ellipsis = "..."
 
@@ -29,7 +29,7 @@ data Edge { offset: Size, shown_at: Size, column: Size, is_omitted: Bool = false
 
 // A line that's ready to be shown. It has an edge for each symbol, and one more for its end.
 pub type Line { shown: Text, edges: List<Edge> }
-  claim are_edges_of(@shown, @edges)
+  claim is_safe(@shown) and are_edges_of(@shown, @edges)
 
 pub fn Line.new(text: Str, measure: Measure) -> Line {
   // The symbols make up the whole text, and each takes the columns that the display gives it.
@@ -49,15 +49,11 @@ pub fn Line.new(text: Str, measure: Measure) -> Line {
     spec before = line
     offset += symbol.size
     if symbol == "\t" {
-      spaces = measure.tab_width - line.width() % measure.tab_width
-      line.push(" ".repeat(spaces), spaces, offset)
-      prove is_shown_as(
-        symbol,
-        " ".repeat(spaces),
-        before.width(),
-        before.width() + spaces,
-        measure,
-      )
+      width = measure.tab_width - line.width() % measure.tab_width
+      spaces = " ".repeat(width)
+      proof printable_is_safe(spaces)
+      line.push(spaces, width, offset)
+      prove is_shown_as(symbol, spaces, before.width(), before.width() + width, measure)
     } else if symbol.chars.any(c => c.is_unsafe_to_print()) {
       escape = escaped(symbol)
       line.push(escape, measure.width_of_all(escape), offset)
@@ -112,11 +108,9 @@ pub fn Line.pieces(self, changes: [Range] = [], role: Role = :source) -> List<Pi
     invariant pieces.flat_map(piece => piece.text.bytes) == @shown.bytes[..@edges[start].shown_at]
 
     if roles.get(index + 1) == each { continue }
-    pieces.push(Piece {
-      text: @shown[@edges[start].shown_at..@edges[index + 1].shown_at],
-      role: each,
-    })
-
+    (from, to) = (@edges[start].shown_at, @edges[index + 1].shown_at)
+    proof part_is_safe(@shown, from, to)
+    pieces.push(Piece(@shown[from..to], each))
     start = index + 1
   }
 
@@ -160,23 +154,25 @@ pub fn Line.shorten(edit self, wanted: [Range], measure: Measure) {
     identical(self, old self)
   }
 
-  // Each symbol is either as it was, or an ellipsis that doesn't even touch the wanted bytes.
-  claim every i in 0..@count() {
-    @is_kept_from(i, old self) or @is_ellipsis(i, wanted, measure)
-  }
+  claim @is_short_form_of(old self, wanted, 3 * measure.width("."))
 
   limit = measure.shorten_over else return
   if @width() <= limit { return }
 
-  kept = @symbols_to_keep(wanted, measure.context_columns)
-  ellipsis_width = ellipsis.size * measure.width(".")
+  self = @shortened(wanted, measure.context_columns, ellipsis.size * measure.width("."))
+}
+
+fn Line.shortened(self, wanted: [Range], reach: Size, ellipsis_width: Int) -> Line {
+  proved require ellipsis_width >= 0
+  claim result.offset(result.count()) == @offset(@count())
+  claim result.is_short_form_of(self, wanted, ellipsis_width)
+
+  kept = @symbols_to_keep(wanted, reach)
   var short = Line { shown: "", edges: [Edge { offset: 0, shown_at: 0, column: 0 }] }, done = 0
   for at, symbols in kept {
     invariant 0 <= done <= @count() and short.offset(short.count()) == @offset(done)
     invariant every earlier in kept[..at] { earlier.end <= done }
-    invariant every i in 0..short.count() {
-      short.is_kept_from(i, self) or short.is_ellipsis(i, wanted, measure)
-    }
+    invariant short.is_short_form_of(self, wanted, ellipsis_width)
 
     if @edges[symbols.start].column - @edges[done].column > ellipsis_width {
       spec before = short
@@ -187,30 +183,29 @@ pub fn Line.shorten(edit self, wanted: [Range], measure: Measure) {
 
       short.edges[short.edges.size - 1].is_omitted = true
       short.push(ellipsis, ellipsis_width, @edges[symbols.start].offset)
-      prove short.is_ellipsis(short.count() - 1, wanted, measure)
+      prove short.is_ellipsis(short.count() - 1, wanted, ellipsis_width)
       prove short.extends(before)
-      proof keeps_symbols(before, short, self, wanted, measure)
+      proof keeps_symbols(before, short, self, wanted, ellipsis_width)
       done = symbols.start
     }
 
     while done < symbols.end {
       invariant 0 <= done <= @count() and short.offset(short.count()) == @offset(done)
       invariant every earlier in kept[..at] { earlier.end <= done }
-      invariant every i in 0..short.count() {
-        short.is_kept_from(i, self) or short.is_ellipsis(i, wanted, measure)
-      }
+      invariant short.is_short_form_of(self, wanted, ellipsis_width)
 
       (edge, next) = (@edges[done], @edges[done + 1])
       spec before = short
+      proof part_is_safe(@shown, edge.shown_at, next.shown_at)
       short.push(@shown[edge.shown_at..next.shown_at], next.column - edge.column, next.offset)
       prove short.has_same_symbol(short.count() - 1, self, done)
       prove short.extends(before)
-      proof keeps_symbols(before, short, self, wanted, measure)
+      proof keeps_symbols(before, short, self, wanted, ellipsis_width)
       done += 1
     }
   }
 
-  self = short
+  short
 }
 
 // They're in order of their starts, and one of them is the line's end.
@@ -250,7 +245,7 @@ fn Line.symbols_near(self, bytes: Range, reach: Size) -> Range {
 }
 
 fn Line.push(edit self, shown: Str, width: Size, end_offset: Size) {
-  proved require @offset(@count()) < end_offset
+  proved require is_safe(shown) and @offset(@count()) < end_offset
   claim @shown_of(@count() - 1) == shown
   claim every i in 0..@count() - 1 { @shown_of(i) == (old self).shown_of(i) }
   claim @edges.size == old @edges.size + 1 and @edges[..@edges.size - 1] == old @edges
@@ -314,10 +309,17 @@ spec fn is_shown_as(symbol: Str, shown: [u8], start: Int, end: Int, measure: Mea
     0 < width <= measure.tab_width
       and end % measure.tab_width == 0
       and shown == repeated_byte(' ', width)
-  } else if every c in symbol.chars { not c.is_unsafe_to_print() } {
+  } else if is_safe(symbol) {
     shown == symbol and width == measure.width(symbol)
   } else {
     shown == escaped(symbol) and width == measure.width_of_all(escaped(symbol))
+  }
+}
+
+// Each symbol is either as it was, or an ellipsis that doesn't even touch the wanted bytes.
+spec fn Line.is_short_form_of(self, whole: Line, wanted: [Range], ellipsis_width: Int) -> Bool {
+  every i in 0..@count() {
+    @is_kept_from(i, whole) or @is_ellipsis(i, wanted, ellipsis_width)
   }
 }
 
@@ -332,9 +334,9 @@ spec fn Line.has_same_symbol(self, i: Int, other: Line, j: Int) -> Bool {
     and @column(i + 1) - @column(i) == other.column(j + 1) - other.column(j)
 }
 
-spec fn Line.is_ellipsis(self, i: Int, wanted: [Range], measure: Measure) -> Bool {
+spec fn Line.is_ellipsis(self, i: Int, wanted: [Range], width: Int) -> Bool {
   @shown_of(i) == "..."
-    and @column(i + 1) - @column(i) == 3 * measure.width(".")
+    and @column(i + 1) - @column(i) == width
     and every bytes in wanted { bytes.end < @offset(i) or @offset(i + 1) < bytes.start }
 }
 

@@ -12,13 +12,9 @@ spec fn Line.extends(self, shorter: Line) -> Bool {
   shorter.count() <= @count() and every i in 0..shorter.count() { @has_same_symbol(i, shorter, i) }
 }
 
-proof fn keeps_symbols(before: Line, after: Line, whole: Line, wanted: [Range], measure: Measure) {
-  require after.extends(before)
-  require every i in 0..before.count() {
-    before.is_kept_from(i, whole) or before.is_ellipsis(i, wanted, measure)
-  }
-
+proof fn keeps_symbols(before: Line, after: Line, whole: Line, wanted: [Range], width: Int) {
+  require after.extends(before), before.is_short_form_of(whole, wanted, width)
   claim every i in 0..before.count() {
-    after.is_kept_from(i, whole) or after.is_ellipsis(i, wanted, measure)
+    after.is_kept_from(i, whole) or after.is_ellipsis(i, wanted, width)
   }
 }
