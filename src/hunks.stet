@@ -2,7 +2,9 @@
 
 part proofs/hunks
 
-import ./edits { Edit, fit_between, splice, splice_in_two, spliced }
+import ./edits {
+  Edit, can_apply, edited, group_splices, is_group_of, fit_between, splice, splice_in_two, spliced,
+}
 import ./source { Source, later_is_no_higher, line_of, lines_are_in_order, starts_line }
 import ./symbols { Range }
 
@@ -211,6 +213,19 @@ fn without_unchanged_ends(before: [ChangedLine], after: [ChangedLine]) -> Hunk {
   hunk = Hunk { removed: before[front..before.size - back], added: after[front..after.size - back] }
   prove is_trimmed(before, after, front, hunk)
   hunk
+}
+
+// The hunks for a source's edits lead to the lines of `edited`, which is what `Fix.apply` returns.
+pub proof fn hunks_match_the_fix(sources: [Source], edits: [Edit], group: [Edit]) {
+  require can_apply(sources, edits), is_group_of(edits, group)
+
+  spec position = group[0].span.source
+  spec text = sources[position].text
+  claim if find_hunks(sources[position], group) returns hunks {
+    is_diff(lines_of(text), lines_of(edited(text, position, edits)), hunks)
+  }
+
+  group_splices(sources, edits, group)
 }
 
 // A text's lines, each with its ending.
