@@ -181,8 +181,6 @@ fn markers_by_source<Style: Owned>(
 
   var groups = Map<Int, List<Marker>>()
   for is_primary in [true, false] {
-    invariant are_groups_in(sources, groups)
-
     for index, label in labels {
       invariant are_groups_in(sources, groups)
 

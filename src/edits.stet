@@ -99,12 +99,7 @@ pub fn edits_by_source(edits: [Edit]) -> List<List<Edit>> {
       ordered[i].span.source == ordered[start].span.source
     }
 
-    invariant if start < ordered.size {
-      every i in 0..start { ordered[i].span.source < ordered[start].span.source }
-    }
-
     invariant if end > ordered.size { start == ordered.size }
-    invariant every group in groups { is_group_of(edits, group) }
     invariant if start < ordered.size {
       every group in groups { group[0].span.source < ordered[start].span.source }
     }
@@ -113,12 +108,7 @@ pub fn edits_by_source(edits: [Edit]) -> List<List<Edit>> {
       any group in groups { group[0].span.source == ordered[i].span.source }
     }
 
-    invariant every j in 0..groups.size {
-      every i in 0..j { groups[i][0].span.source < groups[j][0].span.source }
-    }
-
     if end == ordered.size or ordered[end].span.source != ordered[start].span.source {
-      proof run_is_group(edits, ordered, start, end)
       groups.push(ordered[start..end])
       start = end
     }
@@ -149,10 +139,7 @@ pub fn splice(text: Str, start: Size, end: Size, edits: [Edit]) -> Text {
   claim result == spliced(text, start, end, edits)
 
   var output = "", done: Int = start
-  for at, change in edits {
-    invariant done == if at == 0 { start } else { edits[at - 1].span.end }
-    invariant output == spliced(text, start, done, edits[..at])
-
+  for change in edits {
     output.add(text[done..change.span.start])
     output.add(change.replacement)
     done = change.span.end

@@ -27,7 +27,6 @@ pub fn find_hunks(source: Source, edits: [Edit]) -> List<Hunk> {
   spec var done = 0
   while first < edits.size {
     invariant is_shown_up_to(text, edits, first, done, hunks, lines_gained)
-    invariant lines_gained <= 1 << 57
 
     next = group_end(source, edits, first)
     group = edits[first..next]
@@ -47,7 +46,6 @@ pub fn find_hunks(source: Source, edits: [Edit]) -> List<Hunk> {
   }
 
   proof skip_to(text, edits, first, done, text.size, hunks, lines_gained)
-  prove text[..text.size] == text and edits[..first] == edits
   hunks
 }
 
@@ -64,8 +62,6 @@ fn cancel_out(text: Str, edits: [Edit]) -> Bool {
 
   (start, end) = (edits[0].span.start, edits[edits.size - 1].span.end)
   proof splice_in_two(text, 0, start, text.size, edits, 0)
-  proof splice_in_two(text, start, end, text.size, edits, edits.size)
-  prove edits[0..] == edits and edits[..edits.size] == edits
   splice(text, start, end, edits) == text[start..end]
 }
 
@@ -122,12 +118,14 @@ fn hunk_of(
     invariant are_in_order(taken) and every range in taken { range.end <= done - start }
     invariant are_in_order(given) and every range in given { range.end <= written }
 
+    // What's written so far is the start of `fixed`, so its size is in range.
     proof splice_in_two(text, start, change.span.end, end, edits, at + 1)
     prove edits[..at + 1][..at] == edits[..at]
     prove spliced(text, start, change.span.start, edits[..at]).size
       == written + change.span.start - done
     prove spliced(text, start, change.span.end, edits[..at + 1]).size
       == written + change.span.start - done + change.replacement.size
+
     taken.push(Range { start: change.span.start - start, end: change.span.end - start })
     written += change.span.start - done
     given.push(Range { start: written, end: written + change.replacement.size })
@@ -156,16 +154,10 @@ fn split_lines(text: Str, first_number: Size, changes: [Range]) -> List<ChangedL
 
   var lines = List<ChangedLine>(), start = 0
   while start < text.size {
-    invariant 0 <= start <= text.size and text.is_boundary(start)
     invariant lines.size <= lines_of(text).size
       and lines_of(text)[lines.size..] == lines_of(text[start..])
-    invariant are_run_of(lines, lines_of(text), first_number, 0)
 
     end = if text[start..].find('\n') is some(at) { start + at + 1 } else { text.size }
-    prove first_line_size(text[start..]) == end - start
-    prove text[start..][end - start..] == text[end..]
-      and text[start..][..end - start] == text[start..end]
-    prove lines_of(text[start..]) == [text[start..end].bytes] + lines_of(text[end..])
     number = line_number(first_number + lines.size)
     lines.push(ChangedLine {
       number,
@@ -204,15 +196,8 @@ fn without_unchanged_ends(before: [ChangedLine], after: [ChangedLine]) -> Hunk {
     back += 1
   }
 
-  while front + back < shared and before[front].text == after[front].text {
-    invariant every i in 0..front { before[i].text == after[i].text }
-
-    front += 1
-  }
-
-  hunk = Hunk { removed: before[front..before.size - back], added: after[front..after.size - back] }
-  prove is_trimmed(before, after, front, hunk)
-  hunk
+  while front + back < shared and before[front].text == after[front].text { front += 1 }
+  Hunk { removed: before[front..before.size - back], added: after[front..after.size - back] }
 }
 
 // The hunks for a source's edits lead to the lines of `edited`, which is what `Fix.apply` returns.

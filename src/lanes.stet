@@ -11,7 +11,6 @@ pub fn assign_lanes(ranges: [Range]) -> List<Size> {
   var lanes = List<Size>(), lane_ends = List<Size>()
   for at, range in ranges {
     invariant lanes.size == at and are_apart(ranges, lanes)
-    invariant lane_ends.size <= at
     invariant every i, used in lanes { used < lane_ends.size and ranges[i].end <= lane_ends[used] }
 
     lane = lane_ends.find_where(end => end < range.start) else lane_ends.size

@@ -27,7 +27,6 @@ pub fn Marker.new(
   proved require source.text.slice(span.start, span.end) is not none
   claim result.is_in(source) and result.bytes.start == span.start and result.bytes.end == span.end
 
-  proof later_is_no_higher(source.text, span.start, max(span.start, span.end - 1))
   bytes = Range { start: span.start, end: span.end }
   first_line = source.line_at(span.start)
 
@@ -43,7 +42,6 @@ fn Marker.underline(self, source: Source, number: Size, line: Line) -> Underline
   claim line.are_columns_of(result.columns, @bytes.start - line_start, @bytes.end - line_start)
   claim result.label == @label and result.is_primary == @is_primary
 
-  proof lines_are_in_order(source)
   offset = source.line_start(number)
   columns = line.columns(Range { start: max(@bytes.start - offset, 0), end: @bytes.end - offset })
   message = if number == @last_line { @message } else { "" }
@@ -170,7 +168,6 @@ fn shown_lines(source: Source, markers: [Marker], context_lines: Size) -> List<R
 
   var runs = List<Range>()
   ends = markers.flat_map(marker => [marker.first_line, marker.last_line]).sorted()
-  prove every line in ends { line < source.line_count() }
   for at, line in ends {
     invariant every run in runs {
       run.end <= source.line_count() and at > 0 and run.start <= ends[at - 1]

@@ -15,13 +15,10 @@ pub fn Pen.draw(edit self, start: Size, end: Size, mark: Str, role: Role) {
   claim has_mark(@pieces, start, end, mark[0], role)
 
   @pieces.push(padding(start - @column))
-  prove is_ascii_of_width(@pieces, start)
   marks = mark.repeat(end - start)
   proof printable_is_safe(marks)
   @pieces.push(Piece(marks, role))
   @column = end
-  prove @pieces[..@pieces.size - 1] == old @pieces + [@pieces[@pieces.size - 2]]
-  prove is_mark(@pieces, @pieces.size - 1, start, end, mark[0], role)
 }
 
 // Ends the row with text of any width. Since nothing follows it, it never has to be measured.
@@ -53,16 +50,5 @@ spec fn is_mark(row: [Piece], i: Int, start: Int, end: Int, mark: u8, role: Role
 spec fn is_ascii_of_width(pieces: [Piece], width: Int) -> Bool {
   pieces.sum(piece => piece.text.size) == width and every piece in pieces {
     every byte in piece.text.bytes { byte < 128 }
-  }
-}
-
-pub proof fn mark_stays(row: [Piece], longer: [Piece], start: Int, end: Int, mark: u8, role: Role) {
-  require row.is_prefix_of(longer), has_mark(row, start, end, mark, role)
-  claim has_mark(longer, start, end, mark, role)
-
-  prove every i in 0..row.size {
-    if is_mark(row, i, start, end, mark, role) { is_mark(longer, i, start, end, mark, role) }
-  } by {
-    prove longer[..i] == row[..i]
   }
 }

@@ -50,8 +50,6 @@ fn add_line(
 
   var pen = Pen(), marked = 0
   for change in changed.changes {
-    invariant 0 <= marked <= pen.column
-
     // Two edits may be in one symbol, which is only marked once.
     columns = line.columns(change)
     start = max(columns.start, pen.column)

@@ -105,7 +105,6 @@ fn number(line: Size?) -> Text {
 
 pub fn padding(columns: Size) -> Piece {
   spaces = " ".repeat(columns)
-  proof printable_is_safe(spaces)
   Piece(spaces, :padding)
 }
 

@@ -34,11 +34,6 @@ pub SpanFault is Shown {
 pub fn Source.new(take name: Text, take text: Text) -> Source {
   var line_starts: List<Size> = [0]
   for at, byte in text.bytes {
-    invariant line_starts.size == line_of(text, at) + 1
-    invariant every line, start in line_starts {
-      starts_line(text, start) and line_of(text, start) == line
-    }
-
     if byte == '\n' { line_starts.push(at + 1) }
   }
 
@@ -55,7 +50,6 @@ internal fn Source.line_at(self, offset: Size) -> Size {
   claim @line_start(result) <= offset <= @line_start(result + 1)
   claim offset < @line_start(result + 1) or result + 1 == @line_count()
 
-  proof lines_are_in_order(self)
   proof is_on_line(self, offset)
   @line_starts.partition_point(start => start <= offset) - 1
 }
@@ -77,7 +71,6 @@ internal fn Source.line_start(self, line: Size) -> Size {
 internal fn Source.line(self, line: Size) -> Str {
   proved require line < @line_count()
 
-  proof lines_are_in_order(self)
   without_ending(@text[@line_start(line)..@line_start(line + 1)])
 }
 

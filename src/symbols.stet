@@ -51,7 +51,6 @@ pub fn Line.new(text: Str, measure: Measure) -> Line {
     if symbol == "\t" {
       width = measure.tab_width - line.width() % measure.tab_width
       spaces = " ".repeat(width)
-      proof printable_is_safe(spaces)
       line.push(spaces, width, offset)
       prove is_shown_as(symbol, spaces, before.width(), before.width() + width, measure)
     } else if symbol.chars.any(c => c.is_unsafe_to_print()) {
@@ -64,13 +63,6 @@ pub fn Line.new(text: Str, measure: Measure) -> Line {
     }
 
     prove line.is_measured(line.count() - 1, text, measure)
-    prove every i in 0..before.count() {
-      line.offset(i) == before.offset(i)
-        and line.offset(i + 1) == before.offset(i + 1)
-        and line.column(i) == before.column(i)
-        and line.column(i + 1) == before.column(i + 1)
-    }
-
     prove every i in 0..before.count() { line.is_measured(i, text, measure) }
   }
 
@@ -162,6 +154,7 @@ pub fn Line.shorten(edit self, wanted: [Range], measure: Measure) {
   self = @shortened(wanted, measure.context_columns, ellipsis.size * measure.width("."))
 }
 
+// This takes no Measure, so that its guards can rely on claims. See the top of excerpt.stet.
 fn Line.shortened(self, wanted: [Range], reach: Size, ellipsis_width: Int) -> Line {
   proved require ellipsis_width >= 0
   claim result.offset(result.count()) == @offset(@count())
@@ -172,26 +165,17 @@ fn Line.shortened(self, wanted: [Range], reach: Size, ellipsis_width: Int) -> Li
   for at, symbols in kept {
     invariant 0 <= done <= @count() and short.offset(short.count()) == @offset(done)
     invariant every earlier in kept[..at] { earlier.end <= done }
-    invariant short.is_short_form_of(self, wanted, ellipsis_width)
 
     if @edges[symbols.start].column - @edges[done].column > ellipsis_width {
       spec before = short
-      prove every other in kept { other.end <= done or symbols.start <= other.start }
-      prove every bytes in wanted {
-        bytes.end < @offset(done) or @offset(symbols.start) < bytes.start
-      }
-
       short.edges[short.edges.size - 1].is_omitted = true
       short.push(ellipsis, ellipsis_width, @edges[symbols.start].offset)
-      prove short.is_ellipsis(short.count() - 1, wanted, ellipsis_width)
       prove short.extends(before)
-      proof keeps_symbols(before, short, self, wanted, ellipsis_width)
       done = symbols.start
     }
 
     while done < symbols.end {
       invariant 0 <= done <= @count() and short.offset(short.count()) == @offset(done)
-      invariant every earlier in kept[..at] { earlier.end <= done }
       invariant short.is_short_form_of(self, wanted, ellipsis_width)
 
       (edge, next) = (@edges[done], @edges[done + 1])
@@ -200,7 +184,6 @@ fn Line.shortened(self, wanted: [Range], reach: Size, ellipsis_width: Int) -> Li
       short.push(@shown[edge.shown_at..next.shown_at], next.column - edge.column, next.offset)
       prove short.has_same_symbol(short.count() - 1, self, done)
       prove short.extends(before)
-      proof keeps_symbols(before, short, self, wanted, ellipsis_width)
       done += 1
     }
   }
@@ -222,10 +205,7 @@ fn Line.symbols_to_keep(self, wanted: [Range], reach: Size) -> List<Range> {
 
   var kept = wanted.map(bytes => @symbols_near(bytes, reach))
   if kept.is_empty() { kept.push(@symbols_near(Range { start: 0, end: 0 }, reach)) }
-  prove every i, bytes in wanted { @surrounds(kept[i], bytes) }
-  spec unsorted = kept
   kept.sort_by(symbols => symbols.start)
-  prove every symbols in unsorted { kept.has(symbols) }
 
   count = @edges.size - 1
   kept.push(Range { start: count, end: count })

@@ -6,7 +6,7 @@
 //             the others hang below, from right to left
 
 import ./lanes { assign_lanes, lane_count }
-import ./pen { Pen, has_mark, mark_stays }
+import ./pen { Pen, has_mark }
 import ./sheet { Piece, message_lines }
 import ./symbols { Range, max_columns }
 
@@ -45,10 +45,7 @@ pub fn underline_rows(underlines: [Underline]) -> List<List<Piece>> {
       }
     }
 
-    spec before = rows
     if not tier.is_empty() { rows.append(tier_rows(tier)) }
-    prove every underline in tier { underline.is_drawn_in(rows[before.size]) }
-    prove every i in 0..before.size { identical(rows[i], before[i]) }
   }
 
   rows
@@ -64,7 +61,6 @@ fn tiers_of(underlines: [Underline]) -> List<List<Underline>> {
   lanes = assign_lanes(ordered.map(underline => underline.extent()))
   var tiers = List.filled(lane_count(lanes), List<Underline>())
   for index, underline in ordered {
-    invariant every tier in tiers { are_apart(tier) }
     invariant every i in 0..index { tiers[lanes[i]].has(ordered[i]) }
     invariant every i in index..ordered.size {
       every placed in tiers[lanes[i]] { placed.extent().end < ordered[i].columns.start }
@@ -84,10 +80,7 @@ pub fn leader_rows(underline: Underline) -> List<List<Piece>> {
   var pen = Pen()
   pen.draw(0, underline.columns.start, "_", :connector(underline.label))
   underline.draw(edit pen)
-  spec drawn = pen.pieces
-  rows = message_rows(pen, underline, pen.column + 1, [])
-  proof underline_stays(underline, drawn, rows[0])
-  rows
+  message_rows(pen, underline, pen.column + 1, [])
 }
 
 // A label is always the last thing on its row, and only the stems of labels to its left pass it.
@@ -97,31 +90,17 @@ fn tier_rows(tier: [Underline]) -> List<List<Piece>> {
 
   var pen = Pen()
   for at, underline in tier {
-    invariant pen.column == if at == 0 { 0 } else { tier[at - 1].extent().end }
     invariant every i in 0..at { tier[i].is_drawn_in(pen.pieces) }
 
-    spec before = pen.pieces
     underline.draw(edit pen)
-    prove every i in 0..at { tier[i].is_drawn_in(pen.pieces) } by {
-      underline_stays(tier[i], before, pen.pieces)
-    }
   }
 
   last = tier[tier.size - 1]
   hanging = tier[..tier.size - 1].filter(underline => not underline.message.is_empty())
-  prove are_apart(hanging)
-  spec drawn = pen.pieces
   var rows = message_rows(pen, last, last.extent().end + 1, hanging)
-  spec top = rows[0]
-  prove every underline in tier { underline.is_drawn_in(top) } by {
-    underline_stays(underline, drawn, top)
-  }
-
   if rows.size == 1 and not hanging.is_empty() { rows.push(stems(hanging).finish()) }
 
   for index, underline in reverse hanging {
-    invariant rows.size > 0 and identical(rows[0], top)
-
     passing = hanging[..index]
     rows.append(message_rows(stems(passing), underline, underline.columns.start, passing))
   }
@@ -154,9 +133,7 @@ fn stems(underlines: [Underline]) -> Pen {
   claim result.column == if underlines.last() is some(last) { last.columns.start + 1 } else { 0 }
 
   var pen = Pen()
-  for at, underline in underlines {
-    invariant pen.column == if at == 0 { 0 } else { underlines[at - 1].columns.start + 1 }
-
+  for underline in underlines {
     start = underline.columns.start
     pen.draw(start, start + 1, "|", :connector(underline.label))
   }
@@ -177,24 +154,5 @@ pub spec fn Underline.is_drawn_in(self, row: [Piece]) -> Bool {
 spec fn are_apart(underlines: [Underline]) -> Bool {
   every j in 0..underlines.size {
     every i in 0..j { underlines[i].extent().end < underlines[j].columns.start }
-  }
-}
-
-proof fn underline_stays(underline: Underline, row: [Piece], longer: [Piece]) {
-  require row.is_prefix_of(longer), underline.is_drawn_in(row)
-  claim underline.is_drawn_in(longer)
-
-  (start, end) = (underline.columns.start, underline.columns.end)
-  if start == end {
-    mark_stays(row, longer, start, start + 1, '\\', :underline(underline.label))
-  } else {
-    mark_stays(
-      row,
-      longer,
-      start,
-      end,
-      if underline.is_primary { '^' } else { '-' },
-      :underline(underline.label),
-    )
   }
 }

@@ -64,12 +64,6 @@ proof fn trimmed_is_hunk(
   }
 
   claim is_hunk_of(before, after, first_removed, first_added, hunk)
-
-  prove every front in 0..before.size + 1 {
-    if is_trimmed(old_rows, new_rows, front, hunk) {
-      is_hunk_at(before, after, first_removed, first_added, front, hunk)
-    }
-  }
 }
 
 spec fn is_whole_lines(text: [u8]) -> Bool { starts_line(text, text.size) }
@@ -82,7 +76,6 @@ proof fn lines_join(a: [u8], b: [u8]) {
   if a.size > 0 and b.size > 0 {
     size = first_line_size(a)
     prove first_line_size(a + b) == size
-    prove (a + b)[size..] == a[size..] + b and (a + b)[..size] == a[..size]
     lines_join(a[size..], b)
   }
 }
@@ -95,7 +88,6 @@ proof fn lines_are_counted(text: [u8]) {
   if text.size > 0 {
     size = first_line_size(text)
     prove text[..size - 1].count_of('\n') == 0
-    prove text[..size].count_of('\n') == 1
     lines_are_counted(text[size..])
   }
 }
@@ -116,13 +108,6 @@ proof fn rows_extend(
   if run.size > 0 {
     last = front + run.size - 1
     rows_extend(lines, rows, more[..last], run[..run.size - 1], front)
-    prove (lines + more)[..lines.size + last] == lines + more[..last]
-    prove (rows + run)[..rows.size + run.size - 1] == rows + run[..run.size - 1]
-    prove (lines + more)[lines.size + last + 1..] == more[last + 1..]
-  } else if rows.last() is some(last) {
-    prove rows + run == rows
-    prove (lines + more)[..last.number] == lines[..last.number]
-    prove (lines + more)[last.number + 1..] == lines[last.number + 1..] + more
   }
 }
 
@@ -145,8 +130,6 @@ proof fn diff_extends(
 
   removed = hunks.flat_map(each => each.removed)
   added = hunks.flat_map(each => each.added)
-  prove with_hunk(hunks, hunk).flat_map(each => each.removed) == removed + hunk.removed
-  prove with_hunk(hunks, hunk).flat_map(each => each.added) == added + hunk.added
   prove every front in 0..taken.size + 1 {
     if is_hunk_at(taken, given, before.size, after.size, front, hunk) {
       is_diff(before + taken, after + given, with_hunk(hunks, hunk))
@@ -205,7 +188,6 @@ proof fn group_has_its_lines(source: Source, edits: [Edit], first: Int, next: In
     if is_cut(text, edits, first, cut) { cut <= start and is_cut(text, edits, first, start) }
   }
 
-  lines_are_in_order(source)
   prove every cut in 0..text.size + 1 {
     if is_cut(text, edits, first, cut) { cut <= start }
   } by {
@@ -225,11 +207,7 @@ proof fn lines_split(text: [u8], edits: [Edit], count: Int, cut: Int, next: Int,
     == lines_of(spliced(text, 0, cut, edits[..count]))
       + lines_of(spliced(text, cut, end, edits[count..next]))
 
-  prove fit_between(text, 0, end, edits[..next])
-
   splice_in_two(text, 0, cut, end, edits[..next], count)
-  prove edits[..next][..count] == edits[..count] and edits[..next][count..] == edits[count..next]
-  prove text[..end] == text[..cut] + text[cut..end]
   lines_join(text[..cut], text[cut..end])
   lines_join(spliced(text, 0, cut, edits[..count]), spliced(text, cut, end, edits[count..next]))
 }
@@ -254,7 +232,6 @@ proof fn skip_to(
   before = lines_of(text[..cut])
   after = lines_of(spliced(text, 0, cut, edits[..count]))
   kept = lines_of(text[cut..end])
-  prove spliced(text, cut, end, edits[count..count]) == text[cut..end]
   nothing = Hunk { removed: [], added: [] }
   prove is_hunk_at(kept, kept, before.size, after.size, 0, nothing)
   diff_extends(before, after, hunks, kept, kept, nothing)

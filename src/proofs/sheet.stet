@@ -7,19 +7,14 @@ pub proof fn printable_is_safe(text: Str) {
   decreases text.size
   claim is_safe(text)
 
-  if text.size > 0 {
-    utf8_chars_cut(text, 1)
-    printable_is_safe(text[1..])
-  }
+  if text.size > 0 { printable_is_safe(text[1..]) }
 }
 
 pub proof fn part_is_safe(text: Str, start: Int, end: Int) {
   require is_safe(text), text.slice(start, end) is not none
   claim is_safe(text[start..end])
 
-  halves_are_safe(text, end)
   halves_are_safe(text[..end], start)
-  prove text[..end][start..] == text[start..end]
 }
 
 proof fn halves_are_safe(text: Str, cut: Int) {

@@ -17,7 +17,6 @@ pub proof fn lines_are_in_order(source: Source) {
   }
 
   starts = source.line_starts
-  later_is_no_higher(source.text, 0, starts[0])
   prove every j in 0..starts.size {
     every i in 0..j { starts[i] < starts[j] }
   } by {
@@ -32,7 +31,6 @@ proof fn is_on_line(source: Source, offset: Int) {
     (start <= offset) == (line <= line_of(source.text, offset))
   }
 
-  later_is_no_higher(source.text, offset, source.text.size)
   prove every line, start in source.line_starts {
     (start <= offset) == (line <= line_of(source.text, offset))
   } by {

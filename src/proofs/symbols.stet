@@ -11,10 +11,3 @@ spec fn Line.surrounds(self, symbols: Range, bytes: Range) -> Bool {
 spec fn Line.extends(self, shorter: Line) -> Bool {
   shorter.count() <= @count() and every i in 0..shorter.count() { @has_same_symbol(i, shorter, i) }
 }
-
-proof fn keeps_symbols(before: Line, after: Line, whole: Line, wanted: [Range], width: Int) {
-  require after.extends(before), before.is_short_form_of(whole, wanted, width)
-  claim every i in 0..before.count() {
-    after.is_kept_from(i, whole) or after.is_ellipsis(i, wanted, width)
-  }
-}
