@@ -55,6 +55,17 @@ test "the user's width function and tab width decide" {
   expect line.columns(Range { start: 3, end: 4 }) == Range { start: 3, end: 4 }
 }
 
+fn double_width(_symbol: Str) -> Size { 2 }
+
+test "escapes and ellipses are measured by the user's width function too" {
+  measure = Measure { tab_width: 4, width: double_width, shorten_over: 0 }
+  expect Line("\u{1b}", measure).width() == 16
+
+  var line = Line("abcdefgh", measure)
+  line.shorten([], measure)
+  expect line.text() == "a..." and line.width() == 8
+}
+
 test "escaped text is safe to print" (chars: List<Char>) {
   var text = ""
   for c in chars { text.push_char(c) }

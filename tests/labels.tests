@@ -87,6 +87,19 @@ test "a label's style comes back on its underline, its stem and its words" {
   expect styled.trim() == "red(^)blue(^)blue(two)\nred(|)\nred(one)"
 }
 
+test "each of several stems belongs to its own label" {
+  labels = [0, 2, 4].map(start => primary(Span { start, end: start + 1 }, "it")).list()
+  page = render([Source("a", "x y z")], Report { severity: :error, message: "", labels })
+  owners = page.paint(segment => if segment.role is :connector(label) { "{label}" } else { "" })
+  expect owners.trim() == "01\n0"
+}
+
+test "a label may have any number of lines" {
+  message = List.filled_by(30, at => "line {at}").join("\n")
+  shown = listing("x", [primary(Span { start: 0, end: 1 }, message)])
+  expect shown == "1 | x\n  | ^ " + message.replace("\n", "\n  |   ")
+}
+
 test "a bad span is refused, and the reason says which label has it" {
   labels = [primary(Span { start: 0, end: 1 }), primary(Span { start: 1, end: 9 })]
   expect listing("abc", labels) fails :bad_label(1, :outside(9, 3))

@@ -23,6 +23,12 @@ test "a line at the limit is shown whole, and so is any line if there's no limit
   expect listing(alphabet, labels, Options { ..narrow, shorten_over: none }).contains(alphabet)
 }
 
+test "by default, a line over 120 columns keeps 40 on each side" {
+  labels = [primary(Span { start: 60, end: 60 })]
+  expect listing("x".repeat(120), labels).lines()[0] == "1 | {"x".repeat(120)}"
+  expect listing("x".repeat(121), labels).lines()[0] == "1 | ...{"x".repeat(82)}..."
+}
+
 test "a span of several lines keeps its ends, and the beginning of each line between" {
   text = "{alphabet}\n".repeat(3)
   expect listing(text, [primary(Span { start: 12, end: 66 })], narrow) == """

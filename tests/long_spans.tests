@@ -37,6 +37,20 @@ test "nested spans share the underline of a line that both cover" {
     """
 }
 
+test "of two spans that begin together, the longer has the outer rail" {
+  labels = [secondary(Span { start: 0, end: 3 }), primary(Span { start: 0, end: 5 })]
+  expect listing("a\nb\nc", labels) == """
+    1 |     a
+      |  ___^
+      | |  _-
+    2 | | | b
+      | | | ^
+      | | |_-
+    3 | |   c
+      | |___^
+    """
+}
+
 test "a shared underline is a primary label's, even if that span begins later" {
   text = "f(g(\n  a,\n))"
   labels = [secondary(span_of(text, text)), primary(span_of(text, "g(\n  a,\n)"))]

@@ -1,4 +1,4 @@
-import excerpt { Diagnostic, Fix, Label, Source, Span, render }
+import excerpt { Diagnostic, Fix, Label, Options, Source, Span, render }
 import ./helpers { Color, Level, Report, change }
 
 test "a message with no labels is one row" {
@@ -29,6 +29,24 @@ Verdict is Shown {
 test "a severity is printed in the user's words, and measured" {
   page = render([], Diagnostic<Verdict, Color> { severity: :fatal, message: "a\nb" })
   expect "{page}" == "错误: a\n      b"
+}
+
+fn narrow(_symbol: Str) -> Size { 1 }
+
+test "a severity is measured by the user's width function" {
+  diagnostic = Diagnostic<Verdict, Color> { severity: :fatal, message: "a\nb" }
+  expect "{render([], diagnostic, Options { width: narrow })}" == "错误: a\n    b"
+}
+
+type Count = Size where it <= 12
+
+test "every note and fix is shown, in order" (note_count: Count, fix_count: Count) {
+  notes = List.filled_by(note_count, at => "note {at}")
+  fixes = List.filled_by(fix_count, at => Fix { message: "fix {at}\nmore", edits: [] })
+  expect "{render([], Report { severity: :error, message: "bad", notes, fixes })}"
+    == "error: bad"
+      + notes.map(note => "\n = note: {note}").join("")
+      + List.filled_by(fix_count, at => "\nhelp: fix {at}\n      more").join("")
 }
 
 test "a message can't send commands to the terminal" {
@@ -63,6 +81,27 @@ test "each segment is painted by its role" {
   })
 
   expect painted == "[error:] bad\n = note: [why]"
+}
+
+test "the parts of a fix have their roles" {
+  fixes = [Fix { message: "end it", edits: [change(1, 2, "c\n")] }]
+  page = render([Source("a", "ab")], Report { severity: :error, message: "bad", fixes })
+  painted = page.paint(segment => {
+    if segment.role is :padding { "" } else { "{segment.role}[{segment.text.trim()}]" }
+  })
+
+  expect painted == """
+    severity[error:]message[bad]
+    title[help:]fix[end it]
+    frame[-->]location[a:1:2]
+    frame[|]
+    removed[1 -]source[a]removed[b]
+    frame[|]removed[-]
+    frame[\\]note[the line has no ending]
+    added[1 +]source[a]added[c]
+    frame[|]added[+]
+    frame[|]
+    """
 }
 
 test "no part of a page can control the terminal" (extra: Text) {
