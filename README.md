@@ -95,21 +95,54 @@ doesn't wrap or reorder the row, as some do for right-to-left scripts.
 ## What's proved, and what's tested
 
 Proved, for every call that returns:
-- `render` refuses a diagnostic exactly when one of its spans isn't a run of whole characters in a
-  source, or two edits of one fix conflict. `apply` refuses a fix by the same rule.
-- The check of a fix only reports a conflict between two edits that do conflict.
-- The function that gives underlines their rows, and rails their columns, never puts two that
-  overlap or touch in the same one. Drawing them there is only tested.
-- The function that spells out control characters leaves none in its result, and doesn't change text
-  that has none. That all text goes through it is only tested.
+- **Refusals.** `render` refuses a diagnostic exactly when one of its spans isn't a run of whole
+  characters in a source, or two edits of one fix conflict. It names the first bad label, or else
+  the first bad fix, and the fault that it gives is true of it. `apply` refuses by the same rule,
+  with a true fault too. The wording of a reason is only tested.
+- **Applying a fix.** `apply` returns one text for each source that's edited, in order. It has every
+  byte that no edit takes, and each replacement where its span was.
+- **The lines of a fix.** Each line that's found for a `-` row is the original's line of that
+  number, and each for a `+` row is that line of the text that `apply` returns. All other lines are
+  the same in both. Drawing those rows for each source, with their marks and remarks, is only
+  tested.
+- **Columns.** A tab reaches the next stop, and a printable symbol takes the columns that the width
+  function gives it. An underline is given all the columns of the symbols that have a byte of its
+  span, and no others. Splitting a line into symbols, and measuring an escape, are only tested.
+- **Underlines.** Each underline that's laid out for a line is drawn whole, in exactly those
+  columns, and no row is drawn back over a column. Choosing the lines and their underlines, keeping
+  the margin as wide on every row, and placing the labels are only tested.
+- **Lanes.** The function that gives underlines their rows, and rails their columns, never puts two
+  that overlap or touch in the same one. Drawing the rails there is only tested.
+- **Long lines.** Shortening a line changes no symbol that it keeps, and no `...` covers or touches
+  the bytes that it's asked to keep. That it's asked to keep each span's ends and each edit, and how
+  much it leaves out, are only tested.
+- **The terminal.** No segment of a page has a character that std calls unsafe to print, such as a
+  control character or a mark that changes the direction of text. Escaping doesn't change text that
+  has none. Joining the segments, as `paint` does, is only tested.
 
-Checked on every call: a row of underlines and labels is drawn from left to right, and never goes
-back over a column.
+It's also proved that no index, sum or contract in the package can fail, apart from a count that
+passes 64 bits. That leaves six calls of `panic`, which are checked on every call:
 
-Only tested, with examples and generated inputs:
-- Each underline covers exactly its span's columns, and each label appears once, at its underline.
-  Pages are compared with a separate model of the display.
-- `apply` gives the right text, and patching the original by a fix's `-` and `+` rows gives the same
-  lines. How a fix's long lines are shortened has one example.
-- `render` doesn't panic. test/large.stet gives it a million lines, a line of 5 MB, 50,000 labels
-  and 50,000 edits.
+| It panics if | Which takes |
+|-|-|
+| A line is over 2^55 columns wide | An absurd `tab_width` or width function |
+| A fixed text has over 2^56 lines | More edits than fit in memory |
+| A rail opens in a lane that's taken, or closes in the wrong one (two calls) | A bug here |
+| A segment belongs to a label that doesn't exist | A bug here |
+| Text that isn't empty has no symbol | A bug in the package `unicode` |
+
+The proofs assume the claims of std and `unicode`. They don't cover running out of memory, as a huge
+`tab_width` would, or a panic in your own width function or `Shown`, or that a call ends. Your
+program's first `stet prove` or release proves part of this again for your types, which takes about
+half a minute.
+
+Only tested, by comparing generated pages with separate models:
+- Each label appears once, at its underline, and each underline is under its span on the finished
+  page (tests/label_model.tests).
+- The order of the sources, the lines that are shown, the rails, shared underlines, and the ends of
+  spans on shortened lines (tests/listing_model.tests).
+- Patching a text by a page's `-` and `+` rows gives the fixed text (tests/fix_model.tests). Those
+  rows, their marks and their remarks follow the options, in every source (tests/fix_display.tests).
+
+test/large.stet renders a million lines, a line of 5 MB, 50,000 labels and 50,000 edits.
+test/as_user.sh adds the package to a new program, and releases that.
