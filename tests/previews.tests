@@ -88,6 +88,18 @@ test "whole lines have no marks" {
   expect preview("a\nb\n", [change(2, 2, "one\n\n")]) == "2 + one\n3 +"
 }
 
+test "an edit that begins at a line's end is shown below that line, even if it has a twin" {
+  expect preview("use a\nuse a\n", [change(5, 11, "")]) == "2 - use a"
+  expect preview("if a\nend\n", [change(8, 8, "\nif b\nend")]) == "3 + if b\n4 + end"
+  expect preview("a\na", [change(1, 3, "")]) == """
+    1 - a
+    2 - a
+      \\ the line has no ending
+    1 + a
+      \\ the line has no ending
+    """
+}
+
 test "two edits in one symbol mark it once" {
   expect preview("e\u{301}x", [change(0, 1, "a"), change(1, 3, "")])
     == "1 - e\u{301}x\n  | -\n1 + ax\n  | +"
