@@ -1,0 +1,49 @@
+// Adds or removes a block of whole lines, so the rows that the page should have are known. Most
+// lines have twins, and a diff that showed those would lead to the same text.
+
+import excerpt { Fix, Source, render }
+import ./helpers { Report, change }
+
+table Line | text: Str {
+  a        | "a"
+  b        | "b"
+  blank    | ""
+}
+
+type Lines = List<Line> where it.size <= 3
+type Block = List<Line> where 1 <= it.size <= 3
+
+fn spelled(lines: [Line], ending: Str) -> Text { lines.map(line => line.text + ending).join("") }
+
+test "a fix shows the very lines that it adds or removes" (
+  above: Lines,
+  block: Block,
+  below: Lines,
+) {
+  ending = each("\n", "\r\n")
+  is_removal = each(false, true)
+  var start = spelled(above, ending).size, edited = spelled(block, ending)
+
+  // An edit may have the ending before each of its lines, in place of the one after. If that's from
+  // one blank line to another, it's the very same edit as for the block one line higher.
+  if each(false, true) and above.last() is some(previous) {
+    if previous is :blank and block.last() is some(:blank) { return }
+    start -= ending.size
+    edited = ending + edited.trim_suffix(ending)
+  }
+
+  text = spelled(if is_removal { above + block + below } else { above + below }, ending)
+  only = if is_removal {
+    change(start, start + edited.size, "")
+  } else {
+    change(start, start, edited)
+  }
+
+  fixes = [Fix { message: "", edits: [only] }]
+  page = "{render([Source("a", text)], Report { severity: :error, message: "", fixes })}"
+  rows = page.lines()
+
+  sign = if is_removal { "-" } else { "+" }
+  wanted = List.filled_by(block.size, at => "{above.size + at + 1} {sign} {block[at].text}")
+  expect rows[4..rows.size - 1].join("\n") == wanted.map(row => copy row.trim_end()).join("\n")
+}
