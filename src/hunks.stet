@@ -5,7 +5,9 @@ part proofs/hunks
 import ./edits {
   Edit, can_apply, edited, group_splices, is_group_of, fit_between, splice, splice_in_two, spliced,
 }
-import ./source { Source, later_is_no_higher, line_of, lines_are_in_order, starts_line }
+import ./source {
+  Source, later_is_no_higher, line_of, lines_are_in_order, starts_line, without_ending,
+}
 import ./symbols { Range }
 
 // A line with its ending. `changes` has the bytes that each edit took from it or put in it, in
@@ -187,8 +189,12 @@ fn without_unchanged_ends(before: [ChangedLine], after: [ChangedLine]) -> Hunk {
   claim any kept in 0..min(before.size, after.size) + 1 { is_trimmed(before, after, kept, result) }
 
   shared = min(before.size, after.size)
+
+  // Where lines repeat, either end could be dropped. If the edits begin after the first line's
+  // text, that line is the neighbor, and mustn't be shown in place of its twin at the back.
+  most = if shared > 0 and before[0].is_changed_only_at_end() { shared - 1 } else { shared }
   var front = 0, back = 0
-  while back < shared and before[before.size - 1 - back].text == after[after.size - 1 - back].text {
+  while back < most and before[before.size - 1 - back].text == after[after.size - 1 - back].text {
     invariant every i in before.size - back..before.size {
       before[i].text == after[i - before.size + after.size].text
     }
@@ -198,6 +204,11 @@ fn without_unchanged_ends(before: [ChangedLine], after: [ChangedLine]) -> Hunk {
 
   while front + back < shared and before[front].text == after[front].text { front += 1 }
   Hunk { removed: before[front..before.size - back], added: after[front..after.size - back] }
+}
+
+// A blank line's end is also its start, where an edit is taken to be about the line itself.
+fn ChangedLine.is_changed_only_at_end(self) -> Bool {
+  @changes.first() is some(change) and 0 < without_ending(@text).size <= change.start
 }
 
 // The hunks for a source's edits lead to the lines of `edited`, which is what `Fix.apply` returns.
