@@ -1,4 +1,4 @@
-import excerpt { Fix, Options, Source, Span, render }
+import excerpt { Edit, Fix, Options, Source, Span, render }
 import ./helpers { Report, change, listing, primary, secondary, span_of }
 
 const narrow = Options { shorten_over: 20, context_columns: 2 }
@@ -63,6 +63,19 @@ test "what a fix changes is never left out" {
     1 + ...fghABCDEFGHIJKLMNOPQRSTUVWXYZstu...
       |       ++++++++++++++++++++++++++
     """
+}
+
+fn fix_rows(text: Str, only: Edit) -> Text {
+  fixes = [Fix { message: "", edits: [only] }]
+  page = render([Source("a", text)], Report { severity: :error, message: "", fixes }, narrow)
+  "{page}".lines()[4..].join("\n").trim_suffix("\n  |")
+}
+
+test "a line that comes or goes is shown whole, even if the edit begins in its twin" {
+  line = "{alphabet}\n"
+  expect fix_rows(line, change(24, 24, "yz\n{alphabet[..24]}")) == "1 + {alphabet}"
+  expect fix_rows(line, change(0, 0, "{line}X")) == "2 + X{alphabet}"
+  expect fix_rows(line + line, change(24, 51, "")) == "1 - {alphabet}"
 }
 
 type Widths = List<Bool> where it.size <= 60
