@@ -173,3 +173,65 @@ test "a fix's rows, marks and remarks are as the model draws them" (
     }
   }
 }
+
+// The letters in some segments. Tabs and CRs are left out, since their looks depend on their place.
+fn letters(rows: [Seen], side: Role, role: Role) -> List<Char> {
+  rows
+    .filter(row => row.side == side)
+    .flat_map(row => row.segments.filter(segment => segment.role == role))
+    .flat_map(segment => segment.text.char_list().filter(c => c is 'a' | 'α'))
+}
+
+// These are small enough that each part of a step fits in a Run.
+type ShortLine = List<Character> where it.size <= 2
+type Count = Size where it <= 3
+data Cut { kept: Count, taken: Count, given: Count, then_given: Character? }
+type Cuts = List<Cut> where it.size <= 3
+
+// Edits to a text of one line over and over, which put in more of the same. In a random text, it's
+// rare for a line to read the same after an edit to it.
+fn steps_among_twins(line: ShortLine, cuts: [Cut]) -> List<Step> {
+  unit = line + [Character.lf].list()
+  var steps = List<Step>(), at = 0
+  for cut in cuts {
+    kept = cycled(unit, at, cut.kept)
+    at += cut.kept
+    var given = cycled(unit, at, cut.given)
+    if cut.then_given is some(character) { given.push(character) }
+    steps.push(Step { kept, taken: cycled(unit, at, cut.taken), given })
+    at += cut.taken
+  }
+
+  steps.push(Step { kept: cycled(unit, at, unit.size - at % unit.size), taken: [], given: [] })
+  steps
+}
+
+fn cycled(unit: [Character], from: Int, count: Size) -> List<Character> {
+  List.filled_by(count, at => unit[(from + at) % unit.size])
+}
+
+// This doesn't ask which bytes the edits have, but whether a reader could miss a difference.
+test "every difference between a run's - and + rows is marked, and is never left out" (
+  steps: Steps,
+  line: ShortLine,
+  cuts: Cuts,
+) {
+  story = story_of(each(steps, steps_among_twins(line, cuts)), 0)
+  sources = [Source("0", spelled(story.before))]
+  report = Report {
+    severity: :error,
+    message: "",
+    fixes: [Fix { message: "", edits: story.edits }],
+  }
+
+  whole = read_rows(render(sources, report, Options { shorten_over: none }).rows[2..])
+  for run in whole.chunks_by(row => row.run) {
+    expect letters(run, :removed, :source) == letters(run, :added, :source)
+  }
+
+  shortest = Options { shorten_over: 0, context_columns: 0 }
+  short = read_rows(render(sources, report, shortest).rows[2..])
+  for side in [Role.removed, :added] {
+    expect letters(short, side, side) == letters(whole, side, side)
+  }
+}
