@@ -35,6 +35,10 @@
 - Two edits conflict if they replace the same byte, even with the same text, or if one inserts in
   the middle of what the other replaces. Different fixes are alternatives, and never conflict.
 - A fix's `-` rows are numbered as in the original text, and its `+` rows as in the fixed text.
+- Where lines repeat, a fix that adds or removes whole lines shows those, and not their twins.
+- A fix marks what its edits remove and add. What's unmarked in a run of rows is the same on both
+  sides, so where that wouldn't hold, as with a new line that borrows the next one's indent, the
+  run's lines count as wholly changed. A wholly changed line has no row of marks.
 - Where a run of a fix's rows doesn't all end alike, those with CR LF or with no ending say so.
 - A fix that changes nothing shows only its message.
 - One bad label or fix refuses the whole diagnostic.

@@ -10,9 +10,15 @@ import ./source {
 }
 import ./symbols { Range }
 
-// A line with its ending. `changes` has the bytes that each edit took from it or put in it, in
-// order, and an empty range where an edit only touched it.
-pub data ChangedLine { number: Size, text: Text, changes: List<Range> }
+// A line with its ending. `changes` has the bytes that each edit took from it or put in it, and an
+// empty range where an edit only touched it. What's outside them is the same on both sides of a
+// hunk.
+pub type ChangedLine {
+  pub readonly number: Size,
+  pub readonly text: Text,
+  pub readonly changes: List<Range>,
+}
+  claim are_in_order(@changes) and every change in @changes { change.end <= @text.size }
 
 // Removed lines are numbered as in the original text, and added ones as in the fixed text.
 pub data Hunk { removed: List<ChangedLine>, added: List<ChangedLine> }
@@ -147,7 +153,34 @@ fn hunk_of(
     after,
     hunk,
   )
-  hunk
+
+  // An edit may reach into a line that was dropped. Then a row can have text that no edit wrote,
+  // but that the other side lacks, and which would look as if it had been there all along.
+  if unchanged_bytes(hunk.removed) == unchanged_bytes(hunk.added) { return hunk }
+  Hunk { removed: wholly_changed(hunk.removed), added: wholly_changed(hunk.added) }
+}
+
+fn unchanged_bytes(lines: [ChangedLine]) -> List<u8> {
+  var bytes = List<u8>()
+  for line in lines {
+    var done = 0
+    for change in line.changes {
+      bytes.extend(line.text.bytes[done..change.start])
+      done = change.end
+    }
+
+    bytes.extend(line.text.bytes[done..])
+  }
+
+  bytes
+}
+
+fn wholly_changed(lines: [ChangedLine]) -> List<ChangedLine> {
+  claim result.size == lines.size and every i, line in result {
+    line.number == lines[i].number and line.text == lines[i].text
+  }
+
+  lines.map(line => ChangedLine { ..line, changes: [Range { start: 0, end: line.text.size }] })
 }
 
 fn split_lines(text: Str, first_number: Size, changes: [Range]) -> List<ChangedLine> {
@@ -176,6 +209,7 @@ fn split_lines(text: Str, first_number: Size, changes: [Range]) -> List<ChangedL
 // Returns the part of each change that's on a line, counted from the line's start.
 fn changes_on(changes: [Range], start: Size, end: Size) -> List<Range> {
   proved require are_in_order(changes) and start <= end
+  claim are_in_order(result) and every change in result { change.end <= end - start }
 
   first = changes.partition_point(change => change.end < start)
   last = changes.partition_point(change => change.start <= end)

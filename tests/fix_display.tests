@@ -52,13 +52,20 @@ fn story_of(steps: [Step], source: Int) -> Story {
   story
 }
 
-// A line as it's shown if it isn't shortened, the part of that which changed, and how it ends.
-data Whole { shown: Text = "", changed: Text = "", remark: Text? = "the line has no ending" }
+// A line as it's shown if it isn't shortened, the part of that which changed, the characters that
+// no edit has, and how it ends.
+data Whole {
+  shown: Text = "",
+  changed: Text = "",
+  kept: Text = "",
+  remark: Text? = "the line has no ending",
+}
 
 fn lines_of(text: [Placed], tab_width: Size) -> List<Whole> {
   var lines: List<Whole> = [Whole {}]
   for at, Placed { character, is_changed } in text {
     edit line = lines[lines.size - 1]
+    if not is_changed { line.kept.add(character.text) }
     if character is :cr and text.get(at + 1)?.character is some(:lf) { continue }
     if character is :lf {
       is_crlf = text.get(at - 1)?.character is some(:cr)
@@ -166,10 +173,19 @@ test "a fix's rows, marks and remarks are as the model draws them" (
         - 1]
     })
 
+    // If the two sides don't keep the same text, all of each line counts as changed.
+    removed = run.count(row => row.side is :removed)
+    kept = wholes.map(whole => whole.kept)
+    is_balanced = kept[..removed].join("") == kept[removed..].join("")
+
     is_mixed = wholes.any(whole => whole.remark != wholes[0].remark)
     for at, row in run {
-      row.expect_to_show(wholes[at], limit)
-      expect row.remark == if is_mixed { wholes[at].remark } else { none }
+      whole = wholes[at]
+      row.expect_to_show(
+        if is_balanced { whole } else { Whole { ..whole, changed: whole.shown } },
+        limit,
+      )
+      expect row.remark == if is_mixed { whole.remark } else { none }
     }
   }
 }
