@@ -3,9 +3,21 @@
 ## Open questions
 - **Do two insertions at the same place conflict?** SPEC.md doesn't define a conflict. They're
   refused, since only their order in the list could say which text comes first. An insertion at
-  either end of a replacement has one meaning, and is accepted.
+  either end of a replacement has one meaning, and is accepted. Two that are the same, or of which
+  one is empty, also have one meaning, but are refused.
 - **What is a symbol?** It's taken to be what a reader sees as one character (a grapheme cluster),
   so the width function is given a letter with its accents, or a whole joined emoji.
+- **Should a fix spell out what can't be seen?** One that removes U+200B shows two rows that look
+  alike, with no mark. Adding a line that ends with LF, with CR LF or with nothing gives the same
+  page, even in a file of CR LFs. Escapes and more remarks would tell these apart, in more rows.
+- **Should `tab_width` have a limit?** SPEC.md gives none, so there's none. A billion takes 6 GB for
+  one tab, and far more ends the caller's program for lack of memory.
+- **Must it be fast on minified files, or with thousands of labels on a line?** README.md has the
+  costs. Lowering them would take measuring only what's shown, and another layout for crowded lines.
+- **May a width function give ASCII any width but 1?** SPEC.md only asks that the display agree with
+  it. Padding and marks are taken to be one column each, so underlines would then be out of line.
+- **Is a byte order mark a column?** It counts as one in a location, so the first letter after it is
+  at 1:2. An editor that hides the mark says 1:1.
 
 ## Rules that must always hold
 1. An underline is under exactly the columns that my span's characters occupy, whatever tabs, wide
@@ -40,5 +52,6 @@
   sides, so where that wouldn't hold, as with a new line that borrows the next one's indent, the
   run's lines count as wholly changed. A wholly changed line has no row of marks.
 - Where a run of a fix's rows doesn't all end alike, those with CR LF or with no ending say so.
+- A fix's location in a source is that of its earliest edit, even if that edit changes nothing.
 - A fix that changes nothing shows only its message.
 - One bad label or fix refuses the whole diagnostic.

@@ -92,6 +92,17 @@ A `Span` is in **bytes**, from `start` up to but not including `end`. Its `sourc
 The columns line up if the display agrees with the width function, draws ASCII one column wide, and
 doesn't wrap or reorder the row, as some do for right-to-left scripts.
 
+A fix's rows don't show an invisible symbol such as U+200B, and only mention line endings where
+those of one run of rows differ. Use `fix.apply` for the exact text.
+
+## What it costs
+
+- Each line that's shown is measured whole, even if it's then shortened, by every `render` and again
+  for each fix. That takes about 10 ms for each MB, so limit your diagnostics for a minified file.
+- A page grows with the square of the labels on one line, or of the long spans that overlap. 1,000
+  labels on a line take about 100 MB to lay out, and 4,000 take 1.7 GB.
+- A tab is held as spaces, so check a `tab_width` that comes from someone else's settings.
+
 ## What's proved, and what's tested
 
 Proved, for every call that returns:
@@ -103,11 +114,12 @@ Proved, for every call that returns:
   byte that no edit takes, and each replacement where its span was.
 - **The lines of a fix.** Each line that's found for a `-` row is the original's line of that
   number, and each for a `+` row is that line of the text that `apply` returns. All other lines are
-  the same in both. Drawing those rows for each source, with their marks and remarks, is only
-  tested.
+  the same in both. That would allow needless rows, or a line's twin in its place. So showing just
+  the edited lines, marking what differs in them, and drawing the rows are only tested.
 - **Columns.** A tab reaches the next stop, and a printable symbol takes the columns that the width
   function gives it. An underline is given all the columns of the symbols that have a byte of its
-  span, and no others. Splitting a line into symbols, and measuring an escape, are only tested.
+  span, and no others. Splitting a line into symbols, measuring an escape, and handing your options
+  to this code are only tested.
 - **Underlines.** Each underline that's laid out for a line is drawn whole, in exactly those
   columns, and no row is drawn back over a column. Choosing the lines and their underlines, keeping
   the margin as wide on every row, and placing the labels are only tested.
@@ -125,7 +137,7 @@ passes 64 bits. That leaves six calls of `panic`, which are checked on every cal
 
 | It panics if | Which takes |
 |-|-|
-| A line is over 2^55 columns wide | An absurd `tab_width` or width function |
+| A line is over 2^55 columns wide | An absurd width function. Such a `tab_width` runs out of memory first |
 | A fixed text has over 2^56 lines | More edits than fit in memory |
 | A rail opens in a lane that's taken, or closes in the wrong one (two calls) | A bug here |
 | A segment belongs to a label that doesn't exist | A bug here |
@@ -141,8 +153,11 @@ Only tested, by comparing generated pages with separate models:
   page (tests/label_model.tests).
 - The order of the sources, the lines that are shown, the rails, shared underlines, and the ends of
   spans on shortened lines (tests/listing_model.tests).
-- Patching a text by a page's `-` and `+` rows gives the fixed text (tests/fix_model.tests). Those
-  rows, their marks and their remarks follow the options, in every source (tests/fix_display.tests).
+- Patching a text by a page's `-` and `+` rows gives the fixed text, apart from its line endings
+  (tests/fix_model.tests). Lines that are added or removed whole have their own numbers, even among
+  twins (tests/whole_lines.tests).
+- A fix's rows, marks and remarks follow the options in every source, and no difference between its
+  rows is inside a `...` (tests/fix_display.tests).
 
 test/large.stet renders a million lines, a line of 5 MB, 50,000 labels and 50,000 edits.
 test/as_user.sh adds the package to a new program, and releases that.

@@ -75,7 +75,7 @@ fn Measure.width_of_all(self, text: Str) -> Size {
   total
 }
 
-// Only an absurd tab width, or a width function that returns one, can make this panic.
+// Only a width function that returns an absurd width can make this panic.
 fn column_after(column: Size, width: Size) -> Size {
   claim result == column + width and result <= max_columns
 
