@@ -1,5 +1,5 @@
-import excerpt { Edit, Fix, Options, Source, render }
-import ./helpers { Report, change }
+import excerpt { Edit, Fix, Options, Source, Span, render }
+import ./helpers { Report, change, listing, primary }
 
 // Renders one fix, and returns the rows between its location and the closing bar.
 fn preview(text: Str, edits: [Edit], options: Options = Options {}) -> Text {
@@ -129,4 +129,50 @@ test "a bad fix is refused, and the reason says which one it is" {
   reason = "{render([Source("a", "abc")], report)}" catch refusal { "{refusal}" }
   expect reason == "fix 1 can't be applied: edits 0 and 1 overlap, or insert at the same place"
   expect preview("abc", [change(-1, 0, "")]) fails :bad_fix(0, :bad_span(0, :outside(-1, 3)))
+}
+
+test "an invisible symbol that a fix removes is spelled out and marked" {
+  expect preview("pass\u{200b}word\n", [change(4, 7, "")]) == """
+    1 - pass<U+200B>word
+      |     --------
+    1 + password
+    """
+
+  expect preview("a\u{200b}b c\n", [change(1, 4, ""), change(6, 7, "C")]) == """
+    1 - a<U+200B>b c
+      |  --------  -
+    1 + ab C
+      |    +
+    """
+}
+
+test "tab stops and shortening go by what's spelled out" {
+  edits = [change(1, 1, "\u{200b}\u{2060}")]
+  expect preview("abc\td\n", edits) == """
+    1 - abc d
+    1 + a<U+200B><U+2060>bc d
+      |  ++++++++++++++++
+    """
+
+  options = Options { shorten_over: 20, context_columns: 0 }
+  expect preview("abcdefgh\n", edits, options) == """
+    1 - abcdefgh
+    1 + a<U+200B><U+2060>b...
+      |  ++++++++++++++++
+    """
+}
+
+test "a wholly changed line spells out its invisible symbols, and has no marks" {
+  expect preview("a\n\u{200b}\nb\n", [change(2, 5, "")]) == "2 - <U+200B>\n2 +"
+
+  // No edit has the indent that the new line borrows.
+  expect preview("\u{200b}a\n", [change(3, 3, "b\n\u{200b}")]) == "1 + <U+200B>b"
+}
+
+test "an invisible symbol isn't spelled out unless it's changed, nor is part of a visible one" {
+  expect preview("a\u{200b}b c\n", [change(6, 7, "C")])
+    == "1 - a\u{200b}b c\n  |    -\n1 + a\u{200b}b C\n  |    +"
+  expect preview("ab\n", [change(1, 1, "\u{200d}")]) == "1 - ab\n1 + a\u{200d}b\n  | +"
+  expect listing("pass\u{200b}word\n", [primary(Span { start: 4, end: 7 })])
+    == "1 | pass\u{200b}word\n  |     \\"
 }
