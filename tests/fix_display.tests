@@ -7,6 +7,7 @@ import ./helpers { Color, Report, change }
 table Character | text: Str {
   letter        | "a"
   greek         | "α"
+  hidden        | "ω"
   tab           | "\t"
   cr            | "\r"
   lf            | "\n"
@@ -14,7 +15,11 @@ table Character | text: Str {
 
 // No usual display agrees with this, so a row that's measured in any other way is wrong.
 fn width_of(symbol: Str) -> Size {
-  if symbol == "α" { 3 } else { 1 }
+  match symbol {
+    "α" => 3
+    "ω" => 0
+    else => 1
+  }
 }
 
 type Run = List<Character> where it.size <= 4
@@ -52,6 +57,13 @@ fn story_of(steps: [Step], source: Int) -> Story {
   story
 }
 
+fn Story.wholly_changed(self) -> Story {
+  Story {
+    before: placed(@before.map(each => each.character), true),
+    after: placed(@after.map(each => each.character), true),
+  }
+}
+
 // A line as it's shown if it isn't shortened, the part of that which changed, the characters that
 // no edit has, and how it ends.
 data Whole {
@@ -77,6 +89,7 @@ fn lines_of(text: [Placed], tab_width: Size) -> List<Whole> {
     shown: Text = match character {
       :tab => " ".repeat(tab_width - columns(line.shown) % tab_width)
       :cr => "<U+000D>"
+      :hidden if is_changed => "<U+03C9>"
       else => character.text
     }
 
@@ -121,6 +134,10 @@ fn read_rows(rows: [List<Segment<Color>>]) -> List<Seen> {
   seen
 }
 
+fn Seen.line_in(self, story: Story, tab_width: Size) -> Whole {
+  lines_of(if @side is :removed { story.before } else { story.after }, tab_width)[@number - 1]
+}
+
 // Whether the text is these parts, with more than three columns left out between each two.
 fn is_shortened_to(text: Str, parts: [Text]) -> Bool {
   rest = text.strip_prefix(parts[0]) else return false
@@ -144,7 +161,8 @@ fn Seen.expect_to_show(self, whole: Whole, limit: Size?) {
   below = @segments
     .map(segment => (if segment.role == @side { mark } else { " " }).repeat(columns(segment.text)))
     .join("")
-  expect @marks == if whole.changed == whole.shown { "" } else { below.trim_end() }
+  expect @marks
+    == if columns(whole.changed) == columns(whole.shown) { "" } else { below.trim_end() }
 }
 
 test "a fix's rows, marks and remarks are as the model draws them" (
@@ -168,10 +186,7 @@ test "a fix's rows, marks and remarks are as the model draws them" (
 
   for run in seen.chunks_by(row => row.run) {
     story = stories[run[0].source]
-    wholes = run.map(row => {
-      lines_of(if row.side is :removed { story.before } else { story.after }, tab_width)[row.number
-        - 1]
-    })
+    wholes = run.map(row => row.line_in(story, tab_width))
 
     // If the two sides don't keep the same text, all of each line counts as changed.
     removed = run.count(row => row.side is :removed)
@@ -182,7 +197,7 @@ test "a fix's rows, marks and remarks are as the model draws them" (
     for at, row in run {
       whole = wholes[at]
       row.expect_to_show(
-        if is_balanced { whole } else { Whole { ..whole, changed: whole.shown } },
+        if is_balanced { whole } else { row.line_in(story.wholly_changed(), tab_width) },
         limit,
       )
       expect row.remark == if is_mixed { whole.remark } else { none }
@@ -195,7 +210,7 @@ fn letters(rows: [Seen], side: Role, role: Role) -> List<Char> {
   rows
     .filter(row => row.side == side)
     .flat_map(row => row.segments.filter(segment => segment.role == role))
-    .flat_map(segment => segment.text.char_list().filter(c => c is 'a' | 'α'))
+    .flat_map(segment => segment.text.char_list().filter(c => c is 'a' | 'α' | 'ω'))
 }
 
 // These are small enough that each part of a step fits in a Run.

@@ -1,0 +1,86 @@
+// Edits a line of characters that take no room, or that join their neighbors in one symbol, so an
+// edit often has only part of a symbol, or makes a new one. fix_display.tests has no such symbols.
+
+import excerpt { Edit, Fix, Role, Segment, Source, default_width, render }
+import unicode
+import ./helpers { Color, Report, change }
+
+table Character | text: Str   | escape: Str {
+  letter        | "a"         | ""
+  emoji         | "👩"        | ""
+  accent        | "\u{301}"   | "<U+0301>"
+  joiner        | "\u{200d}"  | "<U+200D>"
+  space         | "\u{200b}"  | "<U+200B>"
+  order_mark    | "\u{feff}"  | "<U+FEFF>"
+  selector      | "\u{e0100}" | "<U+E0100>"
+}
+
+type Run = List<Character> where it.size <= 2
+data Step { kept: Run, taken: Run, given: Run }
+type Steps = List<Step> where it.size <= 4
+
+// A line on one side of the fix, and for each of its bytes, whether an edit has it.
+data Side { text: Text = "", is_edited: List<Bool> = [] }
+
+fn spelled(run: Run) -> Text { run.map(character => copy character.text).join("") }
+
+fn Side.add(edit self, run: Run, is_edited: Bool) {
+  @text.add(spelled(run))
+  @is_edited.grow_to(@text.size, is_edited)
+}
+
+fn escapes(symbol: Str) -> Text {
+  var text = copy symbol
+  for character in Character.all { text = text.replace(character.text, character.escape) }
+  text
+}
+
+fn joined(segments: [Segment<Color>]) -> Text { segments.map(segment => segment.text).join("") }
+
+fn Side.expect_to_be_in(self, rows: [List<Segment<Color>>], role: Role, mark: Str) {
+  var shown = "", changed = "", marks = "", offset = 0
+  for symbol in unicode.graphemes(@text) {
+    is_changed = @is_edited[offset..offset + symbol.size].has(true)
+    offset += symbol.size
+    drawn: Text = if is_changed and default_width(symbol) == 0 { escapes(symbol) } else { symbol }
+    shown.add(drawn)
+    if is_changed { changed.add(drawn) }
+    marks.add((if is_changed { mark } else { " " }).repeat(default_width(drawn)))
+  }
+
+  at = rows.find_where(row => row[0].role == role) else panic("each side has a row")
+  segments = rows[at][min(2, rows[at].size)..]
+
+  // Whatever the model says, nothing that's changed may be invisible.
+  for segment in segments.filter(segment => segment.role == role) {
+    expect unicode.graphemes(segment.text).all(symbol => default_width(symbol) > 0)
+  }
+
+  expect joined(segments) == shown
+  expect joined(segments.filter(segment => segment.role == role)) == changed
+  below = joined(rows[at + 1]).strip_prefix("  | ").map(text => copy text) else ""
+  expect below == if marks.has(' ') { marks.trim_end() } else { "" }
+}
+
+test "every symbol that a fix removes or adds takes room, and has marks in just its columns" (
+  steps: Steps,
+) {
+  var before = Side {}, after = Side {}, edits = List<Edit>()
+  for step in steps {
+    before.add(step.kept, false)
+    after.add(step.kept, false)
+    start = before.text.size
+
+    // A second insertion at one place would be refused.
+    if step.taken.is_empty() and edits.last()?.span.start == start { continue }
+    before.add(step.taken, true)
+    after.add(step.given, true)
+    edits.push(change(start, before.text.size, spelled(step.given)))
+  }
+
+  if before.text == after.text { return }
+  report = Report { severity: :error, message: "", fixes: [Fix { message: "", edits }] }
+  page = render([Source("a", before.text + "\n")], report)
+  before.expect_to_be_in(page.rows, :removed, "-")
+  after.expect_to_be_in(page.rows, :added, "+")
+}
