@@ -7,9 +7,8 @@
   one is empty, also have one meaning, but are refused.
 - **What is a symbol?** It's taken to be what a reader sees as one character (a grapheme cluster),
   so the width function is given a letter with its accents, or a whole joined emoji.
-- **Should a fix spell out what can't be seen?** One that removes U+200B shows two rows that look
-  alike, with no mark. Adding a line that ends with LF, with CR LF or with nothing gives the same
-  page, even in a file of CR LFs. Escapes and more remarks would tell these apart, in more rows.
+- **Should a fix say how an added line ends?** Adding a line that ends with LF, with CR LF or with
+  nothing gives the same page, even in a file of CR LFs.
 - **Should `tab_width` have a limit?** SPEC.md gives none, so there's none. A billion takes 6 GB for
   one tab, and far more ends the caller's program for lack of memory.
 - **Must it be fast on minified files, or with thousands of labels on a line?** README.md has the
@@ -27,6 +26,8 @@
 4. A span outside my text is refused with a reason, and a span inside it never is.
 5. A fix whose edits conflict is refused with a reason, and any other fix is accepted.
 6. Nothing in my text or my messages can move the cursor or send a command to the terminal.
+7. Every symbol that a fix's rows remove or add takes room on the page, and its marks are under
+   exactly its columns.
 
 ## Other rules
 - A line ends at LF or CR LF. A lone CR is a control character.
@@ -50,7 +51,12 @@
 - Where lines repeat, a fix that adds or removes whole lines shows those, and not their twins.
 - A fix marks what its edits remove and add. What's unmarked in a run of rows is the same on both
   sides, so where that wouldn't hold, as with a new line that borrows the next one's indent, the
-  run's lines count as wholly changed. A wholly changed line has no row of marks.
+  run's lines count as wholly changed.
+- A line has no row of marks if all of its columns are changed, even if it keeps an invisible
+  symbol.
+- In a fix's rows, a changed symbol that the width function gives no columns is spelled out, with
+  one `<U+200B>` for each of its characters. Later tab stops, and whether the line is shortened, go
+  by what's shown. A symbol that takes columns isn't, even if an edit has only its accent or joiner.
 - Where a run of a fix's rows doesn't all end alike, those with CR LF or with no ending say so.
 - A fix's location in a source is that of its earliest edit, even if that edit changes nothing.
 - A fix that changes nothing shows only its message.

@@ -92,8 +92,9 @@ A `Span` is in **bytes**, from `start` up to but not including `end`. Its `sourc
 The columns line up if the display agrees with the width function, draws ASCII one column wide, and
 doesn't wrap or reorder the row, as some do for right-to-left scripts.
 
-A fix's rows don't show an invisible symbol such as U+200B, and only mention line endings where
-those of one run of rows differ. Use `fix.apply` for the exact text.
+If a fix removes or adds a symbol that takes no columns, its rows spell that out, as in
+`pass<U+200B>word`. They only mention line endings where those of one run of rows differ. Use
+`fix.apply` for the exact text.
 
 ## What it costs
 
@@ -117,9 +118,10 @@ Proved, for every call that returns:
   the same in both. That would allow needless rows, or a line's twin in its place. So showing just
   the edited lines, marking what differs in them, and drawing the rows are only tested.
 - **Columns.** A tab reaches the next stop, and a printable symbol takes the columns that the width
-  function gives it. An underline is given all the columns of the symbols that have a byte of its
-  span, and no others. Splitting a line into symbols, measuring an escape, and handing your options
-  to this code are only tested.
+  function gives it. If that's none, it's spelled out exactly when it has a changed byte. An
+  underline is given all the columns of the symbols that have a byte of its span, and no others.
+  Splitting a line into symbols, spelling and measuring an escape, and handing your options and a
+  fix's changed bytes to this code are only tested.
 - **Underlines.** Each underline that's laid out for a line is drawn whole, in exactly those
   columns, and no row is drawn back over a column. Choosing the lines and their underlines, keeping
   the margin as wide on every row, and placing the labels are only tested.
@@ -158,6 +160,9 @@ Only tested, by comparing generated pages with separate models:
   twins (tests/whole_lines.tests).
 - A fix's rows, marks and remarks follow the options in every source, and no difference between its
   rows is inside a `...` (tests/fix_display.tests).
+- Every symbol that a fix removes or adds takes room, and has marks in just its columns, even among
+  accents and joiners (tests/invisible.tests).
 
-test/large.stet renders a million lines, a line of 5 MB, 50,000 labels and 50,000 edits.
+test/large.stet renders a million lines, a line of 5 MB, 50,000 labels and 50,000 edits, and
+spells out 50,000 of a million invisible symbols.
 test/as_user.sh adds the package to a new program, and releases that.

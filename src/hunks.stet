@@ -8,7 +8,7 @@ import ./edits {
 import ./source {
   Source, later_is_no_higher, line_of, lines_are_in_order, starts_line, without_ending,
 }
-import ./symbols { Range }
+import ./symbols { Range, are_in_order }
 
 // A line with its ending. `changes` has the bytes that each edit took from it or put in it, and an
 // empty range where an edit only touched it. What's outside them is the same on both sides of a
@@ -293,10 +293,4 @@ spec fn without(lines: [List<u8>], rows: [ChangedLine]) -> List<List<u8>> {
   last = rows.last() else return lines
   if last.number >= lines.size { return lines }
   without(lines[..last.number], rows[..rows.size - 1]) + lines[last.number + 1..]
-}
-
-spec fn are_in_order(ranges: [Range]) -> Bool {
-  every j in 0..ranges.size {
-    every i in 0..j { ranges[i].end <= ranges[j].start }
-  }
 }

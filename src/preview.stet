@@ -44,7 +44,7 @@ fn add_line(
   show_ending: Bool,
   measure: Measure,
 ) {
-  var line = Line(without_ending(changed.text), measure)
+  var line = Line(without_ending(changed.text), measure, changed.changes)
   line.shorten(changed.changes, measure)
   sheet.add(side.gutter, line.pieces(changed.changes, side.role), changed.number)
 

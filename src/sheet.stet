@@ -128,15 +128,27 @@ pub fn escaped(text: Str) -> Text {
     invariant is_safe(safe)
     invariant if is_safe(text) { safe + _rest == text }
 
-    if c.is_unsafe_to_print() {
-      safe.add("<U+{Int(c).hex(4).upper_ascii()}>")
-    } else {
-      safe.push_char(c)
-    }
+    if c.is_unsafe_to_print() { safe.add(escape_of(c)) } else { safe.push_char(c) }
   }
 
   safe
 }
+
+// Spells out every character, for text that would otherwise be invisible.
+pub fn spelled_out(text: Str) -> Text {
+  claim is_safe(result)
+
+  var spelled = ""
+  for c in text.chars {
+    invariant is_safe(spelled)
+
+    spelled.add(escape_of(c))
+  }
+
+  spelled
+}
+
+fn escape_of(c: Char) -> Text { "<U+{Int(c).hex(4).upper_ascii()}>" }
 
 // Every real text is short enough, but a proof's text needn't be.
 pub spec fn is_safe(text: Str) -> Bool {

@@ -3,7 +3,7 @@
 part proofs/symbols
 
 import unicode
-import ./sheet { Piece, Role, escaped, is_safe, part_is_safe, printable_is_safe }
+import ./sheet { Piece, Role, escaped, is_safe, part_is_safe, printable_is_safe, spelled_out }
 
 const ellipsis = "..."
 
@@ -31,10 +31,13 @@ data Edge { offset: Size, shown_at: Size, column: Size, is_omitted: Bool = false
 pub type Line { shown: Text, edges: List<Edge> }
   claim is_safe(@shown) and are_edges_of(@shown, @edges)
 
-pub fn Line.new(text: Str, measure: Measure) -> Line {
+// An invisible symbol is spelled out if it has one of the `changes` bytes.
+pub fn Line.new(text: Str, measure: Measure, changes: [Range] = []) -> Line {
+  proved require are_in_order(changes)
+
   // The symbols make up the whole text, and each takes the columns that the display gives it.
   claim result.offset(result.count()) == text.size
-  claim every i in 0..result.count() { result.is_measured(i, text, measure) }
+  claim every i in 0..result.count() { result.is_measured(i, text, measure, changes) }
 
   var line = Line { shown: "", edges: [Edge { offset: 0, shown_at: 0, column: 0 }] }
   var symbols = unicode.graphemes(text), offset = 0
@@ -42,31 +45,49 @@ pub fn Line.new(text: Str, measure: Measure) -> Line {
     invariant offset == line.offset(line.count())
       and offset <= text.size
       and symbols.rest == text[offset..]
-    invariant every i in 0..line.count() { line.is_measured(i, text, measure) }
+    invariant every i in 0..line.count() { line.is_measured(i, text, measure, changes) }
 
     symbol = symbols.next() else panic("text that isn't empty has a symbol")
     prove symbol == text[offset..offset + symbol.size]
     spec before = line
+    spec is_changed = has_changed_byte(changes, offset, offset + symbol.size)
     offset += symbol.size
     if symbol == "\t" {
       width = measure.tab_width - line.width() % measure.tab_width
       spaces = " ".repeat(width)
       line.push(spaces, width, offset)
-      prove is_shown_as(symbol, spaces, before.width(), before.width() + width, measure)
+      prove is_shown_as(symbol, is_changed, spaces, before.width(), before.width() + width, measure)
     } else if symbol.chars.any(c => c.is_unsafe_to_print()) {
       escape = escaped(symbol)
       line.push(escape, measure.width_of_all(escape), offset)
-      prove is_shown_as(symbol, escape, before.width(), line.width(), measure)
+      prove is_shown_as(symbol, is_changed, escape, before.width(), line.width(), measure)
     } else {
-      line.push(symbol, measure.width(symbol), offset)
-      prove is_shown_as(symbol, symbol, before.width(), line.width(), measure)
+      width = measure.width(symbol)
+      if width == 0 and has_change(changes, offset - symbol.size, offset) {
+        escape = spelled_out(symbol)
+        line.push(escape, measure.width_of_all(escape), offset)
+        prove is_shown_as(symbol, is_changed, escape, before.width(), line.width(), measure)
+      } else {
+        line.push(symbol, width, offset)
+        prove is_shown_as(symbol, is_changed, symbol, before.width(), line.width(), measure)
+      }
     }
 
-    prove line.is_measured(line.count() - 1, text, measure)
-    prove every i in 0..before.count() { line.is_measured(i, text, measure) }
+    prove line.is_measured(line.count() - 1, text, measure, changes)
+    prove every i in 0..before.count() { line.is_measured(i, text, measure, changes) }
   }
 
   line
+}
+
+// A line may have many changes and many invisible symbols, so this only looks at those nearby.
+fn has_change(changes: [Range], start: Size, end: Size) -> Bool {
+  proved require are_in_order(changes) and start < end
+  claim result == has_changed_byte(changes, start, end)
+
+  first = changes.partition_point(change => change.end <= start)
+  last = changes.partition_point(change => change.start < end)
+  changes[first..last].any(change => change.start < change.end)
 }
 
 fn Measure.width_of_all(self, text: Str) -> Size {
@@ -274,14 +295,32 @@ spec fn Line.shown_of(self, symbol: Int) -> [u8] {
   }
 }
 
-spec fn Line.is_measured(self, i: Int, text: Str, measure: Measure) -> Bool {
+pub spec fn are_in_order(ranges: [Range]) -> Bool {
+  every j in 0..ranges.size {
+    every i in 0..j { ranges[i].end <= ranges[j].start }
+  }
+}
+
+spec fn has_changed_byte(changes: [Range], start: Int, end: Int) -> Bool {
+  any change in changes { max(start, change.start) < min(end, change.end) }
+}
+
+spec fn Line.is_measured(self, i: Int, text: Str, measure: Measure, changes: [Range]) -> Bool {
   symbol = text.slice(@offset(i), @offset(i + 1)) else return false
-  is_shown_as(symbol, @shown_of(i), @column(i), @column(i + 1), measure)
+  is_changed = has_changed_byte(changes, @offset(i), @offset(i + 1))
+  is_shown_as(symbol, is_changed, @shown_of(i), @column(i), @column(i + 1), measure)
 }
 
 // Whether a symbol that begins at column `start` should be shown like this, and end at column
 // `end`.
-spec fn is_shown_as(symbol: Str, shown: [u8], start: Int, end: Int, measure: Measure) -> Bool {
+spec fn is_shown_as(
+  symbol: Str,
+  is_changed: Bool,
+  shown: [u8],
+  start: Int,
+  end: Int,
+  measure: Measure,
+) -> Bool {
   opaque
 
   width = end - start
@@ -289,10 +328,12 @@ spec fn is_shown_as(symbol: Str, shown: [u8], start: Int, end: Int, measure: Mea
     0 < width <= measure.tab_width
       and end % measure.tab_width == 0
       and shown == repeated_byte(' ', width)
-  } else if is_safe(symbol) {
-    shown == symbol and width == measure.width(symbol)
-  } else {
+  } else if not is_safe(symbol) {
     shown == escaped(symbol) and width == measure.width_of_all(escaped(symbol))
+  } else if is_changed and measure.width(symbol) == 0 {
+    shown == spelled_out(symbol) and width == measure.width_of_all(spelled_out(symbol))
+  } else {
+    shown == symbol and width == measure.width(symbol)
   }
 }
 

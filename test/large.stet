@@ -42,4 +42,7 @@ fn main() {
   check("1,000 labels on a line", wide, labelled(spans(1000, 5, 4)), "HERE", 1000)
   check("5,000 labels on a word", wide, labelled(spans(5000, 0, 4)), "HERE", 5000)
   check("50,000 edits on a line", wide, fixing(spans(50_000, 100, 4)), "NEW", 50_000)
+
+  hidden = Source("hidden", "\u{200b}".repeat(1_000_000))
+  check("50,000 invisible edits", hidden, fixing(spans(50_000, 60, 3)), "<U+200B>", 50_000)
 }
