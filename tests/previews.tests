@@ -176,3 +176,31 @@ test "an invisible symbol isn't spelled out unless it's changed, nor is part of 
   expect listing("pass\u{200b}word\n", [primary(Span { start: 4, end: 7 })])
     == "1 | pass\u{200b}word\n  |     \\"
 }
+
+test "an added line says so if it doesn't end as the source's first line does" {
+  windows = "a\r\nb\r\n"
+  expect preview(windows, [change(3, 3, "x\n")]) == "2 + x\n  \\ the line ends with LF"
+  expect preview(windows, [change(3, 3, "x\r\n")]) == "2 + x"
+  expect preview(windows, [change(3, 3, "x\ny\r\n")]) == """
+    2 + x
+      \\ the line ends with LF
+    3 + y
+      \\ the line ends with CR LF
+    """
+
+  unix = "a\nb\n"
+  expect preview(unix, [change(4, 4, "x\n")]) == "3 + x"
+  expect preview(unix, [change(4, 4, "x\r\n")]) == "3 + x\n  \\ the line ends with CR LF"
+  expect preview(unix, [change(4, 4, "x")]) == "3 + x\n  \\ the line has no ending"
+}
+
+test "the usual ending is LF if the source has none" {
+  text = each("", "a", "a\r")
+  expect preview(text, [change(0, 0, "x\n")]) == "1 + x"
+  expect preview(text, [change(0, 0, "x\r\n")]) == "1 + x\n  \\ the line ends with CR LF"
+}
+
+test "a run with a - row isn't compared with the usual ending" {
+  expect preview("a\r\nb\n", [change(3, 5, "")]) == "2 - b"
+  expect preview("a\r\nb\n", [change(3, 4, "c\nd")]) == "2 - b\n2 + c\n3 + d"
+}
