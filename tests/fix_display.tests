@@ -66,12 +66,10 @@ fn Story.wholly_changed(self) -> Story {
 
 // A line as it's shown if it isn't shortened, the part of that which changed, the characters that
 // no edit has, and how it ends.
-data Whole {
-  shown: Text = "",
-  changed: Text = "",
-  kept: Text = "",
-  remark: Text? = "the line has no ending",
-}
+data Whole { shown: Text = "", changed: Text = "", kept: Text = "", remark: Text = no_ending }
+
+const ends_with_lf = "the line ends with LF"
+const no_ending = "the line has no ending"
 
 fn lines_of(text: [Placed], tab_width: Size) -> List<Whole> {
   var lines: List<Whole> = [Whole {}]
@@ -81,7 +79,7 @@ fn lines_of(text: [Placed], tab_width: Size) -> List<Whole> {
     if character is :cr and text.get(at + 1)?.character is some(:lf) { continue }
     if character is :lf {
       is_crlf = text.get(at - 1)?.character is some(:cr)
-      line.remark = if is_crlf { "the line ends with CR LF" } else { none }
+      line.remark = if is_crlf { "the line ends with CR LF" } else { ends_with_lf }
       lines.push(Whole {})
       continue
     }
@@ -121,7 +119,10 @@ fn read_rows(rows: [List<Segment<Color>>]) -> List<Seen> {
     match row[0].text.words().list() {
       ["-->"] => source = text.cut(':').0.to_int() else panic("each source is named by a number")
       ["|"] => if text.is_empty() { run += 1 } else { seen[seen.size - 1].marks = text }
-      ["\\"] => seen[seen.size - 1].remark = text
+      ["\\"] => {
+        expect seen[seen.size - 1].remark is none
+        seen[seen.size - 1].remark = text
+      }
       [line, sign] => {
         number = line.to_int() else panic("a row of a fix has a number")
         side: Role = if sign == "-" { :removed } else { :added }
@@ -194,13 +195,17 @@ test "a fix's rows, marks and remarks are as the model draws them" (
     is_balanced = kept[..removed].join("") == kept[removed..].join("")
 
     is_mixed = wholes.any(whole => whole.remark != wholes[0].remark)
+    first = lines_of(story.before, tab_width)[0].remark
+    usual: Text = if first == no_ending { ends_with_lf } else { first }
     for at, row in run {
       whole = wholes[at]
       row.expect_to_show(
         if is_balanced { whole } else { row.line_in(story.wholly_changed(), tab_width) },
         limit,
       )
-      expect row.remark == if is_mixed { whole.remark } else { none }
+      is_remarked =
+        (is_mixed and whole.remark != ends_with_lf) or (removed == 0 and whole.remark != usual)
+      expect row.remark == if is_remarked { whole.remark } else { none }
     }
   }
 }

@@ -45,5 +45,46 @@ test "a fix shows the very lines that it adds or removes" (
 
   sign = if is_removal { "-" } else { "+" }
   wanted = List.filled_by(block.size, at => "{above.size + at + 1} {sign} {block[at].text}")
-  expect rows[4..rows.size - 1].join("\n") == wanted.map(row => copy row.trim_end()).join("\n")
+
+  // An empty source's usual ending is LF.
+  remark = if text.is_empty() and ending == "\r\n" { "\n  \\ the line ends with CR LF" } else { "" }
+  expect rows[4..rows.size - 1].join("\n") == wanted.map(row => row.trim_end() + remark).join("\n")
+}
+
+table Ending | text: Str | remark: Str {
+  lf         | "\n"      | "the line ends with LF"
+  crlf       | "\r\n"    | "the line ends with CR LF"
+  missing    | ""        | "the line has no ending"
+}
+
+data Ended { line: Line, is_crlf: Bool }
+type Mixed = List<Ended> where it.size <= 3
+
+fn with_endings(lines: Mixed) -> Text {
+  lines.map(each => each.line.text + if each.is_crlf { "\r\n" } else { "\n" }).join("")
+}
+
+// This doesn't ask which remarks are given, but whether they'd lead a reader to the right bytes.
+test "an added line ends as its remark says, or else as the source's first line does" (
+  above: Mixed,
+  block: Mixed,
+  below: Mixed,
+) {
+  last = if below.is_empty() { each("", "a") } else { "" }
+  added = with_endings(block) + last
+  start = with_endings(above).size
+  sources = [Source("a", with_endings(above) + with_endings(below))]
+  fixes = [Fix { message: "", edits: [change(start, start, added)] }]
+  page = "{render(sources, Report { severity: :error, message: "", fixes })}"
+
+  usual = if (above + below).first()?.is_crlf == true { Ending.crlf } else { :lf }
+  rows = page.lines()
+  var read_back = ""
+  for at, row in rows {
+    text = row.cut('+').1 else continue
+    ending = Ending.all.first_where(each => rows[at + 1].ends_with(each.remark)) else usual
+    read_back.add(text.trim() + ending.text)
+  }
+
+  expect read_back == added
 }
