@@ -7,8 +7,6 @@
   one is empty, also have one meaning, but are refused.
 - **What is a symbol?** It's taken to be what a reader sees as one character (a grapheme cluster),
   so the width function is given a letter with its accents, or a whole joined emoji.
-- **Should a fix say how an added line ends?** Adding a line that ends with LF, with CR LF or with
-  nothing gives the same page, even in a file of CR LFs.
 - **Should `tab_width` have a limit?** SPEC.md gives none, so there's none. A billion takes 6 GB for
   one tab, and far more ends the caller's program for lack of memory.
 - **Must it be fast on minified files, or with thousands of labels on a line?** README.md has the
@@ -58,6 +56,9 @@
   one `<U+200B>` for each of its characters. Later tab stops, and whether the line is shortened, go
   by what's shown. A symbol that takes columns isn't, even if an edit has only its accent or joiner.
 - Where a run of a fix's rows doesn't all end alike, those with CR LF or with no ending say so.
+- In a run that has only `+` rows, a line also says how it ends if that isn't the source's usual
+  ending. That's the ending of its first line before the fix, or LF if there's none. No line has
+  two remarks.
 - A fix's location in a source is that of its earliest edit, even if that edit changes nothing.
 - A fix that changes nothing shows only its message.
 - One bad label or fix refuses the whole diagnostic.

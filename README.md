@@ -93,8 +93,9 @@ The columns line up if the display agrees with the width function, draws ASCII o
 doesn't wrap or reorder the row, as some do for right-to-left scripts.
 
 If a fix removes or adds a symbol that takes no columns, its rows spell that out, as in
-`pass<U+200B>word`. They only mention line endings where those of one run of rows differ. Use
-`fix.apply` for the exact text.
+`pass<U+200B>word`. They mention line endings where those of one run of rows differ, and where a run
+only adds lines and one doesn't have the source's usual ending, which is its first line's, or else
+LF. Use `fix.apply` for the exact text.
 
 ## What it costs
 
@@ -157,7 +158,7 @@ Only tested, by comparing generated pages with separate models:
   spans on shortened lines (tests/listing_model.tests).
 - Patching a text by a page's `-` and `+` rows gives the fixed text, apart from its line endings
   (tests/fix_model.tests). Lines that are added or removed whole have their own numbers, even among
-  twins (tests/whole_lines.tests).
+  twins, and the page tells how each such added line ends (tests/whole_lines.tests).
 - A fix's rows, marks and remarks follow the options in every source, and no difference between its
   rows is inside a `...` (tests/fix_display.tests).
 - Every symbol that a fix removes or adds takes room, and has marks in just its columns, even among

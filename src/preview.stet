@@ -12,8 +12,8 @@ table Side | gutter: Gutter | role: Role | mark: Str {
   after    | :added         | :added     | "+"
 }
 
-table Ending | remark: Str? {
-  lf         | none
+table Ending | remark: Str {
+  lf         | "the line ends with LF"
   crlf       | "the line ends with CR LF"
   missing    | "the line has no ending"
 }
@@ -28,10 +28,9 @@ pub fn add_preview(edit sheet: Sheet, source: Source, edits: [Edit], measure: Me
   for index, hunk in hunks {
     if index > 0 { sheet.add(:bar) }
 
-    // A line's ending can't be seen, so it's remarked on where the fix may have changed it.
-    show_endings = has_mixed_endings(hunk)
-    for line in hunk.removed { add_line(edit sheet, line, :before, show_endings, measure) }
-    for line in hunk.added { add_line(edit sheet, line, :after, show_endings, measure) }
+    remarked = endings_to_remark_on(hunk, usual_ending(source))
+    for line in hunk.removed { add_line(edit sheet, line, :before, remarked, measure) }
+    for line in hunk.added { add_line(edit sheet, line, :after, remarked, measure) }
   }
 
   sheet.add(:bar)
@@ -41,7 +40,7 @@ fn add_line(
   edit sheet: Sheet,
   changed: ChangedLine,
   side: Side,
-  show_ending: Bool,
+  remarked: [Ending],
   measure: Measure,
 ) {
   var line = Line(without_ending(changed.text), measure, changed.changes)
@@ -61,9 +60,22 @@ fn add_line(
 
   // Where the whole line changes, the sign in its gutter says enough.
   if 0 < marked < line.width() { sheet.add(:bar, pen.finish()) }
-  if show_ending and ending(changed.text).remark is some(text) {
-    sheet.add(:remark, [Piece(text, :note)])
-  }
+  own_ending = ending(changed.text)
+  if remarked.has(own_ending) { sheet.add(:remark, [Piece(own_ending.remark, :note)]) }
+}
+
+// A line's ending can't be seen, so it's remarked on where the fix may have changed it, and where
+// a line that replaces no other differs from the rest of its source.
+fn endings_to_remark_on(hunk: Hunk, usual: Ending) -> List<Ending> {
+  is_mixed = has_mixed_endings(hunk)
+  Ending.all.filter(
+    each => (is_mixed and each != :lf) or (hunk.removed.is_empty() and each != usual)
+  )
+}
+
+fn usual_ending(source: Source) -> Ending {
+  first = ending(source.text[..source.line_start(1)])
+  if first is :missing { :lf } else { first }
 }
 
 fn has_mixed_endings(hunk: Hunk) -> Bool {
