@@ -146,6 +146,14 @@ test "an invisible symbol that a fix removes is spelled out and marked" {
     """
 }
 
+test "a byte order mark is spelled out as any invisible symbol is" {
+  expect preview("\u{feff}let x\n", [change(0, 3, "")]) == """
+    1 - <U+FEFF>let x
+      | --------
+    1 + let x
+    """
+}
+
 test "tab stops and shortening go by what's spelled out" {
   edits = [change(1, 1, "\u{200b}\u{2060}")]
   expect preview("abc\td\n", edits) == """
