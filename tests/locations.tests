@@ -21,3 +21,38 @@ test "any other U+FEFF is a column" {
   expect locations("a\n\u{feff}b\n", 5, 6) == "a:2:2 a:2:2"
   expect locations("\u{feff}\u{feff}b\n", 6, 7) == "a:1:2 a:1:2"
 }
+
+table Character | text: Str {
+  letter        | "a"
+  wide          | "語"
+  accent        | "\u{301}"
+  invisible     | "\u{200b}"
+  feff          | "\u{feff}"
+  tab           | "\t"
+  cr            | "\r"
+  lf            | "\n"
+}
+
+type Typed = List<Character> where it.size <= 8
+
+// Moves a cursor through what an editor would show of a file, which is all but its byte order mark.
+test "every location is where an editor has that character" (typed: Typed) {
+  mark = if typed.first() is some(:feff) { "\u{feff}" } else { each("", "\u{feff}") }
+  text = mark + typed.map(character => copy character.text).join("")
+  expect locations(text, 0, mark.size) == "a:1:1 a:1:1"
+
+  var line = 1, column = 1, offset = mark.size
+  for character in typed {
+    offset += character.text.size
+    if character is :lf {
+      line += 1
+      column = 1
+    } else {
+      column += 1
+    }
+
+    expect locations(text, offset, offset) == "a:{line}:{column} a:{line}:{column}"
+  }
+
+  expect locations(text, mark.size, text.size) == "a:1:1 a:1:1"
+}
