@@ -13,8 +13,6 @@
   costs. Lowering them would take measuring only what's shown, and another layout for crowded lines.
 - **May a width function give ASCII any width but 1?** SPEC.md only asks that the display agree with
   it. Padding and marks are taken to be one column each, so underlines would then be out of line.
-- **Is a byte order mark a column?** It counts as one in a location, so the first letter after it is
-  at 1:2. An editor that hides the mark says 1:1.
 
 ## Rules that must always hold
 1. An underline is under exactly the columns that my span's characters occupy, whatever tabs, wide
@@ -40,6 +38,8 @@
   primary label's if any of them is primary.
 - The sources of primary labels come first. Each source's location is that of its first primary
   label, or else of its first label, with a column that counts characters from 1.
+- One U+FEFF at the very start of a source isn't counted in the column of a label's or a fix's
+  location, so both it and the character after it are at 1:1. Any other U+FEFF counts.
 - A single line is never left out between two that are shown.
 - An underline that crosses a `...` covers it. Neither end of a span, and nothing that an edit
   removes or adds, is ever inside one. A long line with no span's end keeps its beginning.

@@ -65,8 +65,10 @@ help: remove one
 | `fix.apply(sources)` | Returns the new text of each source that the fix edits, or fails with an `EditFault`. |
 | `span.fault(sources)` | Says why a span would be refused, if it would. |
 
-A `Span` is in **bytes**, from `start` up to but not including `end`. Its `source` is a position in
-`sources`, and is 0 if you leave it out. A severity may be of any type that prints in a string.
+A `Span` is in **bytes**, from `start` up to but not including `end`. Those are bytes of the whole
+text, with any byte order mark, though a location's column leaves the mark out. Its `source` is a
+position in `sources`, and is 0 if you leave it out. A severity may be of any type that prints in a
+string.
 
 | Option | Default | What it sets |
 |-|-|-|
@@ -156,6 +158,8 @@ Only tested, by comparing generated pages with separate models:
   page (tests/label_model.tests).
 - The order of the sources, the lines that are shown, the rails, shared underlines, and the ends of
   spans on shortened lines (tests/listing_model.tests).
+- A location has the line and column that an editor gives, with or without a byte order mark
+  (tests/locations.tests).
 - Patching a text by a page's `-` and `+` rows gives the fixed text, apart from its line endings
   (tests/fix_model.tests). Lines that are added or removed whole have their own numbers, even among
   twins, and the page tells how each such added line ends (tests/whole_lines.tests).

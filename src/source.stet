@@ -75,11 +75,14 @@ internal fn Source.line(self, line: Size) -> Str {
 }
 
 // Returns "name:line:column" as editors expect it: both count from 1, and the column in characters.
+// They hide a byte order mark, so it isn't counted.
 internal fn Source.location(self, offset: Int) -> Text {
   proved require @text.is_boundary(offset)
 
   line = @line_at(offset)
-  "{@name}:{line + 1}:{@text[@line_start(line)..offset].char_count() + 1}"
+  before = @text[@line_start(line)..offset]
+  counted = if line == 0 { before.trim_prefix("\u{feff}") } else { before }
+  "{@name}:{line + 1}:{counted.char_count() + 1}"
 }
 
 pub fn without_ending(line: Str) -> Str { line.strip_suffix("\r\n") else line.trim_suffix("\n") }
