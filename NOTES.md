@@ -1,19 +1,5 @@
 # Notes
 
-## Open questions
-- **Do two insertions at the same place conflict?** SPEC.md doesn't define a conflict. They're
-  refused, since only their order in the list could say which text comes first. An insertion at
-  either end of a replacement has one meaning, and is accepted. Two that are the same, or of which
-  one is empty, also have one meaning, but are refused.
-- **What is a symbol?** It's taken to be what a reader sees as one character (a grapheme cluster),
-  so the width function is given a letter with its accents, or a whole joined emoji.
-- **Should `tab_width` have a limit?** SPEC.md gives none, so there's none. A billion takes 6 GB for
-  one tab, and far more ends the caller's program for lack of memory.
-- **Must it be fast on minified files, or with thousands of labels on a line?** README.md has the
-  costs. Lowering them would take measuring only what's shown, and another layout for crowded lines.
-- **May a width function give ASCII any width but 1?** SPEC.md only asks that the display agree with
-  it. Padding and marks are taken to be one column each, so underlines would then be out of line.
-
 ## Rules that must always hold
 1. An underline is under exactly the columns that my span's characters occupy, whatever tabs, wide
    symbols or accents are on the line.
@@ -45,6 +31,8 @@
   removes or adds, is ever inside one. A long line with no span's end keeps its beginning.
 - Two edits conflict if they replace the same byte, even with the same text, or if one inserts in
   the middle of what the other replaces. Different fixes are alternatives, and never conflict.
+- Two insertions at one place conflict, even if they're equal or one is empty. An insertion at
+  either end of a replacement is accepted.
 - A fix's `-` rows are numbered as in the original text, and its `+` rows as in the fixed text.
 - Where lines repeat, a fix that adds or removes whole lines shows those, and not their twins.
 - A fix marks what its edits remove and add. What's unmarked in a run of rows is the same on both
@@ -62,3 +50,5 @@
 - A fix's location in a source is that of its earliest edit, even if that edit changes nothing.
 - A fix that changes nothing shows only its message.
 - One bad label or fix refuses the whole diagnostic.
+- The costs that README.md gives are accepted as limits, even that of a huge `tab_width`.
+- The package has no license file, and none is wanted for now.

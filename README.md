@@ -72,8 +72,8 @@ string.
 
 | Option | Default | What it sets |
 |-|-|-|
-| `width` | `default_width` | A named function from a symbol, such as a letter with its accents, to its columns. The default gives 2 to East Asian wide characters and emoji. |
-| `tab_width` | 4 | The distance between tab stops. Tabs are shown as spaces. |
+| `width` | `default_width` | A named function from a symbol to its columns. A symbol is a grapheme cluster, such as a letter with its accents or a joined emoji. The function has to give printable ASCII one column. The default gives 2 to East Asian wide characters and emoji. |
+| `tab_width` | 4 | The distance between tab stops, which has no upper limit. Tabs are shown as spaces. |
 | `context_lines` | 1 | The lines shown above and below each end of a span. A `:` stands for the others. |
 | `shorten_over` | 120 | A wider line has `...` in place of what's far from its spans and edits. `none` shows every line whole. |
 | `context_columns` | 40 | The columns that such a line keeps around each end of a span, and around each edit. |
@@ -91,8 +91,8 @@ string.
   | |_^^^^^^^^^^^^ a rail joins the ends of a span of several lines
 ```
 
-The columns line up if the display agrees with the width function, draws ASCII one column wide, and
-doesn't wrap or reorder the row, as some do for right-to-left scripts.
+The columns line up if the width function gives printable ASCII one column, and the display agrees
+with it and doesn't wrap or reorder the row, as some do for right-to-left scripts.
 
 If a fix removes or adds a symbol that takes no columns, its rows spell that out, as in
 `pass<U+200B>word`. They mention line endings where those of one run of rows differ, and where a run
@@ -105,7 +105,8 @@ LF. Use `fix.apply` for the exact text.
   for each fix. That takes about 10 ms for each MB, so limit your diagnostics for a minified file.
 - A page grows with the square of the labels on one line, or of the long spans that overlap. 1,000
   labels on a line take about 100 MB to lay out, and 4,000 take 1.7 GB.
-- A tab is held as spaces, so check a `tab_width` that comes from someone else's settings.
+- A tab is held as spaces, so check a `tab_width` that comes from someone else's settings. A billion
+  takes 6 GB for one tab.
 
 ## What's proved, and what's tested
 

@@ -63,6 +63,7 @@ pub data Options {
   // The distance between tab stops, which are counted from the start of each line.
   tab_width: TabWidth = 4,
   // The number of columns that the display gives to a symbol, such as a letter with its accents.
+  // It has to be 1 for printable ASCII, in which padding, marks and escapes are drawn.
   width: fn(Str) -> Size = default_width,
   // How many lines to show above and below each end of a label's span. Others are left out.
   context_lines: Size = 1,

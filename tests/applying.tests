@@ -18,7 +18,7 @@ test "edits that overlap or insert at one place are refused" {
   expect applied([change(2, 5, ""), change(5, 6, ""), change(0, 3, "")]) fails :conflict(0, 2)
   expect applied([change(1, 2, "x"), change(1, 2, "x")]) fails :conflict(0, 1)
   expect applied([change(2, 2, "x"), change(1, 3, "")]) fails :conflict(0, 1)
-  expect applied([change(2, 2, "x"), change(2, 2, "y")]) fails :conflict(0, 1)
+  expect applied([change(2, 2, "x"), change(2, 2, each("y", "x", ""))]) fails :conflict(0, 1)
 }
 
 test "an edit outside the text is refused" {
