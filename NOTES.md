@@ -1,5 +1,9 @@
 # Notes
 
+## Open questions
+- If a line of a message is indented, and its first word doesn't fit after the indent, should its
+  first row be empty? For now it is, since spaces may only be lost at a break.
+
 ## Rules that must always hold
 1. An underline is under exactly the columns that my span's characters occupy, whatever tabs, wide
    symbols or accents are on the line.
@@ -10,6 +14,10 @@
 6. Nothing in my text or my messages can move the cursor or send a command to the terminal.
 7. Every symbol that a fix's rows remove or add takes room on the page, and its marks are under
    exactly its columns.
+8. If I give a page width, no row is wider, except a location, or where a room was raised to 20, or
+   one symbol is wider than its room.
+9. Fitting the page loses nothing. A line's pieces join to give the line as it's shown with no page
+   width, and a message loses only the spaces at its breaks.
 
 ## Other rules
 - A line ends at LF or CR LF. A lone CR is a control character.
@@ -52,3 +60,36 @@
 - One bad label or fix refuses the whole diagnostic.
 - The costs that README.md gives are accepted as limits, even that of a huge `tab_width`.
 - The package has no license file, and none is wanted for now.
+
+## With a page width
+- A line's room is the page width less its margin, which has the page's widest line number, the bar
+  and its excerpt's rails. A message's room is what's left from the column where it begins. Either
+  counts as 20 if it's less.
+- A line is shortened first, and then folded. A piece takes as many symbols as fit, and at least
+  one. If more follow, it's cut back to just after its last space or tab, unless that would leave
+  only spaces and tabs.
+- Tabs keep the widths that they had. A tab, an escape, a spelled-out symbol or a `...` is never
+  split.
+- Later pieces have a `.` in place of the line number, aligned right, and the same bar or sign.
+- Each piece is followed by its own underlines and labels, or its own marks. A wholly changed line
+  has no marks, but a wholly changed piece of another line does. A remark follows the last piece.
+- A span within one line is underlined on each piece where it has columns, with no rail. Its label
+  goes with the last.
+- A rail opens at the piece with its span's first column, and closes at the one with its last. The
+  pieces between are underlined as lines inside a span are.
+- A `\` at a fold goes on the later piece, even if it marks an invisible symbol on the earlier one.
+  One past the line's last column is folded as one more symbol, so the last piece may have no text.
+- Each line of the heading's message, a note, a fix's message, a remark or a label wraps by itself.
+  A row takes as many whole words as fit, and later rows begin in the same column as the first.
+- A word that's wider than the room begins a row, and is cut between symbols, never inside an
+  escape. More words may follow its last part.
+- Only U+0020 and a tab count as spaces, and not if they carry an accent. Spaces at the end of a
+  message's line are dropped if they don't all fit, and add no row.
+- A label wraps between the column where it begins and the end of the line's room. It's cramped if
+  the columns left beside its underline, after one space, are fewer than 20 and also fewer than its
+  widest line needs. A label with no text never is.
+- A cramped label's underline has a row of its own, below the piece's other underlines and labels,
+  which are laid out as if it weren't there, and above any rail's end. Several go from left to
+  right. A rail's end keeps its row.
+- A cramped label is directly below that row, with no stem. It begins under the start of its
+  underline, or 20 columns before the end of the room, whichever is further left.
