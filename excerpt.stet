@@ -11,9 +11,10 @@ import unicode
 import ./src/edits {
   can_apply, edited, edits_by_source, edits_fault, first_span, group_splices, have_fault, splice,
 }
-import ./src/listing { Marker, add_listing }
-import ./src/preview { add_preview }
-import ./src/sheet { Piece, Sheet, escaped, is_safe }
+import ./src/listing { Marker, add_listing, last_listed_line }
+import ./src/messages { add_titled }
+import ./src/preview { add_preview, last_previewed_line }
+import ./src/sheet { Bounds, Piece, Sheet, escaped, is_safe }
 import ./src/source
 import ./src/symbols { Line, Measure }
 
@@ -71,6 +72,8 @@ pub data Options {
   shorten_over: Size? = 120,
   // How many columns a shortened line keeps around each end of a span, and around each edit.
   context_columns: Size = 40,
+  // The columns that the page has to fit in. With none, a row may be of any width.
+  page_width: Size? = none,
 }
 
 // Gives 2 for East Asian wide characters and emoji, 0 for a mark that takes no room, and otherwise
@@ -139,24 +142,31 @@ fn lay_out<Severity: Owned + Shown, Style: Owned + Copy>(
   }
 
   labels = diagnostic.labels
-  var drawn = Sheet()
+  groups = markers_by_source(sources, labels)
+  var drawn = Sheet(options.page_width.map(page_width => {
+    Bounds {
+      page_width,
+      last_line: last_line(sources, groups, diagnostic.fixes, options.context_lines),
+    }
+  }))
+
   severity = Piece(escaped("{diagnostic.severity}:"), :severity)
   indent = Line(severity.text, measure).width()
-  drawn.add_titled(none, severity, diagnostic.message, :message, indent)
+  add_titled(edit drawn, none, severity, indent, diagnostic.message, :message, measure)
 
-  for position, markers in markers_by_source(sources, labels) {
+  for position, markers in groups {
     add_listing(edit drawn, source_at(sources, position), markers, measure, options.context_lines)
     drawn.add(:bar)
   }
 
   for text in diagnostic.notes {
     title = Piece("note:", :title)
-    drawn.add_titled(:note, title, text, :note, title.text.size)
+    add_titled(edit drawn, :note, title, title.text.size, text, :note, measure)
   }
 
   for fix in diagnostic.fixes {
     title = Piece("help:", :title)
-    drawn.add_titled(none, title, fix.message, :fix, title.text.size)
+    add_titled(edit drawn, none, title, title.text.size, fix.message, :fix, measure)
     for changes in edits_by_source(fix.edits) {
       proof group_splices(sources, fix.edits, changes)
       add_preview(edit drawn, source_at(sources, first_span(changes).source), changes, measure)
@@ -164,6 +174,35 @@ fn lay_out<Severity: Owned + Shown, Style: Owned + Copy>(
   }
 
   Page { rows: drawn.finish().map(row => row.map(piece => styled(piece, labels))) }
+}
+
+// The highest line on the page. Every margin depends on it, so it's found before anything is
+// folded.
+fn last_line(
+  sources: [Source],
+  groups: Map<Int, List<Marker>>,
+  fixes: [Fix],
+  context_lines: Size,
+) -> Size? {
+  proved require are_groups_in(sources, groups)
+  proved require every fix in fixes { can_apply(sources, fix.edits) }
+
+  var lines = List<Size>()
+  for position, markers in groups {
+    if last_listed_line(sources[position], markers, context_lines) is some(line) {
+      lines.push(line)
+    }
+  }
+
+  for fix in fixes {
+    for changes in edits_by_source(fix.edits) {
+      proof group_splices(sources, fix.edits, changes)
+      source = sources[first_span(changes).source]
+      if last_previewed_line(source, changes) is some(line) { lines.push(line) }
+    }
+  }
+
+  lines.max()
 }
 
 fn source_at(sources: [Source], position: Int) -> read Source {

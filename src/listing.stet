@@ -114,6 +114,14 @@ pub fn add_listing(
   }
 }
 
+// The highest line that `add_listing` shows, if it shows any.
+pub fn last_listed_line(source: Source, markers: [Marker], context_lines: Size) -> Size? {
+  proved require every marker in markers { marker.is_in(source) }
+
+  run = try shown_lines(source, markers, context_lines).last()
+  run.end - 1
+}
+
 fn first_location(source: Source, markers: [Marker]) -> Text {
   proved require markers.size > 0 and markers[0].is_in(source)
 

@@ -2,8 +2,9 @@
 
 import ./edits { Edit, first_span, fit_between }
 import ./hunks { ChangedLine, Hunk, find_hunks }
+import ./messages { add_message }
 import ./pen { Pen }
-import ./sheet { Gutter, Piece, Role, Sheet }
+import ./sheet { Gutter, Role, Sheet }
 import ./source { Source, without_ending }
 import ./symbols { Line, Measure }
 
@@ -36,6 +37,15 @@ pub fn add_preview(edit sheet: Sheet, source: Source, edits: [Edit], measure: Me
   sheet.add(:bar)
 }
 
+// The highest line that `add_preview` shows, if it shows any.
+pub fn last_previewed_line(source: Source, edits: [Edit]) -> Size? {
+  proved require fit_between(source.text, 0, source.text.size, edits)
+
+  find_hunks(source, edits)
+    .flat_map(hunk => hunk.removed.map(line => line.number) + hunk.added.map(line => line.number))
+    .max()
+}
+
 fn add_line(
   edit sheet: Sheet,
   changed: ChangedLine,
@@ -61,7 +71,9 @@ fn add_line(
   // Where the whole line changes, the sign in its gutter says enough.
   if 0 < marked < line.width() { sheet.add(:bar, pen.finish()) }
   own_ending = ending(changed.text)
-  if remarked.has(own_ending) { sheet.add(:remark, [Piece(own_ending.remark, :note)]) }
+  if remarked.has(own_ending) {
+    add_message(edit sheet, :remark, [], 0, own_ending.remark, :note, measure)
+  }
 }
 
 // A line's ending can't be seen, so it's remarked on where the fix may have changed it, and where

@@ -1,4 +1,4 @@
-// The rows of a diagnostic, as they're collected before the width of its line numbers is known.
+// The rows of a diagnostic, as they're collected before their gutters are drawn.
 
 part proofs/sheet
 
@@ -45,9 +45,24 @@ pub table Gutter | sign: Str | role: Role {
 // A row with no gutter starts at the left edge.
 data Row { gutter: Gutter?, line: Size?, pieces: List<Piece> }
 
-pub type Sheet { rows: List<Row> }
+// The width of a page, and the highest line that it will show, whose number widens every gutter.
+pub data Bounds { page_width: Size, last_line: Size? }
 
-pub fn Sheet.new() -> Sheet { Sheet { rows: [] } }
+// However narrow the page is, a line or a message gets this many columns.
+pub const min_room = 20
+
+pub type Room = Size where it >= min_room
+
+pub type Sheet { rows: List<Row>, bounds: Bounds? }
+
+pub fn Sheet.new(bounds: Bounds?) -> Sheet { Sheet { rows: [], bounds } }
+
+// The room for what begins `indent` columns after a gutter. It's none if the page has no width.
+pub fn Sheet.room(self, gutter: Gutter?, indent: Size = 0) -> Room? {
+  bounds = try @bounds
+  margin = gutter.map(each => number(bounds.last_line).size + each.sign.size + 1) else 0
+  max(bounds.page_width - margin - indent, min_room)
+}
 
 // `line` is the line of the source that the row shows, counting from 0.
 pub fn Sheet.add(edit self, gutter: Gutter?, take pieces: List<Piece> = [], line: Size? = none) {
@@ -59,22 +74,6 @@ pub fn Sheet.add(edit self, gutter: Gutter?, take pieces: List<Piece> = [], line
 pub fn Sheet.add_location(edit self, location: Str) {
   @add(:location, [Piece(escaped(location), :location)])
   @add(:bar)
-}
-
-// Adds "title: message", with any later lines of the message below its first.
-pub fn Sheet.add_titled(
-  edit self,
-  gutter: Gutter?,
-  title: Piece,
-  message: Str,
-  role: Role,
-  indent: Size,
-) {
-  for index, text in message_lines(message) {
-    lead = if index == 0 { title } else { padding(indent) }
-    pieces: List<Piece> = [lead, padding(1), Piece(text, role)]
-    @add(if index == 0 { gutter } else { gutter.map(_ => Gutter.continued) }, pieces)
-  }
 }
 
 // Puts each row's gutter in front of it.
@@ -106,15 +105,6 @@ fn number(line: Size?) -> Text {
 pub fn padding(columns: Size) -> Piece {
   spaces = " ".repeat(columns)
   Piece(spaces, :padding)
-}
-
-// Splits a message into rows that are safe to print. `lines` wouldn't do, since it finds no line in
-// a message that's only a byte order mark.
-pub fn message_lines(message: Str) -> List<Text> {
-  claim result.size > 0 and every line in result { is_safe(line) }
-
-  plain = message.replace("\r\n", "\n").replace("\t", " ")
-  plain.trim_suffix("\n").split('\n').map(line => escaped(line))
 }
 
 // Spells out, as in "<U+001B>", each character that could move the cursor, reorder the row or send

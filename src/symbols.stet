@@ -1,6 +1,6 @@
 // Works out how a line of text is shown, and which columns each part of it occupies.
 
-part proofs/symbols
+part folding, proofs/symbols
 
 import unicode
 import ./sheet { Piece, Role, escaped, is_safe, part_is_safe, printable_is_safe, spelled_out }

@@ -6,8 +6,9 @@
 //             the others hang below, from right to left
 
 import ./lanes { assign_lanes, lane_count }
+import ./messages { unwrapped }
 import ./pen { Pen, has_mark }
-import ./sheet { Piece, message_lines }
+import ./sheet { Piece }
 import ./symbols { Range, max_columns }
 
 // The part of a label that's on one line.
@@ -119,7 +120,7 @@ fn message_rows(
   proved require are_apart(passing) and every other in passing { other.columns.start < column }
   claim result.size > 0 and (old pen.pieces).is_prefix_of(result[0])
 
-  lines = message_lines(underline.message)
+  lines = unwrapped(underline.message)
   var rows: List<List<Piece>> = [pen.finish_with(column, lines[0], :label(underline.label))]
   for line in lines[1..] {
     rows.push(stems(passing).finish_with(column, line, :label(underline.label)))

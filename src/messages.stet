@@ -1,0 +1,59 @@
+// Splits a message into rows, at its line endings and wherever it runs out of room.
+
+import ./sheet { Gutter, Piece, Role, Sheet, escaped, is_safe, padding }
+import ./symbols { Line, Measure }
+
+// Adds the message after `lead`, which is `indent` columns wide, with its later rows below its
+// first.
+pub fn add_message(
+  edit sheet: Sheet,
+  gutter: Gutter?,
+  lead: [Piece],
+  indent: Size,
+  message: Str,
+  role: Role,
+  measure: Measure,
+) {
+  for index, text in wrapped(message, sheet.room(gutter, indent), measure) {
+    if index == 0 {
+      sheet.add(gutter, lead + [Piece(text, role)])
+    } else {
+      sheet.add(gutter.map(_ => Gutter.continued), [padding(indent), Piece(text, role)])
+    }
+  }
+}
+
+// Adds "title: message".
+pub fn add_titled(
+  edit sheet: Sheet,
+  gutter: Gutter?,
+  title: Piece,
+  title_width: Size,
+  message: Str,
+  role: Role,
+  measure: Measure,
+) {
+  add_message(edit sheet, gutter, [title, padding(1)], title_width + 1, message, role, measure)
+}
+
+// Returns rows that are safe to print. If the room is none, the message isn't even measured.
+pub fn wrapped(message: Str, room: Int?, measure: Measure) -> List<Text> {
+  claim result.size > 0 and every row in result { is_safe(row) }
+
+  columns = room else return unwrapped(message)
+  message_lines(message).flat_map(line => Line(line, measure).wrap(columns))
+}
+
+pub fn unwrapped(message: Str) -> List<Text> {
+  claim result.size > 0 and every row in result { is_safe(row) }
+
+  message_lines(message).map(line => escaped(line))
+}
+
+// `lines` wouldn't do, since it finds no line in a message that's only a byte order mark.
+fn message_lines(message: Str) -> List<Text> {
+  claim result.size > 0
+
+  plain = message.replace("\r\n", "\n").replace("\t", " ")
+  plain.trim_suffix("\n").split('\n').map(line => copy line)
+}
