@@ -2,6 +2,57 @@
 
 part of symbols
 
+// The part of a line that's on one row, which README.md calls a piece. Its columns are counted from
+// the start of the whole line.
+pub data Strip { symbols: Range, columns: Range }
+
+// Splits a line of a source into strips. With no room, it's all one.
+pub fn Line.fold(self, room: Size?) -> List<Strip> {
+  claim result.size > 0 and every strip in result { strip.symbols.end <= @count() }
+
+  count = @edges.size - 1
+  most = room else return [@strip(0, count)]
+  var strips = List<Strip>(), start = 0
+  loop {
+    end = @end_of_fit(start, most)
+    if end == count { break }
+
+    cut = @cut_back(start, end)
+    strips.push(@strip(start, cut))
+    start = cut
+  }
+
+  strips.push(@strip(start, count))
+  strips
+}
+
+fn Line.strip(self, start: Size, end: Size) -> Strip {
+  proved require start <= end <= @count()
+
+  Strip {
+    symbols: Range { start, end },
+    columns: Range { start: @edges[start].column, end: @edges[end].column },
+  }
+}
+
+// Returns the place just after the last space, unless that would leave only spaces.
+fn Line.cut_back(self, start: Size, end: Size) -> Size {
+  proved require start < end <= @count()
+  claim start < result <= end
+
+  space = @last_space(start, end) else return end
+  if @start_of_spaces(start, space) == start { end } else { space + 1 }
+}
+
+// Returns the part of some of the line's columns that's on the strip, counted from its start.
+pub fn Strip.part_of(self, columns: Range) -> Range {
+  Range { start: left, end: right } = @columns
+  Range {
+    start: columns.start.clamp(left, right) - left,
+    end: columns.end.clamp(left, right) - left,
+  }
+}
+
 // Returns the text of each row, for a line of a message.
 pub fn Line.wrap(self, room: Int) -> List<Text> {
   claim result.size > 0 and every row in result { is_safe(row) }
@@ -25,9 +76,8 @@ fn Line.wrapped_symbols(self, room: Int) -> List<Range> {
 
     // The symbol after those that fit may be the space that ends the last word.
     if end < count and @last_space(start, end + 1) is some(space) {
-      end = space
+      end = @start_of_spaces(start, space)
       next = space
-      while end > start and @is_space(end - 1) { end -= 1 }
       while next < count and @is_space(next) { next += 1 }
     }
 
@@ -54,6 +104,15 @@ fn Line.last_space(self, start: Size, end: Size) -> Size? {
   }
 
   none
+}
+
+// Goes back from `end` for as long as there are spaces, but no further than `start`.
+fn Line.start_of_spaces(self, start: Size, end: Size) -> Size {
+  proved require start <= end <= @count()
+
+  var first = end
+  while first > start and @is_space(first - 1) { first -= 1 }
+  first
 }
 
 // A tab counts too, since it's shown as spaces.

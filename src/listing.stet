@@ -88,7 +88,7 @@ pub fn add_listing(
       marks = marks_by_line.get(number) else Marks {}
       var line = Line(source.line(number), measure)
       line.shorten(marks.ends(source.line_start(number)), measure)
-      sheet.add(:bar, rails.margin() + line.pieces(), number)
+      sheet.add(:bar, rails.margin() + line.pieces(line.fold(none)[0].symbols), number)
 
       // Spans that cover the whole line would all have the same underline, so they share one.
       open.retain(marker => marker.last_line > number)

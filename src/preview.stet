@@ -6,7 +6,7 @@ import ./messages { add_message }
 import ./pen { Pen }
 import ./sheet { Gutter, Role, Sheet }
 import ./source { Source, without_ending }
-import ./symbols { Line, Measure }
+import ./symbols { Line, Measure, Range, Strip, are_in_order, overlapping }
 
 table Side | gutter: Gutter | role: Role | mark: Str {
   before   | :removed       | :removed   | "-"
@@ -55,25 +55,47 @@ fn add_line(
 ) {
   var line = Line(without_ending(changed.text), measure, changed.changes)
   line.shorten(changed.changes, measure)
-  sheet.add(side.gutter, line.pieces(changed.changes, side.role), changed.number)
+  marks = marked_columns(line, changed.changes)
+  for at, strip in line.fold(sheet.room(side.gutter)) {
+    pieces = line.pieces(strip.symbols, changed.changes, side.role)
+    sheet.add(side.gutter, pieces, changed.number, is_continued: at > 0)
+    add_marks(edit sheet, marks, strip, side)
+  }
 
-  var pen = Pen(), marked = 0
-  for change in changed.changes {
+  own_ending = ending(changed.text)
+  if remarked.has(own_ending) {
+    add_message(edit sheet, :remark, [], 0, own_ending.remark, :note, measure)
+  }
+}
+
+fn marked_columns(line: Line, changes: [Range]) -> List<Range> {
+  claim are_in_order(result)
+
+  var marks = List<Range>(), marked = 0
+  for change in changes {
     // Two edits may be in one symbol, which is only marked once.
     columns = line.columns(change)
-    start = max(columns.start, pen.column)
+    start = max(columns.start, marks.last()?.end else 0)
     if start < columns.end {
-      pen.draw(start, columns.end, side.mark, side.role)
+      marks.push(Range { start, end: columns.end })
       marked += columns.end - start
     }
   }
 
   // Where the whole line changes, the sign in its gutter says enough.
-  if 0 < marked < line.width() { sheet.add(:bar, pen.finish()) }
-  own_ending = ending(changed.text)
-  if remarked.has(own_ending) {
-    add_message(edit sheet, :remark, [], 0, own_ending.remark, :note, measure)
+  if marked < line.width() { marks } else { [] }
+}
+
+fn add_marks(edit sheet: Sheet, marks: [Range], strip: Strip, side: Side) {
+  proved require are_in_order(marks)
+
+  var pen = Pen()
+  for mark in overlapping(marks, strip.columns) {
+    columns = strip.part_of(mark)
+    pen.draw(columns.start, columns.end, side.mark, side.role)
   }
+
+  if pen.column > 0 { sheet.add(:bar, pen.finish()) }
 }
 
 // A line's ending can't be seen, so it's remarked on where the fix may have changed it, and where

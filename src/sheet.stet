@@ -43,7 +43,7 @@ pub table Gutter | sign: Str | role: Role {
 }
 
 // A row with no gutter starts at the left edge.
-data Row { gutter: Gutter?, line: Size?, pieces: List<Piece> }
+data Row { gutter: Gutter?, line: Size?, is_continued: Bool, pieces: List<Piece> }
 
 // The width of a page, and the highest line that it will show, whose number widens every gutter.
 pub data Bounds { page_width: Size, last_line: Size? }
@@ -64,11 +64,18 @@ pub fn Sheet.room(self, gutter: Gutter?, indent: Size = 0) -> Room? {
   max(bounds.page_width - margin - indent, min_room)
 }
 
-// `line` is the line of the source that the row shows, counting from 0.
-pub fn Sheet.add(edit self, gutter: Gutter?, take pieces: List<Piece> = [], line: Size? = none) {
+// `line` is the line of the source that the row shows, counting from 0. If the row continues that
+// line after a fold, it has a dot in place of the number.
+pub fn Sheet.add(
+  edit self,
+  gutter: Gutter?,
+  take pieces: List<Piece> = [],
+  line: Size? = none,
+  is_continued: Bool = false,
+) {
   pieces.retain(piece => not piece.text.is_empty())
   while pieces.last() is some(last) and last.role is :padding { _ = pieces.pop() }
-  @rows.push(Row { gutter, line, pieces })
+  @rows.push(Row { gutter, line, is_continued, pieces })
 }
 
 pub fn Sheet.add_location(edit self, location: Str) {
@@ -83,7 +90,8 @@ pub fn Sheet.finish(take self) -> List<List<Piece>> {
   for row in take @rows {
     var pieces = List<Piece>()
     if row.gutter is some(gutter) and (gutter is not :continued or not row.pieces.is_empty()) {
-      text = number(row.line).pad_start(digits) + gutter.sign
+      place: Text = if row.is_continued { "." } else { number(row.line) }
+      text = place.pad_start(digits) + gutter.sign
       proof printable_is_safe(text)
       pieces.push(Piece(text, gutter.role))
       if not row.pieces.is_empty() { pieces.push(padding(1)) }

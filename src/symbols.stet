@@ -23,6 +23,14 @@ pub type TabWidth = Size where it >= 1
 // From `start` up to but not including `end`.
 pub data Range { start: Size, end: Size } where start <= end
 
+// Returns the ranges that end after `other` starts, and start before it ends.
+pub fn overlapping(ranges: [Range], other: Range) -> [Range] {
+  proved require are_in_order(ranges)
+
+  rest = ranges[ranges.partition_point(range => range.end <= other.start)..]
+  rest[..rest.partition_point(range => range.start < other.end)]
+}
+
 // Where a symbol begins: in the line's own bytes, in the bytes that are shown, and on the display.
 // A stretch that's left out counts as one symbol.
 data Edge { offset: Size, shown_at: Size, column: Size, is_omitted: Bool = false }
@@ -104,24 +112,37 @@ fn column_after(column: Size, width: Size) -> Size {
   column + width
 }
 
-// Returns what's shown, in which every symbol that has one of the `changes` bytes is given `role`.
-pub fn Line.pieces(self, changes: [Range] = [], role: Role = :source) -> List<Piece> {
-  claim result.flat_map(piece => piece.text.bytes) == @shown
+// Returns what's shown of these symbols. Each that has one of the `changes` bytes is given `role`.
+pub fn Line.pieces(
+  self,
+  symbols: Range,
+  changes: [Range] = [],
+  role: Role = :source,
+) -> List<Piece> {
+  proved require symbols.end <= @count() and are_in_order(changes)
+  spec begin = @edges[symbols.start].shown_at
+  claim result.flat_map(piece => piece.text.bytes)
+    == @shown.bytes[begin..@edges[symbols.end].shown_at]
 
+  first = symbols.start
   var roles =
-    @edges[..@edges.size - 1].map(edge => if edge.is_omitted { Role.omitted } else { :source })
-  for change in changes {
-    symbols = @symbols(change)
-    for index in symbols.start..symbols.end { roles[index] = role }
+    @edges[first..symbols.end].map(edge => if edge.is_omitted { Role.omitted } else { :source })
+  bytes = Range { start: @edges[first].offset, end: @edges[symbols.end].offset }
+  for change in overlapping(changes, bytes) {
+    changed = @symbols(change)
+    for index in max(changed.start, first)..min(changed.end, symbols.end) {
+      roles[index - first] = role
+    }
   }
 
   var pieces = List<Piece>(), start = 0
   for index, each in roles {
     invariant start <= index and (index < roles.size or start == index)
-    invariant pieces.flat_map(piece => piece.text.bytes) == @shown.bytes[..@edges[start].shown_at]
+    invariant pieces.flat_map(piece => piece.text.bytes)
+      == @shown.bytes[begin..@edges[first + start].shown_at]
 
     if roles.get(index + 1) == each { continue }
-    (from, to) = (@edges[start].shown_at, @edges[index + 1].shown_at)
+    (from, to) = (@edges[first + start].shown_at, @edges[first + index + 1].shown_at)
     proof part_is_safe(@shown, from, to)
     pieces.push(Piece(@shown[from..to], each))
     start = index + 1

@@ -2,7 +2,9 @@ import ../excerpt { default_width }
 
 const usual = Measure { tab_width: 4, width: default_width }
 
-fn Line.text(self) -> Text { @pieces().map(piece => piece.text).join("") }
+fn Line.text(self) -> Text {
+  @pieces(@fold(none)[0].symbols).map(piece => piece.text).join("")
+}
 
 fn shown(text: Str) -> Text { Line(text, usual).text() }
 
