@@ -6,8 +6,11 @@ part of symbols
 // the start of the whole line.
 pub data Strip { symbols: Range, columns: Range }
 
-// Splits a line of a source into strips. With no room, it's all one.
-pub fn Line.fold(self, room: Size?) -> List<Strip> {
+pub fn Strip.width(self) -> Size { @columns.end - @columns.start }
+
+// Splits a line of a source into strips. With no room, it's all one. If there's a mark past the
+// line's end, it counts as one more symbol, so the last strip may be empty.
+pub fn Line.fold(self, room: Size?, has_end_mark: Bool = false) -> List<Strip> {
   claim result.size > 0 and every strip in result { strip.symbols.end <= @count() }
 
   count = @edges.size - 1
@@ -15,7 +18,7 @@ pub fn Line.fold(self, room: Size?) -> List<Strip> {
   var strips = List<Strip>(), start = 0
   loop {
     end = @end_of_fit(start, most)
-    if end == count { break }
+    if end == count and (not has_end_mark or @width() - @edges[start].column < most) { break }
 
     cut = @cut_back(start, end)
     strips.push(@strip(start, cut))
@@ -42,6 +45,14 @@ fn Line.cut_back(self, start: Size, end: Size) -> Size {
 
   space = @last_space(start, end) else return end
   if @start_of_spaces(start, space) == start { end } else { space + 1 }
+}
+
+// Returns the position of the strip that has a column. The last has those past the line's end.
+pub fn strip_at(strips: [Strip], column: Size) -> Size {
+  proved require strips.size > 0
+  claim result < strips.size
+
+  strips[1..].partition_point(strip => strip.columns.start <= column)
 }
 
 // Returns the part of some of the line's columns that's on the strip, counted from its start.

@@ -4,7 +4,7 @@ import ./lanes { assign_lanes, lane_count }
 import ./rails { Rails }
 import ./sheet { Piece, Sheet }
 import ./source { Source, Span, later_is_no_higher, line_of, lines_are_in_order }
-import ./symbols { Line, Measure, Range }
+import ./symbols { Line, Measure, Range, Strip, max_columns }
 import ./underlines { Underline, leader_rows, underline_rows }
 
 // A label whose span has been checked, and its position among the diagnostic's labels.
@@ -66,6 +66,52 @@ fn Marks.ends(self, line_start: Size) -> List<Range> {
   offsets.map(offset => Range { start: offset - line_start, end: offset - line_start })
 }
 
+// An end of a span of several lines, where its rail turns toward its underline.
+data Turn { underline: Underline, lane: Size }
+
+// What's drawn below one strip of a line.
+data Below { underlines: List<Underline> = [], closing: List<Turn> = [], opening: List<Turn> = [] }
+
+// Folds the line, and gives each strip its part of the markers.
+fn Marks.fold(self, source: Source, number: Size, line: Line, room: Size?) -> List<(Strip, Below)> {
+  proved require @are_on(source, number)
+  claim every (strip, _) in result { strip.symbols.end <= line.count() }
+
+  whole = @whole.map(marker => marker.underline(source, number, line))
+  closing = @closing.map(railed => railed.turn(source, number, line))
+  opening = @opening.map(railed => railed.turn(source, number, line))
+  all = whole + (closing + opening).map(turn => turn.underline)
+  strips = line.fold(room, all.any(underline => underline.columns.start == line.width()))
+
+  var folded = strips.map(strip => (strip, Below {}))
+  for underline in whole {
+    (first, last) = underline.end_strips(strips)
+    for at in first..=last {
+      // A strip of only invisible symbols has nothing to underline.
+      if first < at < last and strips[at].width() == 0 { continue }
+      folded[at].1.underlines.push(underline.on(strips[at]))
+    }
+  }
+
+  for Turn { underline, lane } in closing {
+    (_, at) = underline.end_strips(strips)
+    folded[at].1.closing.push(Turn { underline: underline.on(strips[at]), lane })
+  }
+
+  for Turn { underline, lane } in opening {
+    (at, _) = underline.end_strips(strips)
+    folded[at].1.opening.push(Turn { underline: underline.on(strips[at]), lane })
+  }
+
+  folded
+}
+
+fn Railed.turn(self, source: Source, number: Size, line: Line) -> Turn {
+  proved require @marker.is_in(source) and number <= @marker.last_line
+
+  Turn { underline: @marker.underline(source, number, line), lane: @lane }
+}
+
 pub fn add_listing(
   edit sheet: Sheet,
   source: Source,
@@ -76,41 +122,57 @@ pub fn add_listing(
   proved require markers.size > 0 and every marker in markers { marker.is_in(source) }
 
   (marks_by_line, lanes) = place(markers)
-  var rails = Rails(lanes), open = List<Marker>()
+  var rails = Rails(lanes), open = List<Passing>()
+  room = sheet.room(:bar, rails.width())
   sheet.add_location(first_location(source, markers))
   for index, run in shown_lines(source, markers, context_lines) {
-    invariant every marker in open { marker.is_in(source) }
-
     if index > 0 { sheet.add(:gap, rails.margin()) }
     for number in run.start..run.end {
-      invariant every marker in open { marker.is_in(source) }
-
       marks = marks_by_line.get(number) else Marks {}
       var line = Line(source.line(number), measure)
       line.shorten(marks.ends(source.line_start(number)), measure)
-      sheet.add(:bar, rails.margin() + line.pieces(line.fold(none)[0].symbols), number)
-
-      // Spans that cover the whole line would all have the same underline, so they share one.
-      open.retain(marker => marker.last_line > number)
-      var underlines = marks.whole.map(marker => marker.underline(source, number, line))
-      if line.width() > 0 and open.min_by(marker => not marker.is_primary) is some(marker) {
-        underlines.insert(0, marker.underline(source, number, line))
-      }
-
-      for row in take underline_rows(underlines) { sheet.add(:bar, rails.margin() + row) }
-      for Railed { marker, lane } in reverse marks.closing {
-        turn = rails.close(lane, marker.label)
-        add_turn(edit sheet, rails, turn, marker.underline(source, number, line))
-      }
-
-      for Railed { marker, lane } in marks.opening {
-        invariant every each in open { each.is_in(source) }
-
-        turn = rails.open(lane, marker.label)
-        add_turn(edit sheet, rails, turn, marker.underline(source, number, line))
-        open.push(marker)
+      for at, (strip, below) in marks.fold(source, number, line, room) {
+        sheet.add(:bar, rails.margin() + line.pieces(strip.symbols), number, is_continued: at > 0)
+        add_below(edit sheet, edit rails, edit open, below, strip.width())
       }
     }
+  }
+}
+
+// A span whose rail has opened, and hasn't closed yet.
+data Passing { label: Size, is_primary: Bool }
+
+fn add_below(
+  edit sheet: Sheet,
+  edit rails: Rails,
+  edit open: List<Passing>,
+  below: Below,
+  width: Size,
+) {
+  proved require width <= max_columns
+
+  // Spans that cover the whole strip would all have the same underline, so they share one.
+  for turn in below.closing { open.retain(each => each.label != turn.underline.label) }
+  var underlines = copy below.underlines
+  if width > 0 and open.min_by(each => not each.is_primary) is some(Passing { label, is_primary }) {
+    underlines.insert(0, Underline {
+      label,
+      is_primary,
+      columns: Range { start: 0, end: width },
+      message: "",
+    })
+  }
+
+  for row in take underline_rows(underlines) { sheet.add(:bar, rails.margin() + row) }
+  for Turn { underline, lane } in reverse below.closing {
+    turn = rails.close(lane, underline.label)
+    add_turn(edit sheet, rails, turn, underline)
+  }
+
+  for Turn { underline, lane } in below.opening {
+    turn = rails.open(lane, underline.label)
+    add_turn(edit sheet, rails, turn, underline)
+    open.push(Passing { label: underline.label, is_primary: underline.is_primary })
   }
 }
 
@@ -201,6 +263,13 @@ pub spec fn Marker.is_in(self, source: Source) -> Bool {
     and @last_line == line_of(source.text, max(@bytes.start, @bytes.end - 1))
     and source.line_start(@first_line) <= @bytes.start
     and source.line_start(@last_line) <= @bytes.end
+}
+
+spec fn Marks.are_on(self, source: Source, number: Int) -> Bool {
+  every marker in @whole { marker.is_in(source) and number <= marker.last_line }
+    and every railed in @closing + @opening {
+      railed.marker.is_in(source) and number <= railed.marker.last_line
+    }
 }
 
 spec fn Marks.are_from(self, markers: [Marker], number: Int) -> Bool {

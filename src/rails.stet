@@ -12,6 +12,9 @@ pub type Rails { lanes: List<Size?> }
 
 pub fn Rails.new(lane_count: Size) -> Rails { Rails { lanes: List.filled(lane_count, none) } }
 
+// The columns that the margin takes.
+pub fn Rails.width(self) -> Size { @lanes.size * 2 }
+
 // The rails that pass a row.
 pub fn Rails.margin(self) -> List<Piece> {
   @lanes.flat_map(passing => [rail_or(passing, padding(1)), padding(1)])

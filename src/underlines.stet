@@ -1,4 +1,4 @@
-// Lays out the underlines and labels that go below one line.
+// Lays out the underlines and labels that go below one line, or one strip of a folded line.
 //
 //     total = price * count
 //             ^^^^^   ----- the last label on a row goes beside its underline
@@ -9,15 +9,29 @@ import ./lanes { assign_lanes, lane_count }
 import ./messages { unwrapped }
 import ./pen { Pen, has_mark }
 import ./sheet { Piece }
-import ./symbols { Range, max_columns }
+import ./symbols { Range, Strip, max_columns, strip_at }
 
-// The part of a label that's on one line.
+// The part of a label that's on one line, or on one strip of it.
 pub data Underline { label: Size, is_primary: Bool, columns: Range, message: Str }
   where columns.end <= max_columns
 
 // What takes no columns still needs one for its mark.
 fn Underline.extent(self) -> Range {
   Range { start: @columns.start, end: max(@columns.end, @columns.start + 1) }
+}
+
+// Returns the positions of the strips that have its first mark and its last.
+pub fn Underline.end_strips(self, strips: [Strip]) -> (Size, Size) {
+  proved require strips.size > 0
+  claim result.0 < strips.size and result.1 < strips.size
+
+  (strip_at(strips, @columns.start), strip_at(strips, @extent().end - 1))
+}
+
+// Returns the part that's on a strip. The label goes with the last part.
+pub fn Underline.on(self, strip: Strip) -> Underline {
+  message = if @columns.end <= strip.columns.end { @message } else { "" }
+  Underline { ..self, columns: strip.part_of(@columns), message }
 }
 
 // The top of a backslash points at its column's left edge, which is where an empty span is.

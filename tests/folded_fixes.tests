@@ -1,7 +1,7 @@
 // The lines of a fix, on a page that has a width.
 
 import excerpt { Edit, Fix, Options, Page, Source, render }
-import ./helpers { Color, Report, change }
+import ./helpers { Color, Report, change, trimmed }
 
 const narrow = Options { page_width: 24 }
 
@@ -11,9 +11,8 @@ fn page_of(text: Str, edits: [Edit], options: Options = narrow) -> Page<Color> {
   Page { rows: page.rows[4..page.rows.size - 1] }
 }
 
-// A piece keeps the space that it's cut after, which this leaves out.
 fn rows(text: Str, edits: [Edit], options: Options = narrow) -> Text {
-  "{page_of(text, edits, options)}".lines().map(row => row.trim_end()).join("\n")
+  trimmed("{page_of(text, edits, options)}")
 }
 
 // The pieces of a line that's removed, in a room of 20.

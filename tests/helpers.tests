@@ -20,6 +20,9 @@ pub fn change(start: Int, end: Int, replacement: Str, source: Int = 0) -> Edit {
   Edit { span: Span { source, start, end }, replacement }
 }
 
+// Leaves out the spaces at the end of each row, such as the one that a piece is cut after.
+pub fn trimmed(rows: Str) -> Text { rows.lines().map(row => row.trim_end()).join("\n") }
+
 // Renders labels on one text, and returns the rows between the heading and the closing bar.
 pub fn listing(text: Str, labels: [Label<Color>], options: Options = Options {}) -> Text {
   page = render([Source("a", text)], Report { severity: :error, message: "", labels }, options)
