@@ -2,7 +2,7 @@
 
 import ./lanes { assign_lanes, lane_count }
 import ./rails { Rails }
-import ./sheet { Piece, Sheet }
+import ./sheet { Piece, Room, Sheet }
 import ./source { Source, Span, later_is_no_higher, line_of, lines_are_in_order }
 import ./symbols { Line, Measure, Range, Strip, max_columns }
 import ./underlines { Underline, leader_rows, underline_rows }
@@ -133,7 +133,7 @@ pub fn add_listing(
       line.shorten(marks.ends(source.line_start(number)), measure)
       for at, (strip, below) in marks.fold(source, number, line, room) {
         sheet.add(:bar, rails.margin() + line.pieces(strip.symbols), number, is_continued: at > 0)
-        add_below(edit sheet, edit rails, edit open, below, strip.width())
+        add_below(edit sheet, edit rails, edit open, below, strip.width(), room, measure)
       }
     }
   }
@@ -148,6 +148,8 @@ fn add_below(
   edit open: List<Passing>,
   below: Below,
   width: Size,
+  room: Room?,
+  measure: Measure,
 ) {
   proved require width <= max_columns
 
@@ -163,15 +165,18 @@ fn add_below(
     })
   }
 
-  for row in take underline_rows(underlines) { sheet.add(:bar, rails.margin() + row) }
+  for row in take underline_rows(underlines, room, measure) {
+    sheet.add(:bar, rails.margin() + row)
+  }
+
   for Turn { underline, lane } in reverse below.closing {
     turn = rails.close(lane, underline.label)
-    add_turn(edit sheet, rails, turn, underline)
+    add_turn(edit sheet, rails, turn, leader_rows(underline, room, measure))
   }
 
   for Turn { underline, lane } in below.opening {
     turn = rails.open(lane, underline.label)
-    add_turn(edit sheet, rails, turn, underline)
+    add_turn(edit sheet, rails, turn, leader_rows(underline, room, measure))
     open.push(Passing { label: underline.label, is_primary: underline.is_primary })
   }
 }
@@ -190,8 +195,9 @@ fn first_location(source: Source, markers: [Marker]) -> Text {
   source.location(markers[0].bytes.start)
 }
 
-fn add_turn(edit sheet: Sheet, rails: Rails, turn: [Piece], underline: Underline) {
-  rows = leader_rows(underline)
+fn add_turn(edit sheet: Sheet, rails: Rails, turn: [Piece], rows: [List<Piece>]) {
+  proved require rows.size > 0
+
   sheet.add(:bar, turn + rows[0])
   for row in rows[1..] { sheet.add(:bar, rails.margin() + row) }
 }

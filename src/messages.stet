@@ -40,14 +40,14 @@ pub fn add_titled(
 pub fn wrapped(message: Str, room: Int?, measure: Measure) -> List<Text> {
   claim result.size > 0 and every row in result { is_safe(row) }
 
-  columns = room else return unwrapped(message)
-  message_lines(message).flat_map(line => Line(line, measure).wrap(columns))
+  lines = message_lines(message)
+  columns = room else return lines.map(line => escaped(line))
+  lines.flat_map(line => Line(line, measure).wrap(columns))
 }
 
-pub fn unwrapped(message: Str) -> List<Text> {
-  claim result.size > 0 and every row in result { is_safe(row) }
-
-  message_lines(message).map(line => escaped(line))
+// Whether the message needs no wrapping. An empty line draws nothing, so it fits anywhere.
+pub fn fits(message: Str, room: Int, measure: Measure) -> Bool {
+  message_lines(message).all(line => line.is_empty() or Line(line, measure).width() <= room)
 }
 
 // `lines` wouldn't do, since it finds no line in a message that's only a byte order mark.

@@ -6,10 +6,10 @@
 //             the others hang below, from right to left
 
 import ./lanes { assign_lanes, lane_count }
-import ./messages { unwrapped }
+import ./messages { fits, wrapped }
 import ./pen { Pen, has_mark }
-import ./sheet { Piece }
-import ./symbols { Range, Strip, max_columns, strip_at }
+import ./sheet { Piece, Room, min_room }
+import ./symbols { Measure, Range, Strip, max_columns, strip_at }
 
 // The part of a label that's on one line, or on one strip of it.
 pub data Underline { label: Size, is_primary: Bool, columns: Range, message: Str }
@@ -45,13 +45,31 @@ fn Underline.draw(self, edit pen: Pen) {
   pen.draw(extent.start, extent.end, mark, :underline(@label))
 }
 
+// Whether there's too little room beside the underline for its label, which then goes below it.
+fn Underline.is_cramped(self, room: Room, measure: Measure) -> Bool {
+  left = room - @extent().end - 1
+  left < min_room and not fits(@message, left, measure)
+}
+
 // Underlines that overlap or touch go on separate rows, each of which is followed by its labels.
-pub fn underline_rows(underlines: [Underline]) -> List<List<Piece>> {
+// Those with cramped labels come last, and have a row each.
+pub fn underline_rows(underlines: [Underline], room: Room?, measure: Measure) -> List<List<Piece>> {
   claim every underline in underlines {
     any row in result { underline.is_drawn_in(row) }
   }
 
-  tiers = tiers_of(underlines)
+  var roomy = List<Underline>(), cramped = List<Underline>()
+  for at, underline in underlines {
+    invariant every done in underlines[..at] { roomy.has(done) or cramped.has(done) }
+
+    if room is some(columns) and underline.is_cramped(columns, measure) {
+      cramped.push(underline)
+    } else {
+      roomy.push(underline)
+    }
+  }
+
+  tiers = tiers_of(roomy) + from_left_to_right(cramped).map(underline => [underline].list())
   var rows = List<List<Piece>>()
   for at, tier in tiers {
     invariant every done in tiers[..at] {
@@ -60,7 +78,7 @@ pub fn underline_rows(underlines: [Underline]) -> List<List<Piece>> {
       }
     }
 
-    if not tier.is_empty() { rows.append(tier_rows(tier)) }
+    if not tier.is_empty() { rows.append(tier_rows(tier, room, measure)) }
   }
 
   rows
@@ -72,7 +90,7 @@ fn tiers_of(underlines: [Underline]) -> List<List<Underline>> {
     any tier in result { tier.has(underline) }
   }
 
-  ordered = underlines.sorted_by(underline => (underline.columns.start, underline.columns.end))
+  ordered = from_left_to_right(underlines)
   lanes = assign_lanes(ordered.map(underline => underline.extent()))
   var tiers = List.filled(lane_count(lanes), List<Underline>())
   for index, underline in ordered {
@@ -88,18 +106,22 @@ fn tiers_of(underlines: [Underline]) -> List<List<Underline>> {
   tiers
 }
 
+fn from_left_to_right(underlines: [Underline]) -> List<Underline> {
+  underlines.sorted_by(underline => (underline.columns.start, underline.columns.end))
+}
+
 // Draws an end of a span of several lines, with a leader from its rail at the left.
-pub fn leader_rows(underline: Underline) -> List<List<Piece>> {
+pub fn leader_rows(underline: Underline, room: Room?, measure: Measure) -> List<List<Piece>> {
   claim result.size > 0 and underline.is_drawn_in(result[0])
 
   var pen = Pen()
   pen.draw(0, underline.columns.start, "_", :connector(underline.label))
   underline.draw(edit pen)
-  message_rows(pen, underline, pen.column + 1, [])
+  last_label_rows(pen, underline, [], room, measure)
 }
 
 // A label is always the last thing on its row, and only the stems of labels to its left pass it.
-fn tier_rows(tier: [Underline]) -> List<List<Piece>> {
+fn tier_rows(tier: [Underline], room: Room?, measure: Measure) -> List<List<Piece>> {
   proved require tier.size > 0 and are_apart(tier)
   claim result.size > 0 and every underline in tier { underline.is_drawn_in(result[0]) }
 
@@ -112,29 +134,54 @@ fn tier_rows(tier: [Underline]) -> List<List<Piece>> {
 
   last = tier[tier.size - 1]
   hanging = tier[..tier.size - 1].filter(underline => not underline.message.is_empty())
-  var rows = message_rows(pen, last, last.extent().end + 1, hanging)
+  var rows = last_label_rows(pen, last, hanging, room, measure)
   if rows.size == 1 and not hanging.is_empty() { rows.push(stems(hanging).finish()) }
 
   for index, underline in reverse hanging {
     passing = hanging[..index]
-    rows.append(message_rows(stems(passing), underline, underline.columns.start, passing))
+    rows.append(
+      message_rows(stems(passing), underline, underline.columns.start, passing, room, measure)
+    )
   }
 
   rows
 }
 
-// Ends the pen's row with a label, and gives each of the label's later lines a row of its own.
+// Puts a label beside the underline that the pen has just drawn, or below it if it's cramped. A
+// cramped one is alone on its row, so no stems pass it.
+fn last_label_rows(
+  take pen: Pen,
+  underline: Underline,
+  passing: [Underline],
+  room: Room?,
+  measure: Measure,
+) -> List<List<Piece>> {
+  proved require pen.column == underline.extent().end
+  proved require are_apart(passing) and every other in passing { other.columns.start < pen.column }
+  claim result.size > 0 and (old pen.pieces).is_prefix_of(result[0])
+
+  if room is some(columns) and underline.is_cramped(columns, measure) {
+    column = min(underline.columns.start, columns - min_room)
+    return [pen.finish()].list() + message_rows(Pen(), underline, column, [], room, measure)
+  }
+
+  message_rows(pen, underline, underline.extent().end + 1, passing, room, measure)
+}
+
+// Ends the pen's row with a label, and adds the label's later rows.
 fn message_rows(
   take pen: Pen,
   underline: Underline,
   column: Size,
   passing: [Underline],
+  room: Room?,
+  measure: Measure,
 ) -> List<List<Piece>> {
   require pen.column <= column
   proved require are_apart(passing) and every other in passing { other.columns.start < column }
   claim result.size > 0 and (old pen.pieces).is_prefix_of(result[0])
 
-  lines = unwrapped(underline.message)
+  lines = wrapped(underline.message, room.map(columns => columns - column), measure)
   var rows: List<List<Piece>> = [pen.finish_with(column, lines[0], :label(underline.label))]
   for line in lines[1..] {
     rows.push(stems(passing).finish_with(column, line, :label(underline.label)))

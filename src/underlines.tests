@@ -1,3 +1,5 @@
+import ../excerpt { default_width }
+
 // Each case is the start and end of an underline, and its label. The first is primary.
 fn drawn(cases: [(Size, Size, Str)]) -> Text {
   var underlines = List<Underline>()
@@ -6,7 +8,9 @@ fn drawn(cases: [(Size, Size, Str)]) -> Text {
     underlines.push(Underline { label, is_primary: label == 0, columns, message })
   }
 
-  underline_rows(underlines).map(row => row.map(piece => piece.text).join("")).join("\n")
+  underline_rows(underlines, none, Measure { tab_width: 4, width: default_width })
+    .map(row => row.map(piece => piece.text).join(""))
+    .join("\n")
 }
 
 test "the last label is beside its underline, and the others hang below" {

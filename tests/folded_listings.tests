@@ -1,13 +1,7 @@
 // The lines of an excerpt, on a page that has a width.
 
-import excerpt { Fix, Label, Options, Source, Span, render }
-import ./helpers { Color, Report, change, listing, primary, secondary, span_of, trimmed }
-
-fn folded(text: Str, labels: [Label<Color>], page_width: Size) -> Text {
-  trimmed(listing(text, labels, Options { page_width }))
-}
-
-fn bytes(start: Int, end: Int) -> Span { Span { start, end } }
+import excerpt { Fix, Options, Source, render }
+import ./helpers { Report, bytes, change, folded, listing, primary, secondary, span_of, trimmed }
 
 test "a span that crosses a fold is underlined on each piece, and a mark at one goes on the later" {
   labels = [primary(bytes(19, 27), "these"), secondary(bytes(24, 24), "gap")]

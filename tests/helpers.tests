@@ -10,6 +10,8 @@ pub fn span_of(text: Str, part: Str, source: Int = 0) -> Span {
   Span { source, start, end: start + part.size }
 }
 
+pub fn bytes(start: Int, end: Int) -> Span { Span { start, end } }
+
 pub fn primary(span: Span, message: Str = "") -> Label<Color> { Label { span, message } }
 
 pub fn secondary(span: Span, message: Str = "") -> Label<Color> {
@@ -29,4 +31,9 @@ pub fn listing(text: Str, labels: [Label<Color>], options: Options = Options {})
   plain = "{page}"
   rows = plain.lines()
   rows[3..rows.size - 1].join("\n")
+}
+
+// The same, on a page of some width.
+pub fn folded(text: Str, labels: [Label<Color>], page_width: Size) -> Text {
+  trimmed(listing(text, labels, Options { page_width }))
 }
