@@ -1,0 +1,298 @@
+// Draws an excerpt on a page of some width, slowly and straight from the rules in NOTES.md. It
+// knows each symbol's width from a table, and calls nothing in the package.
+
+import excerpt { Label, Options, Source, render }
+import ./helpers { Color, Report, bytes, trimmed }
+
+table Symbol | text: Str  | shown: Str | width: Size {
+  letter     | "a"        | "a"        | 1
+  space      | " "        | " "        | 1
+  wide       | "語"       | "語"       | 2
+  accented   | "e\u{301}" | "e\u{301}" | 1
+  invisible  | "\u{200b}" | "\u{200b}" | 0
+  escape     | "\u{1b}"   | "<U+001B>" | 8
+  tab        | "\t"       | " "        | 1
+}
+
+type Count = Size where it <= 9
+data Run { symbol: Symbol, count: Count, then_space: Bool }
+type Runs = List<Run> where it.size <= 7
+type Lines = List<Runs> where 1 <= it.size <= 3
+
+fn symbols_of(runs: Runs) -> List<Symbol> {
+  runs.flat_map(run => {
+    List.filled(run.count, run.symbol)
+      + List.filled(if run.then_space { 1 } else { 0 }, Symbol.space)
+  })
+}
+
+fn text_of(lines: Lines) -> Text {
+  lines.map(runs => symbols_of(runs).map(symbol => "{symbol.text}").join("") + "\n").join("")
+}
+
+// A symbol as it's shown, and the offset of its first byte.
+data Cell { shown: Text, width: Int, is_space: Bool = false, offset: Int = 0 }
+
+fn cell_of(symbol: Symbol) -> Cell {
+  Cell { shown: symbol.shown, width: symbol.width, is_space: symbol is :space | :tab }
+}
+
+fn width(cells: [Cell]) -> Int { cells.sum(cell => cell.width) }
+
+fn shown(cells: [Cell]) -> Text { cells.map(cell => cell.shown).join("") }
+
+fn fitting(cells: [Cell], room: Int) -> Size {
+  var count = min(cells.size, 1)
+  while count < cells.size and width(cells[..count + 1]) <= room { count += 1 }
+  count
+}
+
+fn fold(cells: [Cell], room: Int) -> List<List<Cell>> {
+  var count = fitting(cells, room)
+  if count == cells.size { return [copy cells] }
+  if cells[..count].find_last_where(cell => cell.is_space) is some(space)
+      and cells[..space].any(cell => not cell.is_space) {
+    count = space + 1
+  }
+
+  [copy cells[..count]].list() + fold(cells[count..], room)
+}
+
+// This goes a word at a time, where the package goes a row at a time.
+fn wrap(cells: [Cell], room: Int) -> List<Text> {
+  var rows = List<Text>(), row = List<Cell>(), gap = List<Cell>()
+  for run in cells.chunks_by(cell => cell.is_space) {
+    if run[0].is_space {
+      gap = copy run
+      continue
+    }
+
+    if not gap.is_empty() and width(row) + width(gap) + width(run) > room {
+      rows.push(shown(row))
+      row = []
+      gap = []
+    }
+
+    row = row + gap + run
+    gap = []
+    while fitting(row, room) < row.size {
+      rows.push(shown(row[..fitting(row, room)]))
+      row = copy row[fitting(row, room)..]
+    }
+  }
+
+  rows + [shown(row)].list()
+}
+
+// A label, or the part of one that's on a line or a piece. Then `start` and `end` are columns.
+data Mark { label: Size, is_primary: Bool, start: Int, end: Int, lines: List<List<Cell>> = [] }
+
+fn Mark.right(self) -> Int { max(@end, @start + 1) }
+
+fn Mark.drawn(self) -> Text {
+  if @start == @end { return `\` }
+  (if @is_primary { "^" } else { "-" }).repeat(@end - @start)
+}
+
+fn Mark.is_cramped(self, room: Int) -> Bool {
+  left = room - @right() - 1
+  left < 20 and @lines.any(line => not line.is_empty() and left < width(line))
+}
+
+// The label's rows. The first is drawn after `first`, and the others after the stems that pass.
+fn Mark.rows(self, first: Str, passing: [Mark], column: Int, room: Int) -> List<Text> {
+  texts = @lines.flat_map(line => wrap(line, room - column))
+  if texts.is_empty() { return [first] }
+  List.filled_by(texts.size, at => {
+    (if at == 0 { copy first } else { stems(passing) }).pad_end(column) + texts[at]
+  })
+}
+
+fn stems(marks: [Mark]) -> Text {
+  var row = ""
+  for mark in marks { row = row.pad_end(mark.start) + "|" }
+  row
+}
+
+fn Mark.alone(self, fill: Str, room: Int) -> List<Text> {
+  underline = fill.repeat(@start) + @drawn()
+  if not @is_cramped(room) { return @rows(underline, [], @right() + 1, room) }
+  [underline].list() + @rows("", [], min(@start, room - 20), room)
+}
+
+fn underline_rows(marks: [Mark], room: Int) -> List<Text> {
+  ordered = marks.sorted_by(mark => (mark.start, mark.end))
+  var rows = List<Text>(), waiting = ordered.filter(mark => not mark.is_cramped(room))
+  while not waiting.is_empty() {
+    var row = "", tier = List<Mark>()
+    for mark in waiting {
+      if not row.is_empty() and mark.start <= row.size { continue }
+      row = row.pad_end(mark.start) + mark.drawn()
+      tier.push(mark)
+    }
+
+    waiting.retain(mark => not tier.has(mark))
+    last = tier.pop() else panic("the first that waits is always drawn")
+    tier.retain(mark => not mark.lines.is_empty())
+    beside = last.rows(row, tier, row.size + 1, room)
+    rows += beside
+    if beside.size == 1 and not tier.is_empty() { rows.push(stems(tier)) }
+    for at, mark in reverse tier {
+      rows += mark.rows(stems(tier[..at]), tier[..at], mark.start, room)
+    }
+  }
+
+  rows + ordered.filter(mark => mark.is_cramped(room)).flat_map(mark => mark.alone(" ", room))
+}
+
+// A piece of a line, with the parts of the spans that are on it.
+data Piece { gutter: Text, text: Text, width: Int, marks: List<Mark> }
+
+// `cells` is a line that has the bytes from `start` to `end`, with its ending.
+fn pieces_of(
+  number: Size,
+  cells: [Cell],
+  start: Int,
+  end: Int,
+  spans: [Mark],
+  room: Int,
+) -> List<Piece> {
+  marks = spans.filter(span => span.start < end and start < span.right()).map(span => Mark {
+    ..span,
+    start: width(cells.filter(cell => cell.offset < span.start)),
+    end: width(cells.filter(cell => cell.offset < span.end)),
+  })
+
+  has_end_mark = spans.any(span => {
+    (start <= span.start < end or start < span.right() <= end)
+      and marks.any(mark => mark.label == span.label and mark.start == width(cells))
+  })
+
+  folded =
+    fold(cells + List.filled(if has_end_mark { 1 } else { 0 }, Cell { shown: "", width: 1 }), room)
+  List.filled_by(folded.size, at => {
+    left = folded[..at].sum(piece => width(piece))
+    right = left + width(folded[at])
+    text_right = min(right, width(cells))
+    here = marks.filter(mark => max(mark.start, left) < min(mark.right(), right))
+    Piece {
+      gutter: if at == 0 { "{number} |" } else { ". |" },
+      text: shown(folded[at]),
+      width: text_right - left,
+      marks: here.map(mark => Mark {
+        ..mark,
+        start: max(mark.start, left) - left,
+        end: min(mark.end, right) - left,
+      }),
+    }
+  })
+}
+
+fn pieces_of_all(lines: Lines, spans: [Mark], tab_width: Size, room: Int) -> List<Piece> {
+  var pieces = List<Piece>(), offset = 0
+  for index, runs in lines {
+    start = offset
+    var cells = List<Cell>()
+    for symbol in symbols_of(runs) {
+      spaces = tab_width - width(cells) % tab_width
+      cell = Cell { ..cell_of(symbol), offset }
+      cells.push(
+        if symbol is :tab {
+          Cell { ..cell, shown: " ".repeat(spaces), width: spaces }
+        } else {
+          cell
+        }
+      )
+      offset += symbol.text.size
+    }
+
+    offset += 1
+    pieces += pieces_of(index + 1, cells, start, offset, spans, room)
+  }
+
+  pieces
+}
+
+// `rail` is the label of the one span that has several lines, if there is one.
+fn draw(pieces: [Piece], rail: Mark?, room: Int) -> Text {
+  clear = if rail is none { "" } else { "  " }
+  var rows = List<Text>(), margin = clear
+  for at, piece in pieces {
+    rows.push("{piece.gutter} {margin}{piece.text}")
+    var marks = List<Mark>(), turn: Mark? = none
+    for mark in piece.marks {
+      is_last = not pieces[at + 1..].any(later => later.marks.any(each => each.label == mark.label))
+      part = Mark { ..mark, lines: if is_last { mark.lines } else { [] } }
+      if mark.label != rail?.label {
+        marks.push(part)
+      } else if is_last or margin == clear {
+        turn = part
+      } else if mark.start < mark.end {
+        marks.insert(0, part)
+      }
+    }
+
+    rows += underline_rows(marks, room).map(row => "  | {margin}{row}")
+    if turn is some(mark) {
+      corner = if margin == clear { " _" } else { "|_" }
+      margin = if margin == clear { "| " } else { clear }
+      for index, row in mark.alone("_", room) {
+        rows.push("  | {if index == 0 { corner } else { margin }}{row}")
+      }
+    }
+  }
+
+  trimmed(rows.join("\n"))
+}
+
+data Pick { from: u8, to: u8, is_primary: Bool, message: Lines? }
+type Picks = List<Pick> where 1 <= it.size <= 5
+type PageWidth = Size where it <= 50
+type TabStop = Size where 1 <= it <= 24
+
+test "a page is folded and wrapped as the model draws it" (
+  lines: Lines,
+  picks: Picks,
+  page_width: PageWidth,
+  tab_width: TabStop,
+) {
+  text = text_of(lines)
+  var offsets: List<Int> = [0]
+  for runs in lines {
+    for symbol in symbols_of(runs) + [Symbol.space].list() {
+      offsets.push(offsets[offsets.size - 1] + symbol.text.size)
+    }
+  }
+
+  // Only the first span may have several lines.
+  var labels = List<Label<Color>>(), spans = List<Mark>(), rail: Mark? = none
+  for label, Pick { from, to, is_primary, message } in picks {
+    start = offsets[Int(from) % (offsets.size - 1)]
+    line_end = start + text.bytes[start..].find_or_end('\n') + 1
+    ends = offsets.filter(end => start <= end and (label == 0 or end <= line_end))
+    end = ends[Int(to) % ends.size]
+    labels.push(Label {
+      span: bytes(start, end),
+      is_primary,
+      message: message.map(text_of) else "",
+    })
+
+    cells = message.map(each => each.map(runs => symbols_of(runs).map(cell_of))) else []
+    spans.push(Mark { label, is_primary, start, end, lines: cells })
+    if end > line_end { rail = spans[label] }
+  }
+
+  spans.sort_by(span => not span.is_primary)
+  room = max(page_width - if rail is none { 4 } else { 6 }, 20)
+  options = Options { page_width, tab_width, context_lines: 9, shorten_over: none }
+  page = "{render([Source("a", text)], Report { severity: :error, message: "", labels }, options)}"
+  rows = page.lines()
+  expect trimmed(rows[3..rows.size - 1].join("\n"))
+    == draw(pieces_of_all(lines, spans, tab_width, room), rail, room)
+}
+
+test "a message is wrapped as the model wraps it" (lines: Lines, page_width: PageWidth) {
+  page = render([], Report { severity: :error, message: text_of(lines) }, Options { page_width })
+  rows = lines.flat_map(runs => wrap(symbols_of(runs).map(cell_of), max(page_width - 7, 20)))
+  expect trimmed("{page}\n") == trimmed("error: {rows.join("\n       ")}\n")
+}
