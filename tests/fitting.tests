@@ -1,0 +1,161 @@
+// Checks that a page fits and loses nothing, by comparing it with the same page with no width. It
+// doesn't ask where the folds are, but unlike fitting_model.tests it has fixes, many rails and
+// shortened lines.
+
+import excerpt { Fix, Label, Options, Page, Role, Segment, Source, Span, render }
+import ./helpers { Color, Report, bytes, change, primary }
+
+table Character | text: Str {
+  letter        | "a"
+  space         | " "
+  greek         | "α"
+  hidden        | "ω"
+  escape        | "\u{1b}"
+  tab           | "\t"
+  lf            | "\n"
+  crlf          | "\r\n"
+}
+
+// No usual display agrees with this, so a row that's measured in any other way is wrong.
+fn width_of(symbol: Str) -> Size {
+  match symbol {
+    "α" => 3
+    "ω" => 0
+    else => 1
+  }
+}
+
+fn columns(row: [Segment<Color>]) -> Size {
+  row.sum(segment => segment.text.char_list().sum(c => width_of("{c}")))
+}
+
+// A line as its pieces join to give it, and the marks below them, by their columns in the whole
+// line. Spans of several lines may share an underline, so theirs aren't told apart.
+data Joined {
+  gutter: Text,
+  shown: List<(Char, Role)> = [],
+  width: Size = 0,
+  marked: Set<(Int, Text)> = Set(),
+}
+
+// Also expects that each row fits. No symbol here is wider than 20 columns.
+fn read_lines(page: Page<Color>, is_long: [Bool], page_width: Size?) -> List<Joined> {
+  var lines = List<Joined>(), margin = 0, piece_start = 0
+  for row in page.rows {
+    last = row.last() else continue
+    if last.role is :location { continue }
+    gutter = row[0].text.words().list()
+    if gutter is [number, sign] {
+      if number != "." { lines.push(Joined { gutter: row[0].text }) }
+      edit line = lines[lines.size - 1]
+      text = row[1..].filter(each => each.role is :source | :omitted | :removed | :added)
+
+      // The excerpt's first row has text, and so shows how wide the rails are.
+      if lines.size == 1 and number != "." { margin = columns(row) - columns(text) }
+      if sign != "|" { margin = row[0].text.size + 1 }
+      piece_start = line.width
+      line.width += columns(text)
+      line.shown += text.flat_map(each => each.text.char_list().map(c => (c, each.role)))
+    } else {
+      for at, Segment { text, role, .. } in row {
+        if role is not :underline(_) | :removed | :added { continue }
+        is_shared = role is :underline(label) and is_long[label] and text != `\`
+        start = piece_start + columns(row[..at]) - margin
+        for column in start..start + text.size {
+          lines[lines.size - 1].marked.add((column, if is_shared { "" } else { "{role}{text[0]}" }))
+        }
+      }
+    }
+
+    left = if last.role is :message | :note | :fix { columns(row[..row.size - 1]) } else { margin }
+    if page_width is some(most) and last.role is not :severity | :title {
+      expect columns(row) <= max(most, left + 20)
+    }
+  }
+
+  lines
+}
+
+fn texts(page: Page<Color>, role: Role) -> List<Text> {
+  page.rows.flat_map(row => row.filter(each => each.role == role).map(each => each.text))
+}
+
+fn expect_only_spaces_lost(whole: [Text], rows: [Text]) {
+  var rest = whole.join("\n")
+  for row in rows {
+    (skipped, after) = rest.cut_text(row)
+    expect skipped.trim().is_empty() and after is not none
+    rest = copy (after else "")
+  }
+
+  expect rest.trim().is_empty()
+}
+
+type Count = Size where 1 <= it <= 11
+data Run { character: Character, count: Count }
+type Runs = List<Run> where it.size <= 10
+
+fn spelled(runs: Runs) -> Text {
+  runs.map(run => run.character.text.repeat(run.count)).join("")
+}
+
+data Pick { from: u8, to: u8, is_primary: Bool, text: Runs }
+type Picks = List<Pick> where it.size <= 5
+
+fn Pick.span_in(self, text: Str) -> Span {
+  offsets = List.filled_by(text.size + 1, at => at).filter(at => text.is_boundary(at))
+  (a, b) = (offsets[Int(@from) % offsets.size], offsets[Int(@to) % offsets.size])
+  bytes(min(a, b), max(a, b))
+}
+
+type PageWidth = Size where it <= 50
+type TabStop = Size where 1 <= it <= 8
+type Reach = Size where it <= 12
+
+test "no row is wider than the page, and nothing is lost" (
+  runs: Runs,
+  picks: Picks,
+  message: Runs,
+  page_width: PageWidth,
+  tab_width: TabStop,
+  reach: Reach?,
+) {
+  text = "a{spelled(runs)}"
+  var labels = picks.map(pick => {
+    Label<Color> {
+      span: pick.span_in(text),
+      message: spelled(pick.text),
+      is_primary: pick.is_primary,
+    }
+  })
+
+  labels.push(primary(bytes(0, 1)))
+  fixes = picks.map(pick => {
+    span = pick.span_in(text)
+    Fix { message: spelled(message), edits: [change(span.start, span.end, spelled(pick.text))] }
+  })
+
+  notes = [spelled(message)].list()
+  report = Report { severity: :error, message: spelled(message), labels, notes, fixes }
+  options = Options {
+    tab_width,
+    width: width_of,
+    shorten_over: reach.map(_ => Size(25)),
+    context_columns: reach else 0,
+  }
+
+  whole = render([Source("a", text)], report, options)
+  fitted = render([Source("a", text)], report, Options { ..options, page_width })
+  is_long = labels.map(label => {
+    text.bytes[label.span.start..max(label.span.start, label.span.end - 1)].has('\n')
+  })
+
+  expect read_lines(fitted, is_long, page_width) == read_lines(whole, is_long, none)
+  for role in [Role.message, :note, :fix].list()
+      + List.filled_by(labels.size, at => Role.label(at)) {
+    expect_only_spaces_lost(texts(whole, role), texts(fitted, role))
+  }
+
+  // A page that's wide enough for everything is as it would be with no width.
+  expect render([Source("a", text)], report, Options { ..options, page_width: 1 << 56 }) == whole
+}
