@@ -1,6 +1,6 @@
 // Renders inputs far larger than a person would read, to catch work that grows too fast.
 
-import excerpt { Diagnostic, Edit, Fix, Label, Source, Span, render }
+import excerpt { Diagnostic, Edit, Fix, Label, Options, Source, Span, default_width, render }
 
 type Level = error
 type Report = Diagnostic<Level, Level>
@@ -8,11 +8,21 @@ data Wrong { case: Text }
 
 const line = "\tlet 名前 = value;\n"
 
-fn check(case: Str, source: Source, report: Report, part: Str, times: Int) {
+fn check(
+  case: Str,
+  source: Source,
+  report: Report,
+  part: Str,
+  times: Int,
+  options: Options = Options {},
+) {
   started = Clock.monotonic()
-  page = "{render([source], report)}"
+  page = "{render([source], report, options)}"
   Console.print("{case}: {page.size} bytes in {Clock.monotonic() - started}")
   if page.count(part) != times { fail Wrong { case } }
+  if options.page_width is some(most) and page.split('\n').any(row => default_width(row) > most) {
+    fail Wrong { case }
+  }
 }
 
 // Makes `count` spans of `size` bytes, which start `step` bytes apart.
@@ -45,4 +55,24 @@ fn main() {
 
   hidden = Source("hidden", "\u{200b}".repeat(1_000_000))
   check("50,000 invisible edits", hidden, fixing(spans(50_000, 60, 3)), "<U+200B>", 50_000)
+
+  check_folding(wide, hidden)
+}
+
+fn check_folding(wide: Source, hidden: Source) {
+  narrow = Options { page_width: 80, shorten_over: none }
+  whole = spans(1, 0, wide.text.size)
+  check("folding 5 MB", wide, labelled(whole), "word", 1_000_000, narrow)
+  check("folding 50,000 labels", wide, labelled(spans(50_000, 100, 4)), "HERE", 50_000, narrow)
+  check("folding 50,000 edits", wide, fixing(spans(50_000, 100, 4)), "NEW", 50_000, narrow)
+  check("folding invisible edits", hidden, fixing(spans(50_000, 60, 3)), "<U+200B>", 50_000, narrow)
+
+  for name, unit in Map.of_pairs([("words", "word "), ("letters", "aaaaa"), ("spaces", "     ")]) {
+    text = "{unit.repeat(1_000_000)} END"
+    check("folding 5 MB of {name}", Source("a", text), labelled(spans(1, 0, 1)), "END", 1, narrow)
+
+    labels = [Label<Level> { span: Span { start: 70, end: 74 }, message: text }]
+    report = Report { severity: :error, message: "", labels, notes: [text] }
+    check("wrapping 5 MB of {name}", Source("a", "a".repeat(74)), report, "END", 2, narrow)
+  }
 }
