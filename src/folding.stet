@@ -10,13 +10,22 @@ pub fn Strip.width(self) -> Size { @columns.end - @columns.start }
 
 // Splits a line of a source into strips. With no room, it's all one. If there's a mark past the
 // line's end, it counts as one more symbol, so the last strip may be empty.
-pub fn Line.fold(self, room: Size?, has_end_mark: Bool = false) -> List<Strip> {
-  claim result.size > 0 and every strip in result { strip.symbols.end <= @count() }
+pub fn Line.fold(self, room: Room?, has_end_mark: Bool = false) -> List<Strip> {
+  claim result.size > 0 and @are_strips_up_to(result, @count())
+  claim if room is some(most) {
+    every strip in result { @fits(strip.symbols, most) }
+      and (not has_end_mark or result[result.size - 1].width() < most)
+  } else {
+    result.size == 1
+  }
 
   count = @edges.size - 1
   most = room else return [@strip(0, count)]
   var strips = List<Strip>(), start = 0
   loop {
+    invariant 0 <= start <= count and @are_strips_up_to(strips, start)
+    invariant every strip in strips { @fits(strip.symbols, most) }
+
     end = @end_of_fit(start, most)
     if end == count and (not has_end_mark or @width() - @edges[start].column < most) { break }
 
@@ -57,6 +66,12 @@ pub fn strip_at(strips: [Strip], column: Size) -> Size {
 
 // Returns the part of some of the line's columns that's on the strip, counted from its start.
 pub fn Strip.part_of(self, columns: Range) -> Range {
+  claim result.end <= @width()
+  claim every column in @columns.start..@columns.end {
+    (result.start <= column - @columns.start < result.end)
+      == (columns.start <= column < columns.end)
+  }
+
   Range { start: left, end: right } = @columns
   Range {
     start: columns.start.clamp(left, right) - left,
@@ -77,11 +92,15 @@ pub fn Line.wrap(self, room: Int) -> List<Text> {
 
 // A row takes as many whole words as fit, and the spaces at a break are in neither row.
 fn Line.wrapped_symbols(self, room: Int) -> List<Range> {
-  claim result.size > 0 and every row in result { row.end <= @count() }
+  claim result.size > 0 and @are_rows_up_to(result, @count())
+  claim every row in result { @fits(row, max(room, 0)) }
 
   count = @edges.size - 1
   var rows = List<Range>(), start = 0
   loop {
+    invariant 0 <= start <= count and @are_rows_up_to(rows, start)
+    invariant every row in rows { @fits(row, max(room, 0)) }
+
     var end = @end_of_fit(start, room)
     var next = end
 
@@ -89,7 +108,11 @@ fn Line.wrapped_symbols(self, room: Int) -> List<Range> {
     if end < count and @last_space(start, end + 1) is some(space) {
       end = @start_of_spaces(start, space)
       next = space
-      while next < count and @is_space(next) { next += 1 }
+      while next < count and @is_space(next) {
+        invariant space <= next <= count and @are_spaces(end, next)
+
+        next += 1
+      }
     }
 
     rows.push(Range { start, end })
@@ -101,6 +124,8 @@ fn Line.wrapped_symbols(self, room: Int) -> List<Range> {
 // Returns the end of as many symbols from `start` as fit, and of at least one if there are any.
 fn Line.end_of_fit(self, start: Size, room: Int) -> Size {
   proved require start <= @count()
+  claim min(start + 1, @count()) <= result <= @count()
+  claim result <= start + 1 or @column(result) - @column(start) <= room
 
   left = @edges[start].column
   end = @edges.partition_point(edge => edge.column - left <= room) - 1
@@ -109,6 +134,7 @@ fn Line.end_of_fit(self, start: Size, room: Int) -> Size {
 
 fn Line.last_space(self, start: Size, end: Size) -> Size? {
   proved require end <= @count()
+  claim if result is some(space) { start <= space < end }
 
   for symbol in reverse start..end {
     if @is_space(symbol) { return symbol }
@@ -120,6 +146,7 @@ fn Line.last_space(self, start: Size, end: Size) -> Size? {
 // Goes back from `end` for as long as there are spaces, but no further than `start`.
 fn Line.start_of_spaces(self, start: Size, end: Size) -> Size {
   proved require start <= end <= @count()
+  claim start <= result <= end and @are_spaces(result, end)
 
   var first = end
   while first > start and @is_space(first - 1) { first -= 1 }
@@ -129,6 +156,36 @@ fn Line.start_of_spaces(self, start: Size, end: Size) -> Size {
 // A tab counts too, since it's shown as spaces.
 fn Line.is_space(self, symbol: Size) -> Bool {
   proved require symbol < @count()
+  claim result == @are_spaces(symbol, symbol + 1)
 
   @shown.bytes[@edges[symbol].shown_at..@edges[symbol + 1].shown_at].all(byte => byte == ' ')
+}
+
+// Whether the strips have each symbol before `end` just once, in order, and say its columns.
+pub spec fn Line.are_strips_up_to(self, strips: [Strip], end: Int) -> Bool {
+  (strips.last()?.symbols.end else 0) == end and every i, strip in strips {
+    strip.symbols.start == (if i == 0 { 0 } else { strips[i - 1].symbols.end })
+      and strip.symbols.end <= @count()
+      and strip.columns.start == @column(strip.symbols.start)
+      and strip.columns.end == @column(strip.symbols.end)
+  }
+}
+
+// Whether the rows have each symbol before `end` just once, in order, apart from spaces that follow
+// a row.
+spec fn Line.are_rows_up_to(self, rows: [Range], end: Int) -> Bool {
+  (rows.first()?.start else end) == 0 and every i, row in rows {
+    next = if i + 1 < rows.size { rows[i + 1].start } else { end }
+    row.end <= next <= @count() and @are_spaces(row.end, next)
+  }
+}
+
+spec fn Line.fits(self, symbols: Range, room: Int) -> Bool {
+  @column(symbols.end) - @column(symbols.start) <= room or symbols.end == symbols.start + 1
+}
+
+spec fn Line.are_spaces(self, start: Int, end: Int) -> Bool {
+  every symbol in start..end {
+    every byte in @shown_of(symbol) { byte == ' ' }
+  }
 }

@@ -55,11 +55,10 @@ data Railed { marker: Marker, lane: Size }
 data Marks { whole: List<Marker> = [], closing: List<Railed> = [], opening: List<Railed> = [] }
 
 // Returns the places where the markers begin and end, counted from the start of their line.
-fn Marks.ends(self, line_start: Size) -> List<Range> {
-  proved require every marker in @whole { line_start <= marker.bytes.start }
-  proved require every railed in @closing { line_start <= railed.marker.bytes.end }
-  proved require every railed in @opening { line_start <= railed.marker.bytes.start }
+fn Marks.ends(self, source: Source, number: Size) -> List<Range> {
+  proved require number < source.line_count() and @are_on(source, number)
 
+  line_start = source.line_start(number)
   offsets = @whole.flat_map(marker => [marker.bytes.start, marker.bytes.end])
     + @closing.map(railed => railed.marker.bytes.end)
     + @opening.map(railed => railed.marker.bytes.start)
@@ -73,15 +72,18 @@ data Turn { underline: Underline, lane: Size }
 data Below { underlines: List<Underline> = [], closing: List<Turn> = [], opening: List<Turn> = [] }
 
 // Folds the line, and gives each strip its part of the markers.
-fn Marks.fold(self, source: Source, number: Size, line: Line, room: Size?) -> List<(Strip, Below)> {
+fn Marks.fold(self, source: Source, number: Size, line: Line, room: Room?) -> List<(Strip, Below)> {
   proved require @are_on(source, number)
-  claim every (strip, _) in result { strip.symbols.end <= line.count() }
+  claim every (strip, _) in result {
+    strip.symbols.end <= line.count() and strip.width() <= max_columns
+  }
 
   whole = @whole.map(marker => marker.underline(source, number, line))
   closing = @closing.map(railed => railed.turn(source, number, line))
   opening = @opening.map(railed => railed.turn(source, number, line))
-  all = whole + (closing + opening).map(turn => turn.underline)
-  strips = line.fold(room, all.any(underline => underline.columns.start == line.width()))
+  has_end_mark = whole.any(underline => underline.columns.start == line.width())
+    or (closing + opening).any(turn => turn.underline.columns.start == line.width())
+  strips = line.fold(room, has_end_mark)
 
   var folded = strips.map(strip => (strip, Below {}))
   for underline in whole {
@@ -130,8 +132,8 @@ pub fn add_listing(
     for number in run.start..run.end {
       marks = marks_by_line.get(number) else Marks {}
       var line = Line(source.line(number), measure)
-      line.shorten(marks.ends(source.line_start(number)), measure)
-      for at, (strip, below) in marks.fold(source, number, line, room) {
+      line.shorten(marks.ends(source, number), measure)
+      for at, (strip, below) in take marks.fold(source, number, line, room) {
         sheet.add(:bar, rails.margin() + line.pieces(strip.symbols), number, is_continued: at > 0)
         add_below(edit sheet, edit rails, edit open, below, strip.width(), room, measure)
       }
@@ -142,11 +144,22 @@ pub fn add_listing(
 // A span whose rail has opened, and hasn't closed yet.
 data Passing { label: Size, is_primary: Bool }
 
+fn Passing.underline(self, width: Size) -> Underline {
+  proved require width <= max_columns
+
+  Underline {
+    label: @label,
+    is_primary: @is_primary,
+    columns: Range { start: 0, end: width },
+    message: "",
+  }
+}
+
 fn add_below(
   edit sheet: Sheet,
   edit rails: Rails,
   edit open: List<Passing>,
-  below: Below,
+  take below: Below,
   width: Size,
   room: Room?,
   measure: Measure,
@@ -155,14 +168,9 @@ fn add_below(
 
   // Spans that cover the whole strip would all have the same underline, so they share one.
   for turn in below.closing { open.retain(each => each.label != turn.underline.label) }
-  var underlines = copy below.underlines
-  if width > 0 and open.min_by(each => not each.is_primary) is some(Passing { label, is_primary }) {
-    underlines.insert(0, Underline {
-      label,
-      is_primary,
-      columns: Range { start: 0, end: width },
-      message: "",
-    })
+  var underlines = take below.underlines
+  if width > 0 and open.min_by(each => not each.is_primary) is some(passing) {
+    underlines.insert(0, passing.underline(width))
   }
 
   for row in take underline_rows(underlines, room, measure) {
@@ -272,9 +280,12 @@ pub spec fn Marker.is_in(self, source: Source) -> Bool {
 }
 
 spec fn Marks.are_on(self, source: Source, number: Int) -> Bool {
-  every marker in @whole { marker.is_in(source) and number <= marker.last_line }
-    and every railed in @closing + @opening {
-      railed.marker.is_in(source) and number <= railed.marker.last_line
+  every marker in @whole { marker.is_in(source) and marker.first_line == number }
+    and every railed in @closing {
+      railed.marker.is_in(source) and railed.marker.last_line == number
+    }
+    and every railed in @opening {
+      railed.marker.is_in(source) and railed.marker.first_line == number
     }
 }
 

@@ -3,27 +3,7 @@
 import ./sheet { Gutter, Piece, Role, Sheet, escaped, is_safe, padding }
 import ./symbols { Line, Measure }
 
-// Adds the message after `lead`, which is `indent` columns wide, with its later rows below its
-// first.
-pub fn add_message(
-  edit sheet: Sheet,
-  gutter: Gutter?,
-  lead: [Piece],
-  indent: Size,
-  message: Str,
-  role: Role,
-  measure: Measure,
-) {
-  for index, text in wrapped(message, sheet.room(gutter, indent), measure) {
-    if index == 0 {
-      sheet.add(gutter, lead + [Piece(text, role)])
-    } else {
-      sheet.add(gutter.map(_ => Gutter.continued), [padding(indent), Piece(text, role)])
-    }
-  }
-}
-
-// Adds "title: message".
+// Adds "title: message", with any later rows of the message below its first.
 pub fn add_titled(
   edit sheet: Sheet,
   gutter: Gutter?,
@@ -33,7 +13,11 @@ pub fn add_titled(
   role: Role,
   measure: Measure,
 ) {
-  add_message(edit sheet, gutter, [title, padding(1)], title_width + 1, message, role, measure)
+  for index, text in wrapped(message, sheet.room(gutter, title_width + 1), measure) {
+    lead = if index == 0 { title } else { padding(title_width) }
+    pieces: List<Piece> = [lead, padding(1), Piece(text, role)]
+    sheet.add(if index == 0 { gutter } else { gutter.map(_ => Gutter.continued) }, pieces)
+  }
 }
 
 // Returns rows that are safe to print. If the room is none, the message isn't even measured.

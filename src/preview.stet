@@ -2,9 +2,9 @@
 
 import ./edits { Edit, first_span, fit_between }
 import ./hunks { ChangedLine, Hunk, find_hunks }
-import ./messages { add_message }
+import ./messages { wrapped }
 import ./pen { Pen }
-import ./sheet { Gutter, Role, Sheet }
+import ./sheet { Gutter, Piece, Role, Sheet }
 import ./source { Source, without_ending }
 import ./symbols { Line, Measure, Range, Strip, are_in_order, overlapping }
 
@@ -63,8 +63,9 @@ fn add_line(
   }
 
   own_ending = ending(changed.text)
-  if remarked.has(own_ending) {
-    add_message(edit sheet, :remark, [], 0, own_ending.remark, :note, measure)
+  if not remarked.has(own_ending) { return }
+  for index, text in wrapped(own_ending.remark, sheet.room(:remark), measure) {
+    sheet.add(if index == 0 { :remark } else { :continued }, [Piece(text, :note)])
   }
 }
 
@@ -73,6 +74,8 @@ fn marked_columns(line: Line, changes: [Range]) -> List<Range> {
 
   var marks = List<Range>(), marked = 0
   for change in changes {
+    invariant 0 <= marked <= (marks.last()?.end else 0)
+
     // Two edits may be in one symbol, which is only marked once.
     columns = line.columns(change)
     start = max(columns.start, marks.last()?.end else 0)

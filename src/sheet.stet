@@ -58,10 +58,13 @@ pub type Sheet { rows: List<Row>, bounds: Bounds? }
 pub fn Sheet.new(bounds: Bounds?) -> Sheet { Sheet { rows: [], bounds } }
 
 // The room for what begins `indent` columns after a gutter. It's none if the page has no width.
-pub fn Sheet.room(self, gutter: Gutter?, indent: Size = 0) -> Room? {
+pub fn Sheet.room(self, gutter: Gutter?, indent: Int = 0) -> Room? {
+  proved require indent >= 0
+
   bounds = try @bounds
   margin = gutter.map(each => number(bounds.last_line).size + each.sign.size + 1) else 0
-  max(bounds.page_width - margin - indent, min_room)
+  left = bounds.page_width - margin
+  if indent < left - min_room { left - indent } else { min_room }
 }
 
 // `line` is the line of the source that the row shows, counting from 0. If the row continues that

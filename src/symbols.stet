@@ -3,7 +3,7 @@
 part folding, proofs/symbols
 
 import unicode
-import ./sheet { Piece, Role, escaped, is_safe, part_is_safe, printable_is_safe, spelled_out }
+import ./sheet { Piece, Role, Room, escaped, is_safe, part_is_safe, printable_is_safe, spelled_out }
 
 const ellipsis = "..."
 

@@ -8,7 +8,7 @@
 import ./lanes { assign_lanes, lane_count }
 import ./messages { fits, wrapped }
 import ./pen { Pen, has_mark }
-import ./sheet { Piece, Room, min_room }
+import ./sheet { Piece, Room, is_safe, min_room }
 import ./symbols { Measure, Range, Strip, max_columns, strip_at }
 
 // The part of a label that's on one line, or on one strip of it.
@@ -36,7 +36,7 @@ pub fn Underline.on(self, strip: Strip) -> Underline {
 
 // The top of a backslash points at its column's left edge, which is where an empty span is.
 fn Underline.draw(self, edit pen: Pen) {
-  require pen.column <= @columns.start
+  proved require pen.column <= @columns.start
   claim pen.column == @extent().end and (old pen.pieces).is_prefix_of(pen.pieces)
   claim @is_drawn_in(pen.pieces)
 
@@ -132,19 +132,25 @@ fn tier_rows(tier: [Underline], room: Room?, measure: Measure) -> List<List<Piec
     underline.draw(edit pen)
   }
 
-  last = tier[tier.size - 1]
-  hanging = tier[..tier.size - 1].filter(underline => not underline.message.is_empty())
+  (hanging, last) = hanging_and_last(tier)
   var rows = last_label_rows(pen, last, hanging, room, measure)
   if rows.size == 1 and not hanging.is_empty() { rows.push(stems(hanging).finish()) }
 
   for index, underline in reverse hanging {
     passing = hanging[..index]
     rows.append(
-      message_rows(stems(passing), underline, underline.columns.start, passing, room, measure)
+      label_rows(stems(passing), underline, underline.columns.start, passing, room, measure)
     )
   }
 
   rows
+}
+
+// This takes no Measure, so that its guards can rely on claims. See the top of excerpt.stet.
+fn hanging_and_last(tier: [Underline]) -> (List<Underline>, Underline) {
+  proved require tier.size > 0
+
+  (tier[..tier.size - 1].filter(underline => not underline.message.is_empty()), tier[tier.size - 1])
 }
 
 // Puts a label beside the underline that the pen has just drawn, or below it if it's cramped. A
@@ -162,14 +168,14 @@ fn last_label_rows(
 
   if room is some(columns) and underline.is_cramped(columns, measure) {
     column = min(underline.columns.start, columns - min_room)
-    return [pen.finish()].list() + message_rows(Pen(), underline, column, [], room, measure)
+    return [pen.finish()].list() + label_rows(Pen(), underline, column, [], room, measure)
   }
 
-  message_rows(pen, underline, underline.extent().end + 1, passing, room, measure)
+  label_rows(pen, underline, underline.extent().end + 1, passing, room, measure)
 }
 
-// Ends the pen's row with a label, and adds the label's later rows.
-fn message_rows(
+// Wraps a label from `column` to the end of the room, and ends the pen's row with it.
+fn label_rows(
   take pen: Pen,
   underline: Underline,
   column: Size,
@@ -177,14 +183,29 @@ fn message_rows(
   room: Room?,
   measure: Measure,
 ) -> List<List<Piece>> {
-  require pen.column <= column
+  proved require pen.column <= column
   proved require are_apart(passing) and every other in passing { other.columns.start < column }
   claim result.size > 0 and (old pen.pieces).is_prefix_of(result[0])
 
   lines = wrapped(underline.message, room.map(columns => columns - column), measure)
-  var rows: List<List<Piece>> = [pen.finish_with(column, lines[0], :label(underline.label))]
+  message_rows(pen, underline.label, lines, column, passing)
+}
+
+// Ends the pen's row with the first of a label's lines, and gives each later one a row of its own.
+fn message_rows(
+  take pen: Pen,
+  label: Size,
+  lines: [Text],
+  column: Size,
+  passing: [Underline],
+) -> List<List<Piece>> {
+  proved require pen.column <= column and lines.size > 0 and every line in lines { is_safe(line) }
+  proved require are_apart(passing) and every other in passing { other.columns.start < column }
+  claim result.size > 0 and (old pen.pieces).is_prefix_of(result[0])
+
+  var rows: List<List<Piece>> = [pen.finish_with(column, lines[0], :label(label))]
   for line in lines[1..] {
-    rows.push(stems(passing).finish_with(column, line, :label(underline.label)))
+    rows.push(stems(passing).finish_with(column, line, :label(label)))
   }
 
   rows
