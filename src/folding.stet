@@ -23,6 +23,7 @@ pub fn Line.fold(self, room: Room?, has_end_mark: Bool = false) -> List<Strip> {
   most = room else return [@strip(0, count)]
   var strips = List<Strip>(), start = 0
   loop {
+    // Everything before `start` is on a strip that fits.
     invariant 0 <= start <= count and @are_strips_up_to(strips, start)
     invariant every strip in strips { @fits(strip.symbols, most) }
 
@@ -98,8 +99,9 @@ fn Line.wrapped_symbols(self, room: Int) -> List<Range> {
   count = @edges.size - 1
   var rows = List<Range>(), start = 0
   loop {
-    invariant 0 <= start <= count and @are_rows_up_to(rows, start)
+    // Everything before `start` is on a row that fits, or is a space at a break.
     invariant every row in rows { @fits(row, max(room, 0)) }
+    invariant 0 <= start <= count and @are_rows_up_to(rows, start)
 
     var end = @end_of_fit(start, room)
     var next = end
