@@ -77,6 +77,7 @@ string.
 | `context_lines` | 1 | The lines shown above and below each end of a span. A `:` stands for the others. |
 | `shorten_over` | 120 | A wider line has `...` in place of what's far from its spans and edits. `none` shows every line whole. |
 | `context_columns` | 40 | The columns that such a line keeps around each end of a span, and around each edit. |
+| `page_width` | `none` | The columns that the page has to fit in, as `width` counts them. Lines are folded, and messages and labels are wrapped. |
 
 ## Reading a page
 
@@ -99,10 +100,51 @@ If a fix removes or adds a symbol that takes no columns, its rows spell that out
 only adds lines and one doesn't have the source's usual ending, which is its first line's, or else
 LF. Use `fix.apply` for the exact text.
 
+## Fitting a terminal
+
+A terminal that wraps a long row puts its underlines under the wrong words. So pass your terminal's
+width, as in `render(sources, diagnostic, Options { page_width: 40 })`:
+
+```text
+error: the same word is written twice in
+       a row here
+ --> a:1:28
+  |
+1 | It went on to say that the the
+  |                        --- first
+  |                            ^^^
+  |                 this word repeats
+  |                 the one before it
+. | committee had met on Tuesday.
+  |
+  = note: a repeated word is usually a
+          slip of the pen
+help: remove the second of the two, and
+      the space before it
+ --> a:1:27
+  |
+1 - It went on to say that the the
+  |                           ----
+. - committee had met on Tuesday.
+1 + It went on to say that the
+. + committee had met on Tuesday.
+  |
+```
+
+A line is folded into pieces, after a space if it can be, and a `.` marks each later piece. A label
+that's cramped beside its underline goes below it. Long lines are still shortened first, so set
+`shorten_over: none` to see all of one.
+
+A row is only wider than the page if it's a location, if one symbol is wider than its room, or if
+the page leaves fewer than 20 columns for a line or a message, which then takes 20 anyway.
+[NOTES.md](NOTES.md) has the exact rules.
+
 ## What it costs
 
 - Each line that's shown is measured whole, even if it's then shortened, by every `render` and again
   for each fix. That takes about 10 ms for each MB, so limit your diagnostics for a minified file.
+- With a `page_width`, messages and labels are measured too, and each fix's lines are found twice.
+  Folding or wrapping 5 MB takes under a second, or a few seconds if it's all control characters.
 - A page grows with the square of the labels on one line, or of the long spans that overlap. 1,000
   labels on a line take about 100 MB to lay out, and 4,000 take 1.7 GB.
 - A tab is held as spaces, so check a `tab_width` that comes from someone else's settings. A billion
@@ -124,16 +166,23 @@ Proved, for every call that returns:
 - **Columns.** A tab reaches the next stop, and a printable symbol takes the columns that the width
   function gives it. If that's none, it's spelled out exactly when it has a changed byte. An
   underline is given all the columns of the symbols that have a byte of its span, and no others.
-  Splitting a line into symbols, spelling and measuring an escape, and handing your options and a
-  fix's changed bytes to this code are only tested.
-- **Underlines.** Each underline that's laid out for a line is drawn whole, in exactly those
-  columns, and no row is drawn back over a column. Choosing the lines and their underlines, keeping
-  the margin as wide on every row, and placing the labels are only tested.
+  Splitting a line into symbols, spelling and measuring an escape, handing your options and a fix's
+  changed bytes to this code, and the shared underline between a rail's ends are only tested.
+- **Underlines.** Each underline that's laid out for a line or a piece is drawn whole, in exactly
+  its columns, and no row is drawn back over a column. Choosing the lines and their underlines,
+  keeping the margin as wide on every row, and placing the labels are only tested.
 - **Lanes.** The function that gives underlines their rows, and rails their columns, never puts two
   that overlap or touch in the same one. Drawing the rails there is only tested.
 - **Long lines.** Shortening a line changes no symbol that it keeps, and no `...` covers or touches
   the bytes that it's asked to keep. That it's asked to keep each span's ends and each edit, and how
   much it leaves out, are only tested.
+- **Folding.** A line's pieces have each of its symbols once, in order. Each fits the room that it's
+  given, or is one symbol, and the last leaves a column for a `\` past the end if it's asked to. A
+  piece's part of an underline or a mark is just the columns that they share. Where the folds go,
+  working out the room, and handing each piece its underlines, marks and rails are only tested.
+- **Wrapping.** The rows that are chosen for a line of a message have each of its symbols once, in
+  order, apart from spaces that follow a row. Each fits the room that it's given, or is one symbol.
+  Keeping words whole, working out the room, and putting those rows on the page are only tested.
 - **The terminal.** No segment of a page has a character that std calls unsafe to print, such as a
   control character or a mark that changes the direction of text. Escaping doesn't change text that
   has none. Joining the segments, as `paint` does, is only tested.
@@ -168,7 +217,11 @@ Only tested, by comparing generated pages with separate models:
   rows is inside a `...` (tests/fix_display.tests).
 - Every symbol that a fix removes or adds takes room, and has marks in just its columns, even among
   accents and joiners (tests/invisible.tests).
+- With a page width, no row is too wide, and the lines, marks and messages are those of the page
+  with none (tests/fitting.tests). Folds, breaks and cramped labels are where the rules put them
+  (tests/fitting_model.tests).
 
 test/large.stet renders a million lines, a line of 5 MB, 50,000 labels and 50,000 edits, and
-spells out 50,000 of a million invisible symbols.
+spells out 50,000 of a million invisible symbols. It also folds lines of 5 MB, and wraps notes and
+labels of that size.
 test/as_user.sh adds the package to a new program, and releases that.
