@@ -1,8 +1,9 @@
 # Notes
 
 ## Open questions
-- If a line of a message is indented, and its first word doesn't fit after the indent, should its
-  first row be empty? For now it is, since spaces may only be lost at a break.
+- Should a label on the indent itself, such as "a tab among spaces", stop the indent limit from
+  dropping what it points at? For now it doesn't, so if all of its span goes, it's marked with a `\`
+  at the line's left edge.
 
 ## Rules that must always hold
 1. An underline is under exactly the columns that my span's characters occupy, whatever tabs, wide
@@ -18,6 +19,10 @@
    one symbol is wider than its room.
 9. Fitting the page loses nothing. A line's pieces join to give the line as it's shown with no page
    width, and a message loses only the spaces at its breaks.
+10. If I give no indent limit, no indent is dropped.
+11. All of an excerpt's lines move left by the same number of columns, so its nesting looks the
+    same.
+12. The indent limit only ever drops spaces and tabs that begin a line.
 
 ## Other rules
 - A line ends at LF or CR LF. A lone CR is a control character.
@@ -61,6 +66,18 @@
 - The costs that README.md gives are accepted as limits, even that of a huge `tab_width`.
 - The package has no license file, and none is wanted for now.
 
+## With an indent limit
+- A line's indent is the columns of the spaces and tabs that begin it. A space that carries an
+  accent isn't one. Any other symbol ends the indent, even an invisible one or a byte order mark.
+- An excerpt's indent is the smallest among the lines that it shows, context included. Lines that
+  are empty, or have only spaces and tabs, don't count. If no line counts, nothing is dropped.
+- What's over the limit is dropped from the left of each of the excerpt's lines, with no mark. A
+  blank line that's shorter becomes empty. Each source's excerpt goes by itself.
+- Tabs keep the widths that they had. One that the cut goes through keeps its columns after the cut.
+- This comes first. Shortening, folding and the room for labels go by what's left.
+- A span is underlined in the columns that it has left. With none, it's marked as an empty one is.
+- Locations still count the whole indent, and a fix's rows still show it.
+
 ## With a page width
 - A line's room is the page width less its margin, which has the page's widest line number, the bar
   and its excerpt's rails. A message's room is what's left from the column where it begins. Either
@@ -81,6 +98,8 @@
   One past the line's last column is folded as one more symbol, so the last piece may have no text.
 - Each line of the heading's message, a note, a fix's message, a remark or a label wraps by itself.
   A row takes as many whole words as fit, and later rows begin in the same column as the first.
+- If a line of a message is indented, and its first word doesn't fit after the indent, its first row
+  is empty.
 - A word that's wider than the room begins a row, and is cut between symbols, never inside an
   escape. More words may follow its last part.
 - Only U+0020 and a tab count as spaces, and not if they carry an accent. Spaces at the end of a
