@@ -167,9 +167,23 @@ fn Line.is_space(self, symbol: Size) -> Bool {
 pub spec fn Line.are_strips_up_to(self, strips: [Strip], end: Int) -> Bool {
   (strips.last()?.symbols.end else 0) == end and every i, strip in strips {
     strip.symbols.start == (if i == 0 { 0 } else { strips[i - 1].symbols.end })
-      and strip.symbols.end <= @count()
-      and strip.columns.start == @column(strip.symbols.start)
-      and strip.columns.end == @column(strip.symbols.end)
+      and @has_strip(strip)
+  }
+}
+
+pub spec fn Line.has_strip(self, strip: Strip) -> Bool {
+  strip.symbols.end <= @count()
+    and strip.columns.start == @column(strip.symbols.start)
+    and strip.columns.end == @column(strip.symbols.end)
+}
+
+// Whether these, counted from the strip's start, are all of the columns of its symbols that have a
+// byte from `start` to `end`, and no others.
+pub spec fn Line.are_columns_on(self, strip: Strip, columns: Range, start: Int, end: Int) -> Bool {
+  columns.end <= strip.width() and every i in strip.symbols.start..strip.symbols.end {
+    every column in @column(i)..@column(i + 1) {
+      (columns.start <= column - strip.columns.start < columns.end) == @has_byte(i, start, end)
+    }
   }
 }
 

@@ -4,7 +4,7 @@ import ./lanes { assign_lanes, lane_count }
 import ./rails { Rails }
 import ./sheet { Piece, Room, Sheet }
 import ./source { Source, Span, later_is_no_higher, line_of, lines_are_in_order }
-import ./symbols { Line, Measure, Range, Strip, max_columns }
+import ./symbols { Line, Measure, Range, Strip }
 import ./underlines { Underline, leader_rows, underline_rows }
 
 // A label whose span has been checked, and its position among the diagnostic's labels.
@@ -37,13 +37,15 @@ pub fn Marker.new(
 
 // Returns the part of the marker that's on a line. Its label goes with the last part.
 fn Marker.underline(self, source: Source, number: Size, line: Line) -> Underline {
-  proved require @is_in(source) and number <= @last_line
+  from self
+  proved require number < source.line_count()
   spec line_start = source.line_start(number)
   claim line.are_columns_of(result.columns, @bytes.start - line_start, @bytes.end - line_start)
   claim result.label == @label and result.is_primary == @is_primary
 
   offset = source.line_start(number)
-  columns = line.columns(Range { start: max(@bytes.start - offset, 0), end: @bytes.end - offset })
+  columns =
+    line.columns(Range { start: max(@bytes.start - offset, 0), end: max(@bytes.end - offset, 0) })
   message = if number == @last_line { @message } else { "" }
   Underline { label: @label, is_primary: @is_primary, columns, message }
 }
@@ -66,17 +68,16 @@ fn Marks.ends(self, source: Source, number: Size) -> List<Range> {
 }
 
 // An end of a span of several lines, where its rail turns toward its underline.
-data Turn { underline: Underline, lane: Size }
+data Turn { marker: Marker, underline: Underline, lane: Size }
 
 // What's drawn below one strip of a line.
 data Below { underlines: List<Underline> = [], closing: List<Turn> = [], opening: List<Turn> = [] }
 
 // Folds the line, and gives each strip its part of the markers.
 fn Marks.fold(self, source: Source, number: Size, line: Line, room: Room?) -> List<(Strip, Below)> {
-  proved require @are_on(source, number)
-  claim every (strip, _) in result {
-    strip.symbols.end <= line.count() and strip.width() <= max_columns
-  }
+  from self
+  proved require number < source.line_count() and @are_on(source, number)
+  claim every (strip, _) in result { line.has_strip(strip) }
 
   whole = @whole.map(marker => marker.underline(source, number, line))
   closing = @closing.map(railed => railed.turn(source, number, line))
@@ -95,23 +96,24 @@ fn Marks.fold(self, source: Source, number: Size, line: Line, room: Room?) -> Li
     }
   }
 
-  for Turn { underline, lane } in closing {
+  for Turn { marker, underline, lane } in closing {
     (_, at) = underline.end_strips(strips)
-    folded[at].1.closing.push(Turn { underline: underline.on(strips[at]), lane })
+    folded[at].1.closing.push(Turn { marker, underline: underline.on(strips[at]), lane })
   }
 
-  for Turn { underline, lane } in opening {
+  for Turn { marker, underline, lane } in opening {
     (at, _) = underline.end_strips(strips)
-    folded[at].1.opening.push(Turn { underline: underline.on(strips[at]), lane })
+    folded[at].1.opening.push(Turn { marker, underline: underline.on(strips[at]), lane })
   }
 
   folded
 }
 
 fn Railed.turn(self, source: Source, number: Size, line: Line) -> Turn {
+  from self
   proved require @marker.is_in(source) and number <= @marker.last_line
 
-  Turn { underline: @marker.underline(source, number, line), lane: @lane }
+  Turn { marker: @marker, underline: @marker.underline(source, number, line), lane: @lane }
 }
 
 pub fn add_listing(
@@ -124,7 +126,7 @@ pub fn add_listing(
   proved require markers.size > 0 and every marker in markers { marker.is_in(source) }
 
   (marks_by_line, lanes) = place(markers)
-  var rails = Rails(lanes), open = List<Passing>()
+  var rails = Rails(lanes), open = List<Marker>()
   room = sheet.room(:bar, rails.width())
   sheet.add_location(first_location(source, markers))
   for index, run in shown_lines(source, markers, context_lines) {
@@ -135,57 +137,58 @@ pub fn add_listing(
       line.shorten(marks.ends(source, number), measure)
       for at, (strip, below) in take marks.fold(source, number, line, room) {
         sheet.add(:bar, rails.margin() + line.pieces(strip.symbols), number, is_continued: at > 0)
-        add_below(edit sheet, edit rails, edit open, below, strip.width(), room, measure)
+        for turn in below.closing { open.retain(marker => marker.label != turn.marker.label) }
+        shared = shared_underline(open, source, number, line, strip)
+        for turn in below.opening { open.push(turn.marker) }
+        add_below(edit sheet, edit rails, below, shared, room, measure)
       }
     }
   }
 }
 
-// A span whose rail has opened, and hasn't closed yet.
-data Passing { label: Size, is_primary: Bool }
-
-fn Passing.underline(self, width: Size) -> Underline {
-  proved require width <= max_columns
-
-  Underline {
-    label: @label,
-    is_primary: @is_primary,
-    columns: Range { start: 0, end: width },
-    message: "",
+// The `open` spans pass the whole strip and would all have the same underline, so they share one.
+fn shared_underline(
+  open: [Marker],
+  source: Source,
+  number: Size,
+  line: Line,
+  strip: Strip,
+) -> Underline? {
+  proved require number < source.line_count() and line.has_strip(strip)
+  claim (result is none) == (open.is_empty() or strip.width() == 0)
+  claim if result is some(underline) {
+    any marker in open {
+      marker.has_underline(underline, source.line_start(number), line, strip)
+    }
   }
+
+  if strip.width() == 0 { return none }
+  marker = try open.min_by(each => not each.is_primary)
+  Underline { ..marker.underline(source, number, line).on(strip), message: "" }
 }
 
 fn add_below(
   edit sheet: Sheet,
   edit rails: Rails,
-  edit open: List<Passing>,
   take below: Below,
-  width: Size,
+  shared: Underline?,
   room: Room?,
   measure: Measure,
 ) {
-  proved require width <= max_columns
-
-  // Spans that cover the whole strip would all have the same underline, so they share one.
-  for turn in below.closing { open.retain(each => each.label != turn.underline.label) }
   var underlines = take below.underlines
-  if width > 0 and open.min_by(each => not each.is_primary) is some(passing) {
-    underlines.insert(0, passing.underline(width))
-  }
-
+  if shared is some(underline) { underlines.insert(0, underline) }
   for row in take underline_rows(underlines, room, measure) {
     sheet.add(:bar, rails.margin() + row)
   }
 
-  for Turn { underline, lane } in reverse below.closing {
+  for Turn { underline, lane, .. } in reverse below.closing {
     turn = rails.close(lane, underline.label)
     add_turn(edit sheet, rails, turn, leader_rows(underline, room, measure))
   }
 
-  for Turn { underline, lane } in below.opening {
+  for Turn { underline, lane, .. } in below.opening {
     turn = rails.open(lane, underline.label)
     add_turn(edit sheet, rails, turn, leader_rows(underline, room, measure))
-    open.push(Passing { label: underline.label, is_primary: underline.is_primary })
   }
 }
 
@@ -277,6 +280,20 @@ pub spec fn Marker.is_in(self, source: Source) -> Bool {
     and @last_line == line_of(source.text, max(@bytes.start, @bytes.end - 1))
     and source.line_start(@first_line) <= @bytes.start
     and source.line_start(@last_line) <= @bytes.end
+}
+
+// Whether the underline is the marker's, in exactly the columns that its span has on the strip.
+spec fn Marker.has_underline(
+  self,
+  underline: Underline,
+  line_start: Int,
+  line: Line,
+  strip: Strip,
+) -> Bool {
+  (start, end) = (@bytes.start - line_start, @bytes.end - line_start)
+  underline.label == @label
+    and underline.is_primary == @is_primary
+    and line.are_columns_on(strip, underline.columns, start, end)
 }
 
 spec fn Marks.are_on(self, source: Source, number: Int) -> Bool {
