@@ -74,6 +74,9 @@ pub data Options {
   context_columns: Size = 40,
   // The columns that the page has to fit in. With none, a row may be of any width.
   page_width: Size? = none,
+  // The most columns of indent that all of an excerpt's lines may share. Any more are dropped from
+  // each line. With none, the whole indent is shown.
+  indent_limit: Size? = none,
 }
 
 // Gives 2 for East Asian wide characters and emoji, 0 for a mark that takes no room, and otherwise
@@ -155,7 +158,14 @@ fn lay_out<Severity: Owned + Shown, Style: Owned + Copy>(
   add_titled(edit drawn, none, severity, indent, diagnostic.message, :message, measure)
 
   for position, markers in groups {
-    add_listing(edit drawn, source_at(sources, position), markers, measure, options.context_lines)
+    add_listing(
+      edit drawn,
+      source_at(sources, position),
+      markers,
+      measure,
+      options.context_lines,
+      options.indent_limit,
+    )
     drawn.add(:bar)
   }
 

@@ -122,6 +122,7 @@ pub fn add_listing(
   markers: [Marker],
   measure: Measure,
   context_lines: Size,
+  indent_limit: Size?,
 ) {
   proved require markers.size > 0 and every marker in markers { marker.is_in(source) }
 
@@ -129,11 +130,14 @@ pub fn add_listing(
   var rails = Rails(lanes), open = List<Marker>()
   room = sheet.room(:bar, rails.width())
   sheet.add_location(first_location(source, markers))
-  for index, run in shown_lines(source, markers, context_lines) {
+  runs = shown_lines(source, markers, context_lines)
+  excess = excess_indent(source, runs, indent_limit, measure)
+  for index, run in runs {
     if index > 0 { sheet.add(:gap, rails.margin()) }
     for number in run.start..run.end {
       marks = marks_by_line.get(number) else Marks {}
       var line = Line(source.line(number), measure)
+      line.drop_indent(excess)
       line.shorten(marks.ends(source, number), measure)
       for at, (strip, below) in take marks.fold(source, number, line, room) {
         sheet.add(:bar, rails.margin() + line.pieces(strip.symbols), number, is_continued: at > 0)
@@ -144,6 +148,23 @@ pub fn add_listing(
       }
     }
   }
+}
+
+// Returns the columns by which the least indented of these lines is over the limit. Blank lines
+// don't count.
+fn excess_indent(source: Source, runs: [Range], indent_limit: Size?, measure: Measure) -> Size {
+  proved require every run in runs { run.end <= source.line_count() }
+
+  limit = indent_limit else return 0
+  var indents = List<Size>()
+  for run in runs {
+    for number in run.start..run.end {
+      if Line(source.line(number), measure).indent() is some(indent) { indents.push(indent) }
+    }
+  }
+
+  least = indents.min() else return 0
+  max(least - limit, 0)
 }
 
 // The `open` spans pass the whole strip and would all have the same underline, so they share one.

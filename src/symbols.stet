@@ -1,6 +1,6 @@
 // Works out how a line of text is shown, and which columns each part of it occupies.
 
-part folding, proofs/symbols
+part folding, indent, proofs/symbols
 
 import unicode
 import ./sheet { Piece, Role, Room, escaped, is_safe, part_is_safe, printable_is_safe, spelled_out }
@@ -35,7 +35,8 @@ pub fn overlapping(ranges: [Range], other: Range) -> [Range] {
 // A stretch that's left out counts as one symbol.
 data Edge { offset: Size, shown_at: Size, column: Size, is_omitted: Bool = false }
 
-// A line that's ready to be shown. It has an edge for each symbol, and one more for its end.
+// A line that's ready to be shown. It has an edge for each symbol, and one more for its end. If
+// some of its indent was dropped, no symbol has those bytes.
 pub type Line { shown: Text, edges: List<Edge> }
   claim is_safe(@shown) and are_edges_of(@shown, @edges)
 
@@ -44,10 +45,10 @@ pub fn Line.new(text: Str, measure: Measure, changes: [Range] = []) -> Line {
   proved require are_in_order(changes)
 
   // The symbols make up the whole text, and each takes the columns that the display gives it.
-  claim result.offset(result.count()) == text.size
+  claim result.offset(0) == 0 and result.offset(result.count()) == text.size
   claim every i in 0..result.count() { result.is_measured(i, text, measure, changes) }
 
-  var line = Line { shown: "", edges: [Edge { offset: 0, shown_at: 0, column: 0 }] }
+  var line = Line.empty_at(0)
   var symbols = unicode.graphemes(text), offset = 0
   while offset < text.size {
     invariant offset == line.offset(line.count())
@@ -86,6 +87,10 @@ pub fn Line.new(text: Str, measure: Measure, changes: [Range] = []) -> Line {
   }
 
   line
+}
+
+fn Line.empty_at(offset: Size) -> Line {
+  Line { shown: "", edges: [Edge { offset, shown_at: 0, column: 0 }] }
 }
 
 // A line may have many changes and many invisible symbols, so this only looks at those nearby.
@@ -158,7 +163,8 @@ pub fn Line.width(self) -> Size {
 }
 
 // Returns the columns of every symbol that has one of these bytes. Bytes past the line's end, such
-// as its ending, have none. With no bytes, it's the empty range where their symbol begins.
+// as its ending, have none, and nor has indent that was dropped. With no bytes, it's the empty
+// range where their symbol begins.
 pub fn Line.columns(self, bytes: Range) -> Range {
   claim @are_columns_of(result, bytes.start, bytes.end)
 
@@ -168,13 +174,13 @@ pub fn Line.columns(self, bytes: Range) -> Range {
 
 fn Line.symbols(self, bytes: Range) -> Range {
   claim result.end <= @count()
-  claim @offset(result.start) <= bytes.start
+  claim @offset(result.start) <= max(bytes.start, @offset(0))
     and (result.start == @count() or bytes.start < @offset(result.start + 1))
   claim every i in 0..@count() {
     (result.start <= i < result.end) == @has_byte(i, bytes.start, bytes.end)
   }
 
-  start = @edges.partition_point(edge => edge.offset <= bytes.start) - 1
+  start = @edges[1..].partition_point(edge => edge.offset <= bytes.start)
   if bytes.start == bytes.end { return Range { start, end: start } }
   end = @edges[..@edges.size - 1].partition_point(edge => edge.offset < bytes.end)
   Range { start, end }
@@ -183,6 +189,7 @@ fn Line.symbols(self, bytes: Range) -> Range {
 // If the line is long, puts an ellipsis in place of each stretch that's far from all of the
 // `wanted` bytes. A line with none keeps its beginning. Tabs keep the widths that they had.
 pub fn Line.shorten(edit self, wanted: [Range], measure: Measure) {
+  claim @offset(0) == (old self).offset(0)
   claim @offset(@count()) == (old self).offset((old self).count())
   claim if not (measure.shorten_over is some(limit) and (old self).width() > limit) {
     identical(self, old self)
@@ -199,11 +206,11 @@ pub fn Line.shorten(edit self, wanted: [Range], measure: Measure) {
 // This takes no Measure, so that its guards can rely on claims. See the top of excerpt.stet.
 fn Line.shortened(self, wanted: [Range], reach: Size, ellipsis_width: Int) -> Line {
   proved require ellipsis_width >= 0
-  claim result.offset(result.count()) == @offset(@count())
+  claim result.offset(0) == @offset(0) and result.offset(result.count()) == @offset(@count())
   claim result.is_short_form_of(self, wanted, ellipsis_width)
 
   kept = @symbols_to_keep(wanted, reach)
-  var short = Line { shown: "", edges: [Edge { offset: 0, shown_at: 0, column: 0 }] }, done = 0
+  var short = Line.empty_at(@edges[0].offset), done = 0
   for at, symbols in kept {
     invariant 0 <= done <= @count() and short.offset(short.count()) == @offset(done)
     invariant every earlier in kept[..at] { earlier.end <= done }
@@ -220,10 +227,8 @@ fn Line.shortened(self, wanted: [Range], reach: Size, ellipsis_width: Int) -> Li
       invariant 0 <= done <= @count() and short.offset(short.count()) == @offset(done)
       invariant short.is_short_form_of(self, wanted, ellipsis_width)
 
-      (edge, next) = (@edges[done], @edges[done + 1])
       spec before = short
-      proof part_is_safe(@shown, edge.shown_at, next.shown_at)
-      short.push(@shown[edge.shown_at..next.shown_at], next.column - edge.column, next.offset)
+      short.push_from(self, done)
       prove short.has_same_symbol(short.count() - 1, self, done)
       prove short.extends(before)
       done += 1
@@ -281,6 +286,14 @@ fn Line.push(edit self, shown: Str, width: Size, end_offset: Size) {
   @edges.push(Edge { offset: end_offset, shown_at: @shown.size, column })
 }
 
+fn Line.push_from(edit self, other: Line, symbol: Size) {
+  proved require symbol < other.count() and @offset(@count()) == other.offset(symbol)
+
+  (edge, next) = (other.edges[symbol], other.edges[symbol + 1])
+  proof part_is_safe(other.shown, edge.shown_at, next.shown_at)
+  @push(other.shown[edge.shown_at..next.shown_at], next.column - edge.column, next.offset)
+}
+
 // Symbols are numbered from 0, and the one after the last stands for the line's end.
 pub spec fn Line.count(self) -> Int { @edges.size - 1 }
 
@@ -293,8 +306,9 @@ spec fn Line.has_byte(self, symbol: Int, start: Int, end: Int) -> Bool {
 }
 
 // Whether these are all of the columns of the symbols that have a byte from `start` to `end`, and
-// no others. Even if there are none, they begin with the symbol at `start`.
+// no others. Even if there are none, they begin with the symbol at `start`, or else the first.
 pub spec fn Line.are_columns_of(self, columns: Range, start: Int, end: Int) -> Bool {
+  begin = max(start, @offset(0))
   columns.end <= @column(@count())
     and every i in 0..@count() {
       every column in @column(i)..@column(i + 1) {
@@ -302,7 +316,7 @@ pub spec fn Line.are_columns_of(self, columns: Range, start: Int, end: Int) -> B
       }
     }
     and every i in 0..@count() + 1 {
-      if @offset(i) <= max(start, 0) and (i == @count() or max(start, 0) < @offset(i + 1)) {
+      if @offset(i) <= begin and (i == @count() or begin < @offset(i + 1)) {
         columns.start == @column(i)
       }
     }
@@ -384,7 +398,7 @@ spec fn Line.is_ellipsis(self, i: Int, wanted: [Range], width: Int) -> Bool {
 
 spec fn are_edges_of(shown: [u8], edges: [Edge]) -> Bool {
   edges.size > 0
-    and edges[0].offset == edges[0].shown_at == edges[0].column == 0
+    and edges[0].shown_at == edges[0].column == 0
     and edges[edges.size - 1].shown_at == shown.size
     and every edge in edges {
       shown.is_boundary(edge.shown_at) and edge.column <= max_columns

@@ -1,0 +1,150 @@
+// Excerpts whose indent is over a limit.
+
+import excerpt { Fix, Options, Source, Span, render }
+import ./helpers { Report, bytes, change, listing, primary, secondary, span_of, trimmed }
+
+const flush = Options { indent_limit: 0 }
+
+fn spaces(count: Size) -> Text { " ".repeat(count) }
+
+test "the excess is dropped from an excerpt, but not from a location or a fix" {
+  sources = [Source("a", "{spaces(12)}if ready \{\n{spaces(16)}go(fast)\n{spaces(12)}}\n")]
+  report = Report {
+    severity: :error,
+    message: "",
+    labels: [primary(bytes(42, 46), "unknown")],
+    fixes: [Fix { message: "rename", edits: [change(42, 46, "quick")] }],
+  }
+
+  expect "{render(sources, report, Options { indent_limit: 2 })}" == """
+    error:
+     --> a:2:20
+      |
+    1 |   if ready \{
+    2 |       go(fast)
+      |          ^^^^ unknown
+    3 |   }
+      |
+    help: rename
+     --> a:2:20
+      |
+    2 -                 go(fast)
+      |                    ----
+    2 +                 go(quick)
+      |                    +++++
+      |
+    """
+  expect render(sources, report, Options { indent_limit: each(12, 13, 1 << 56) })
+    == render(sources, report)
+}
+
+test "tabs keep their widths, and one that's cut keeps its columns after the cut" {
+  text = "\t\tx =\t語\n{spaces(10)}y\n"
+  expect listing(text, [primary(bytes(6, 9), "wide")], Options { indent_limit: 1 }) == """
+    1 |  x = 語
+      |      ^^ wide
+    2 |    y
+    """
+}
+
+test "a blank line doesn't count, but a line of context does" {
+  text = "top\n{spaces(8)}a\n{spaces(3)}\n{spaces(8)}b\n"
+  labels = [secondary(bytes(12, 13), "first"), primary(bytes(26, 27), "second")]
+  expect listing(text, labels, Options { ..flush, context_lines: 0 }) == """
+    2 | a
+      | - first
+    3 |
+    4 | b
+      | ^ second
+    """
+  expect listing(text, labels, flush) == listing(text, labels)
+}
+
+test "each source's excerpt goes by itself" {
+  sources = [Source("a", "{spaces(8)}f(1)\n"), Source("b", "{spaces(4)}fn f()\n")]
+  labels = [
+    primary(bytes(8, 9), "called"),
+    secondary(Span { source: 1, start: 7, end: 8 }, "defined"),
+  ]
+  expect "{render(sources, Report { severity: :error, message: "", labels }, flush)}" == """
+    error:
+     --> a:1:9
+      |
+    1 | f(1)
+      | ^ called
+      |
+     --> b:1:8
+      |
+    1 | fn f()
+      |    - defined
+      |
+    """
+}
+
+test "a rail's ends move with their lines" {
+  text = "{spaces(8)}v = f(a,\n{spaces(10)}b) + 1\n"
+  expect listing(text, [primary(bytes(13, 29), "too many")], flush) == """
+    1 |   v = f(a,
+      |  ______^^^
+    2 | |   b) + 1
+      | |_^^^^ too many
+    """
+}
+
+test "folding and shortening go by what's left" {
+  text = "{spaces(24)}total = price * count\n"
+  narrow = Options { ..flush, page_width: 30 }
+  short = Options { ..flush, shorten_over: 21, context_columns: 2 }
+  for options in [narrow, short] {
+    expect listing(text, [primary(bytes(32, 37), "a float")], options) == """
+      1 | total = price * count
+        |         ^^^^^ a float
+      """
+  }
+}
+
+test "lines on both sides of a gap move together, and those in it don't count" {
+  text = "      a\nx\nx\n    b\n"
+  labels = [primary(span_of(text, "a")), primary(span_of(text, "b"))]
+  expect listing(text, labels, Options { ..flush, context_lines: 0 }) == """
+    1 |   a
+      |   ^
+      :
+    4 | b
+      | ^
+    """
+}
+
+test "nothing is dropped if every line is blank" {
+  text = "    \r\n\t\t\n"
+  expect listing(text, [primary(bytes(1, 3))], flush) == listing(text, [primary(bytes(1, 3))])
+}
+
+test "an accented space, another kind of space or an invisible symbol ends the indent" {
+  symbol = each(" \u{301}", "\u{a0}", "\u{3000}", "\u{200b}", "\u{feff}")
+  text = "  {symbol}  \n      x\n"
+  expect listing(text, [primary(span_of(text, "x"))], flush)
+    == "1 | {symbol}  \n2 |     x\n  |     ^"
+}
+
+test "a span in the indent has the columns that are left, or else the mark of an empty one" {
+  options = Options { indent_limit: 2 }
+  expect listing("\t\tx", [primary(bytes(each(0, 1), 2), "tab")], options) == "1 |   x\n  | ^^ tab"
+  expect listing("\t\tx", [primary(bytes(0, each(0, 1)), "tab")], options) == "1 |   x\n  | \\ tab"
+}
+
+test "a blank line inside a span is underlined in the columns that it has left" {
+  text = "    a\n  \n      \n    b"
+  expect listing(text, [primary(bytes(0, text.size))], flush)
+    == "1 |   a\n  |  _^\n2 | |\n3 | |   \n  | | ^^\n4 | | b\n  | |_^"
+}
+
+test "dropped indent takes no piece of its own before a symbol that's wider than the room" {
+  options = Options { indent_limit: 22, tab_width: 24, page_width: 24 }
+  expect trimmed(listing("\t\tx", [primary(bytes(0, 3))], options)) == """
+    1 |
+      | {"^".repeat(22)}
+    . | x
+      | ^
+    """
+}
