@@ -3,7 +3,7 @@
 // shortened lines.
 
 import excerpt { Fix, Label, Options, Page, Role, Segment, Source, Span, render }
-import ./helpers { Color, Report, bytes, change, primary }
+import ./helpers { Color, Report, bytes, change, listing, primary }
 
 table Character | text: Str {
   letter        | "a"
@@ -158,4 +158,40 @@ test "no row is wider than the page, and nothing is lost" (
 
   // A page that's wide enough for everything is as it would be with no width.
   expect render([Source("a", text)], report, Options { ..options, page_width: 1 << 56 }) == whole
+}
+
+test "an excerpt whose indent is dropped is as if it had never been indented" (
+  runs: Runs,
+  picks: Picks,
+  depth: Count,
+  page_width: PageWidth?,
+  tab_width: TabStop,
+  reach: Reach?,
+) {
+  // The indent is a whole number of tab stops, so that later tabs are as wide in both texts.
+  indent = "{" ".repeat(depth)}\t"
+  text = "a{spelled(runs)}a"
+  nested = indent + text.replace("\n", "\n{indent}")
+  labels = [primary(bytes(0, 1))].list()
+    + picks.map(pick => primary(pick.span_in(text), spelled(pick.text)))
+  moved = labels.map(label => {
+    ends = [label.span.start, label.span.end].map(
+      offset => offset + indent.size * (text[..offset].count("\n") + 1)
+    )
+
+    // A span that ends with a line ending mustn't reach the next line's indent.
+    has_ending = text[label.span.start..label.span.end].ends_with("\n")
+    primary(bytes(ends[0], ends[1] - if has_ending { indent.size } else { 0 }), label.message)
+  })
+
+  options = Options {
+    tab_width,
+    page_width,
+    width: width_of,
+    shorten_over: reach.map(_ => Size(25)),
+    context_columns: reach else 0,
+  }
+
+  expect listing(nested, moved, Options { ..options, indent_limit: 0 })
+    == listing(text, labels, options)
 }

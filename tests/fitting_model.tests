@@ -188,13 +188,29 @@ fn pieces_of(
   })
 }
 
-fn pieces_of_all(lines: Lines, spans: [Mark], tab_width: Size, room: Int) -> List<Piece> {
-  var pieces = List<Piece>(), offset = 0
-  for index, runs in lines {
-    start = offset
+// Takes a column at a time from the left of every line, until one is within the limit.
+fn drop_excess(edit lines: List<List<Cell>>, limit: Size) {
+  loop {
+    indents = lines.filter_map(cells => {
+      cells.find_where(cell => not cell.is_space).map(end => width(cells[..end]))
+    })
+
+    if indents.is_empty() or indents.any(indent => indent <= limit) { return }
+    for edit cells in lines {
+      if cells.is_empty() { continue }
+      cells[0].width -= 1
+      _ = cells[0].shown.pop()
+      if cells[0].width == 0 { _ = cells.remove(0) }
+    }
+  }
+}
+
+fn pieces_of_all(lines: Lines, spans: [Mark], options: Options, room: Int) -> List<Piece> {
+  var all = List<List<Cell>>(), starts: List<Int> = [0], offset = 0
+  for runs in lines {
     var cells = List<Cell>()
     for symbol in symbols_of(runs) {
-      spaces = tab_width - width(cells) % tab_width
+      spaces = options.tab_width - width(cells) % options.tab_width
       cell = Cell { ..cell_of(symbol), offset }
       cells.push(
         if symbol is :tab {
@@ -207,7 +223,14 @@ fn pieces_of_all(lines: Lines, spans: [Mark], tab_width: Size, room: Int) -> Lis
     }
 
     offset += 1
-    pieces += pieces_of(index + 1, cells, start, offset, spans, room)
+    all.push(cells)
+    starts.push(offset)
+  }
+
+  if options.indent_limit is some(limit) { drop_excess(edit all, limit) }
+  var pieces = List<Piece>()
+  for index, cells in all {
+    pieces += pieces_of(index + 1, cells, starts[index], starts[index + 1], spans, room)
   }
 
   pieces
@@ -256,6 +279,37 @@ test "a page is folded and wrapped as the model draws it" (
   page_width: PageWidth,
   tab_width: TabStop,
 ) {
+  expect_as_drawn(lines, picks, page_width, tab_width, none)
+}
+
+data Indented { spaces: Count, tabs: Count, runs: ShortRuns }
+type ShortRuns = List<Run> where it.size <= 5
+type IndentedLines = List<Indented> where 1 <= it.size <= 3
+type Limit = Size where it <= 24
+
+test "indent is dropped before that, as the model drops it" (
+  indented: IndentedLines,
+  picks: Picks,
+  page_width: PageWidth,
+  tab_width: TabStop,
+  indent_limit: Limit,
+) {
+  lines: Lines = indented.map(line => {
+    spaces = Run { symbol: :space, count: line.spaces, then_space: true }
+    tabs = Run { symbol: :tab, count: line.tabs % 4, then_space: line.tabs > 4 }
+    Runs([spaces, tabs].list() + line.runs)
+  })
+
+  for limit in [0, indent_limit] { expect_as_drawn(lines, picks, page_width, tab_width, limit) }
+}
+
+fn expect_as_drawn(
+  lines: Lines,
+  picks: Picks,
+  page_width: PageWidth,
+  tab_width: TabStop,
+  indent_limit: Size?,
+) {
   text = text_of(lines)
   var offsets: List<Int> = [0]
   for runs in lines {
@@ -284,11 +338,11 @@ test "a page is folded and wrapped as the model draws it" (
 
   spans.sort_by(span => not span.is_primary)
   room = max(page_width - if rail is none { 4 } else { 6 }, 20)
-  options = Options { page_width, tab_width, context_lines: 9, shorten_over: none }
+  options = Options { page_width, tab_width, indent_limit, context_lines: 9, shorten_over: none }
   page = "{render([Source("a", text)], Report { severity: :error, message: "", labels }, options)}"
   rows = page.lines()
   expect trimmed(rows[3..rows.size - 1].join("\n"))
-    == draw(pieces_of_all(lines, spans, tab_width, room), rail, room)
+    == draw(pieces_of_all(lines, spans, options, room), rail, room)
 }
 
 test "a message is wrapped as the model wraps it" (lines: Lines, page_width: PageWidth) {
