@@ -57,6 +57,7 @@ fn main() {
   check("50,000 invisible edits", hidden, fixing(spans(50_000, 60, 3)), "<U+200B>", 50_000)
 
   check_folding(wide, hidden)
+  check_indents(tall, wide)
 }
 
 fn check_folding(wide: Source, hidden: Source) {
@@ -75,4 +76,21 @@ fn check_folding(wide: Source, hidden: Source) {
     report = Report { severity: :error, message: "", labels, notes: [text] }
     check("wrapping 5 MB of {name}", Source("a", "a".repeat(74)), report, "END", 2, narrow)
   }
+}
+
+fn check_indents(tall: Source, wide: Source) {
+  flush = Options { indent_limit: 0 }
+  many = labelled(spans(50_000, line.size * 20, 4))
+  check("dropping the indent of 150,000 lines", tall, many, "| let", 149_999, flush)
+
+  first = labelled(spans(1, 0, 1))
+  check("dropping a tab before 5 MB", Source("a", "\t{wide.text}"), first, "| word", 1, flush)
+  check(
+    "dropping 5 MB of tabs",
+    Source("a", "{"\t".repeat(5_000_000)}END"),
+    first,
+    "| END",
+    1,
+    flush,
+  )
 }
