@@ -4,7 +4,7 @@ import ./lanes { assign_lanes, lane_count }
 import ./rails { Rails }
 import ./sheet { Piece, Room, Sheet }
 import ./source { Source, Span, later_is_no_higher, line_of, lines_are_in_order }
-import ./symbols { Line, Measure, Range, Strip }
+import ./symbols { Line, Measure, Range, Strip, max_columns }
 import ./underlines { Underline, leader_rows, underline_rows }
 
 // A label whose span has been checked, and its position among the diagnostic's labels.
@@ -154,17 +154,33 @@ pub fn add_listing(
 // don't count.
 fn excess_indent(source: Source, runs: [Range], indent_limit: Size?, measure: Measure) -> Size {
   proved require every run in runs { run.end <= source.line_count() }
-
-  limit = indent_limit else return 0
-  var indents = List<Size>()
-  for run in runs {
-    for number in run.start..run.end {
-      if Line(source.line(number), measure).indent() is some(indent) { indents.push(indent) }
+  claim if indent_limit is none { result == 0 }
+  claim every run in runs {
+    every number in run.start..run.end {
+      result == 0 or Line(source.line(number), measure).has_only_spaces_before(result)
     }
   }
 
-  least = indents.min() else return 0
-  max(least - limit, 0)
+  limit = indent_limit else return 0
+  var least: Size? = none
+  for at, run in runs {
+    invariant every done in runs[..at] {
+      are_indented(source, done.start, done.end, least, measure)
+    }
+
+    for number in run.start..run.end {
+      invariant every done in runs[..at] {
+        are_indented(source, done.start, done.end, least, measure)
+      }
+
+      invariant are_indented(source, run.start, number, least, measure)
+
+      indent = Line(source.line(number), measure).indent() else continue
+      least = min(indent, least else indent)
+    }
+  }
+
+  if least is some(indent) and indent > limit { indent - limit } else { 0 }
 }
 
 // The `open` spans pass the whole strip and would all have the same underline, so they share one.
@@ -315,6 +331,19 @@ spec fn Marker.has_underline(
   underline.label == @label
     and underline.is_primary == @is_primary
     and line.are_columns_on(strip, underline.columns, start, end)
+}
+
+// Whether each of these lines is blank, or has at least that indent. With none, they're all blank.
+spec fn are_indented(
+  source: Source,
+  start: Size,
+  end: Size,
+  least: Size?,
+  measure: Measure,
+) -> Bool {
+  every number in start..min(end, source.line_count()) {
+    Line(source.line(number), measure).has_only_spaces_before(least else max_columns)
+  }
 }
 
 spec fn Marks.are_on(self, source: Source, number: Int) -> Bool {

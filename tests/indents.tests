@@ -148,3 +148,15 @@ test "dropped indent takes no piece of its own before a symbol that's wider than
       | ^
     """
 }
+
+fn spaces_take(symbol: Str, columns: Size) -> Size {
+  if symbol == " " { columns } else { 1 }
+}
+
+test "the user's width function measures the indent" {
+  label = [primary(bytes(3, 4))]
+  expect listing("   x", label, Options { indent_limit: 1, width: spaces_take(_, 2) })
+    == "1 |  x\n  |  ^"
+  expect listing("\t\t\tx\n\t \n", label, Options { ..flush, width: spaces_take(_, 0) })
+    == "1 | x\n  | ^\n2 |"
+}
