@@ -78,6 +78,7 @@ string.
 | `shorten_over` | 120 | A wider line has `...` in place of what's far from its spans and edits. `none` shows every line whole. |
 | `context_columns` | 40 | The columns that such a line keeps around each end of a span, and around each edit. |
 | `page_width` | `none` | The columns that the page has to fit in, as `width` counts them. Lines are folded, and messages and labels are wrapped. |
+| `indent_limit` | `none` | The most columns of indent, from 0 up, that all of an excerpt's lines may share. Any more are dropped from each line. |
 
 ## Reading a page
 
@@ -139,12 +140,35 @@ A row is only wider than the page if it's a location, if one symbol is wider tha
 the page leaves fewer than 20 columns for a line or a message, which then takes 20 anyway.
 [NOTES.md](NOTES.md) has the exact rules.
 
+## Dropping indent
+
+Deeply nested code can spend most of a row on indent. With `Options { indent_limit: 2 }`, lines that
+are indented by 12 and 16 columns are shown like this:
+
+```text
+ --> a:2:20
+  |
+1 |   if ready {
+2 |       go(fast)
+  |          ^^^^ unknown
+3 |   }
+```
+
+All of an excerpt's lines move left together, until the least indented is at the limit. Lines of
+context count, and blank ones don't. Each source's excerpt goes by itself, and shortening, folding
+and the room for labels go by what's left. Locations don't change, and nor do a fix's rows, since
+people copy from them.
+
+A span that's wholly in the dropped indent is marked with a `\` at the line's left edge, so leave
+the option out for a diagnostic about the indent itself.
+
 ## What it costs
 
 - Each line that's shown is measured whole, even if it's then shortened, by every `render` and again
   for each fix. That takes about 10 ms for each MB, so limit your diagnostics for a minified file.
 - With a `page_width`, messages and labels are measured too, and each fix's lines are found twice.
   Folding or wrapping 5 MB takes under a second, or a few seconds if it's all control characters.
+- With an `indent_limit`, each line of an excerpt is measured twice, and copied if it moves.
 - A page grows with the square of the labels on one line, or of the long spans that overlap. 1,000
   labels on a line take about 100 MB to lay out, and 4,000 take 1.7 GB.
 - A tab is held as spaces, so check a `tab_width` that comes from someone else's settings. A billion
@@ -166,13 +190,18 @@ Proved, for every call that returns:
 - **Columns.** A tab reaches the next stop, and a printable symbol takes the columns that the width
   function gives it. If that's none, it's spelled out exactly when it has a changed byte. An
   underline is given all the columns of the symbols that have a byte of its span, and no others.
-  Splitting a line into symbols, spelling and measuring an escape, handing your options and a fix's
-  changed bytes to this code, and the shared underline between a rail's ends are only tested.
+  That includes the shared underline between a rail's ends, on a line or on a piece of one.
+  Splitting a line into symbols, spelling and measuring an escape, and handing your options and a
+  fix's changed bytes to this code are only tested.
 - **Underlines.** Each underline that's laid out for a line or a piece is drawn whole, in exactly
   its columns, and no row is drawn back over a column. Choosing the lines and their underlines,
   keeping the margin as wide on every row, and placing the labels are only tested.
 - **Lanes.** The function that gives underlines their rows, and rails their columns, never puts two
   that overlap or touch in the same one. Drawing the rails there is only tested.
+- **Indent.** Dropping an excerpt's indent moves each of its lines left by the same number of
+  columns, or empties a blank one that's shorter. It only drops symbols that begin a line and are
+  shown as spaces, and changes no other but one that the cut goes through. With no limit, it changes
+  no line. How many columns go, and leaving locations and fixes alone, are only tested.
 - **Long lines.** Shortening a line changes no symbol that it keeps, and no `...` covers or touches
   the bytes that it's asked to keep. That it's asked to keep each span's ends and each edit, and how
   much it leaves out, are only tested.
@@ -220,8 +249,10 @@ Only tested, by comparing generated pages with separate models:
 - With a page width, no row is too wide, and the lines, marks and messages are those of the page
   with none (tests/fitting.tests). Folds, breaks and cramped labels are where the rules put them
   (tests/fitting_model.tests).
+- With an indent limit, just the excess is dropped (tests/fitting_model.tests), and what's left is
+  shortened, folded and labelled as if it had never been indented (tests/fitting.tests).
 
 test/large.stet renders a million lines, a line of 5 MB, 50,000 labels and 50,000 edits, and
-spells out 50,000 of a million invisible symbols. It also folds lines of 5 MB, and wraps notes and
-labels of that size.
+spells out 50,000 of a million invisible symbols. It also folds lines of 5 MB, wraps notes and
+labels of that size, and drops that much indent.
 test/as_user.sh adds the package to a new program, and releases that.
