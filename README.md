@@ -255,4 +255,5 @@ Only tested, by comparing generated pages with separate models:
 test/large.stet renders a million lines, a line of 5 MB, 50,000 labels and 50,000 edits, and
 spells out 50,000 of a million invisible symbols. It also folds lines of 5 MB, wraps notes and
 labels of that size, and drops that much indent.
-test/as_user.sh adds the package to a new program, and releases that.
+slow/as_user.sh adds the package to a new program, and releases that. It can take two minutes, so
+the gate leaves it out. Run it from this folder after you change the code or a claim.

@@ -4,7 +4,7 @@ pub module
 
 // This covers the modules in src/ too. If code is generic or reaches the width function, a user's
 // release proves its guards again, without our claims. So a guard that needs them goes in a helper
-// such as `source_at`. test/as_user.sh checks that a user can release.
+// such as `source_at`. slow/as_user.sh checks that a user can release.
 must only panic explicitly
 
 import unicode
