@@ -176,32 +176,38 @@ the option out for a diagnostic about the indent itself.
 
 ## What's proved, and what's tested
 
-Proved, for every call that returns:
+Proved of `render` and `apply`, for every call that returns:
 - **Refusals.** `render` refuses a diagnostic exactly when one of its spans isn't a run of whole
   characters in a source, or two edits of one fix conflict. It names the first bad label, or else
   the first bad fix, and the fault that it gives is true of it. `apply` refuses by the same rule,
   with a true fault too. The wording of a reason is only tested.
 - **Applying a fix.** `apply` returns one text for each source that's edited, in order. It has every
   byte that no edit takes, and each replacement where its span was.
-- **The lines of a fix.** Each line that's found for a `-` row is the original's line of that
-  number, and each for a `+` row is that line of the text that `apply` returns. All other lines are
-  the same in both. That would allow needless rows, or a line's twin in its place. So showing just
-  the edited lines, marking what differs in them, and drawing the rows are only tested.
+- **The terminal.** No segment of a page has a character that std calls unsafe to print, such as a
+  control character or a mark that changes the direction of text. Escaping doesn't change text that
+  has none. Joining the segments, as `paint` does, is only tested.
+
+The rules below are each proved of one step in laying out a page. Joining those steps is only
+tested: that each is run on the right line's text, with your options and spans, and that its answer
+reaches the page unchanged.
+- **The lines of a fix.** Each `-` line is the original's line of that number, and each `+` line is
+  that line of the text that `apply` returns. All other lines are the same in both. Showing just the
+  edited lines, and not extra or identical ones, and marking what differs in them are only tested.
 - **Columns.** A tab reaches the next stop, and a printable symbol takes the columns that the width
-  function gives it. If that's none, it's spelled out exactly when it has a changed byte. An
-  underline is given all the columns of the symbols that have a byte of its span, and no others.
-  That includes the shared underline between a rail's ends, on a line or on a piece of one.
-  Splitting a line into symbols, spelling and measuring an escape, and handing your options and a
-  fix's changed bytes to this code are only tested.
-- **Underlines.** Each underline that's laid out for a line or a piece is drawn whole, in exactly
-  its columns, and no row is drawn back over a column. Choosing the lines and their underlines,
-  keeping the margin as wide on every row, and placing the labels are only tested.
-- **Lanes.** The function that gives underlines their rows, and rails their columns, never puts two
-  that overlap or touch in the same one. Drawing the rails there is only tested.
-- **Indent.** Dropping an excerpt's indent moves each of its lines left by the same number of
-  columns, or empties a blank one that's shorter. It only drops symbols that begin a line and are
-  shown as spaces, and changes no other but one that the cut goes through. With no limit, it changes
-  no line. How many columns go, and leaving locations and fixes alone, are only tested.
+  function gives it. One that takes none is spelled out exactly when a fix changes it. An underline
+  is given all the columns of the symbols that have a byte of its span, and no others. So is the
+  shared underline between a rail's ends, even on a folded line. Splitting a line into symbols,
+  spelling and measuring an escape, and finding which spans share an underline are only tested.
+- **Underlines.** Each underline is drawn whole, in exactly the columns that it's given, and nothing
+  is drawn over it. Choosing the lines and their underlines, keeping the margin as wide on every
+  row, and placing the labels are only tested.
+- **Lanes.** Underlines that overlap or touch are given different rows, and such rails are given
+  different columns, or lanes. Drawing the rails there is only tested.
+- **Indent.** Dropping indent moves a line left by exactly the columns that were chosen for its
+  excerpt, or empties a blank line that's shorter. Only spaces and tabs that begin the line go, and
+  the rest is unchanged, apart from a tab that the cut goes through. With no limit, no columns are
+  chosen. That all of an excerpt's lines move together, how far they move, and that locations and
+  fixes are left alone are only tested.
 - **Long lines.** Shortening a line changes no symbol that it keeps, and no `...` covers or touches
   the bytes that it's asked to keep. That it's asked to keep each span's ends and each edit, and how
   much it leaves out, are only tested.
@@ -209,12 +215,9 @@ Proved, for every call that returns:
   given, or is one symbol, and the last leaves a column for a `\` past the end if it's asked to. A
   piece's part of an underline or a mark is just the columns that they share. Where the folds go,
   working out the room, and handing each piece its underlines, marks and rails are only tested.
-- **Wrapping.** The rows that are chosen for a line of a message have each of its symbols once, in
-  order, apart from spaces that follow a row. Each fits the room that it's given, or is one symbol.
-  Keeping words whole, working out the room, and putting those rows on the page are only tested.
-- **The terminal.** No segment of a page has a character that std calls unsafe to print, such as a
-  control character or a mark that changes the direction of text. Escaping doesn't change text that
-  has none. Joining the segments, as `paint` does, is only tested.
+- **Wrapping.** Wrapping a line of a message keeps each of its symbols once, in order, apart from
+  spaces at the end of a row. Each row fits the room that it's given, or is one symbol. Keeping
+  words whole and working out the room are only tested.
 
 It's also proved that no index, sum or contract in the package can fail, apart from a count that
 passes 64 bits. That leaves six calls of `panic`, which are checked on every call:
