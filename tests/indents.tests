@@ -160,3 +160,53 @@ test "the user's width function measures the indent" {
   expect listing("\t\t\tx\n\t \n", label, Options { ..flush, width: spaces_take(_, 0) })
     == "1 | x\n  | ^\n2 |"
 }
+
+test "a label in the indent keeps what it points at, even if it's empty" {
+  text = "{spaces(8)}a = 1\n{spaces(4)}\tb = 2\n{spaces(8)}c\n"
+  (end, mark) = each((19, "^^^^"), (18, `\`))
+  expect listing(text, [primary(bytes(18, end), "a tab")], flush) == """
+    1 |     a = 1
+    2 |     b = 2
+      | {mark} a tab
+    3 |     c
+    """
+}
+
+test "nothing is dropped if a label has all of an indent, or of a blank line" {
+  options = Options { indent_limit: 2 }
+  expect listing("{spaces(8)}a = 1\n{spaces(9)}b = 2\n", [primary(bytes(14, 23))], options) == """
+    1 |         a = 1
+    2 |          b = 2
+      | ^^^^^^^^^
+    """
+  expect listing("{spaces(8)}a\n{spaces(4)}\n{spaces(8)}b\n", [primary(bytes(10, 14))], options)
+    == "1 |         a\n2 |     \n  | ^^^^\n3 |         b"
+}
+
+test "a label at the end of a blank line has nothing to lose" {
+  blank = each(0, 4)
+  text = "{spaces(8)}a\n{spaces(blank)}\n{spaces(8)}b\n"
+  labels = [primary(bytes(10 + blank, each(10, 11) + blank))]
+  expect listing(text, labels, Options { indent_limit: 2 }) == "1 |   a\n2 |\n  | \\\n3 |   b"
+}
+
+test "a longer span keeps its last symbol, but not the indent that it passes through" {
+  text = "{spaces(8)}f(a,\n{spaces(8)}b)\n"
+  expect listing(text, [primary(bytes(9, 19), "to here")], flush) == """
+    1 |      f(a,
+      |  _____^^^
+    2 | |    b)
+      | |_^ to here
+    """
+  expect listing(text, [primary(bytes(9, 23), "to here")], flush) == """
+    1 |   f(a,
+      |  __^^^
+    2 | | b)
+      | |_^^ to here
+    """
+}
+
+test "a span that ends with a blank line keeps its last tab whole, with or without the ending" {
+  expect listing("\t\t\ta\n\t\t\r\n", [primary(bytes(3, each(7, 8, 9)))], flush)
+    == "1 |           a\n  |  _________^\n2 | |     \n  | |_^^^^"
+}
