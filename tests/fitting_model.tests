@@ -188,14 +188,26 @@ fn pieces_of(
   })
 }
 
-// Takes a column at a time from the left of every line, until one is within the limit.
-fn drop_excess(edit lines: List<List<Cell>>, limit: Size) {
+// Whether the span needs the first of `cells`, a line that has the bytes from `start` to `end`.
+fn Mark.needs_first(self, cells: [Cell], start: Int, end: Int) -> Bool {
+  first = cells.first() else return false
+  last = cells.last_where(cell => @start <= cell.offset < @end)
+  start <= @start <= first.offset or (@end <= end and last?.offset == first.offset)
+}
+
+// Takes a column at a time from the left of every line, until one is within the limit, or a span
+// needs what would go next.
+fn drop_excess(edit lines: List<List<Cell>>, starts: [Int], spans: [Mark], limit: Size) {
   loop {
     indents = lines.filter_map(cells => {
       cells.find_where(cell => not cell.is_space).map(end => width(cells[..end]))
     })
 
     if indents.is_empty() or indents.any(indent => indent <= limit) { return }
+    for at, cells in lines {
+      if spans.any(span => span.needs_first(cells, starts[at], starts[at + 1])) { return }
+    }
+
     for edit cells in lines {
       if cells.is_empty() { continue }
       cells[0].width -= 1
@@ -227,7 +239,7 @@ fn pieces_of_all(lines: Lines, spans: [Mark], options: Options, room: Int) -> Li
     starts.push(offset)
   }
 
-  if options.indent_limit is some(limit) { drop_excess(edit all, limit) }
+  if options.indent_limit is some(limit) { drop_excess(edit all, starts, spans, limit) }
   var pieces = List<Piece>()
   for index, cells in all {
     pieces += pieces_of(index + 1, cells, starts[index], starts[index + 1], spans, room)
