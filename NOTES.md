@@ -1,9 +1,8 @@
 # Notes
 
 ## Open questions
-- Should a label on the indent itself, such as "a tab among spaces", stop the indent limit from
-  dropping what it points at? For now it doesn't, so if all of its span goes, it's marked with a `\`
-  at the line's left edge.
+- If a span ends with the line ending of a line of spaces, which is its last symbol? For now it's
+  the last space, so the indent limit keeps that, and the rail still ends at an underline.
 
 ## Rules that must always hold
 1. An underline is under exactly the columns that my span's characters occupy, whatever tabs, wide
@@ -23,6 +22,8 @@
 11. All of an excerpt's lines move left by the same number of columns, so its nesting looks the
     same.
 12. The indent limit only ever drops spaces and tabs that begin a line.
+13. A span within one line has an underline as wide with an indent limit as without, unless the line
+    is shortened, and no span loses either end.
 
 ## Other rules
 - A line ends at LF or CR LF. A lone CR is a control character.
@@ -73,9 +74,13 @@
   are empty, or have only spaces and tabs, don't count. If no line counts, nothing is dropped.
 - What's over the limit is dropped from the left of each of the excerpt's lines, with no mark. A
   blank line that's shorter becomes empty. Each source's excerpt goes by itself.
+- On the line where a span begins, nothing at or after its start is dropped, even if it's empty. On
+  the line where it ends, its last symbol isn't dropped or cut. The whole excerpt drops as much of
+  its excess as that allows. A span that begins at a line's end has nothing there to lose.
 - Tabs keep the widths that they had. One that the cut goes through keeps its columns after the cut.
 - This comes first. Shortening, folding and the room for labels go by what's left.
-- A span is underlined in the columns that it has left. With none, it's marked as an empty one is.
+- Other indent that a longer span passes through may go. It's underlined in the columns that are
+  left.
 - Locations still count the whole indent, and a fix's rows still show it.
 
 ## With a page width

@@ -78,7 +78,7 @@ string.
 | `shorten_over` | 120 | A wider line has `...` in place of what's far from its spans and edits. `none` shows every line whole. |
 | `context_columns` | 40 | The columns that such a line keeps around each end of a span, and around each edit. |
 | `page_width` | `none` | The columns that the page has to fit in, as `width` counts them. Lines are folded, and messages and labels are wrapped. |
-| `indent_limit` | `none` | The most columns of indent, from 0 up, that all of an excerpt's lines may share. Any more are dropped from each line. |
+| `indent_limit` | `none` | The most columns of indent, from 0 up, that all of an excerpt's lines may share. Any more are dropped from each line, as far as the labels allow. |
 
 ## Reading a page
 
@@ -159,8 +159,8 @@ context count, and blank ones don't. Each source's excerpt goes by itself, and s
 and the room for labels go by what's left. Locations don't change, and nor do a fix's rows, since
 people copy from them.
 
-A span that's wholly in the dropped indent is marked with a `\` at the line's left edge, so leave
-the option out for a diagnostic about the indent itself.
+No span loses either end. If one begins or ends in the indent, the whole excerpt stops short of that
+symbol, so a label on a stray tab still points at it.
 
 ## What it costs
 

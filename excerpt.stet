@@ -75,7 +75,7 @@ pub data Options {
   // The columns that the page has to fit in. With none, a row may be of any width.
   page_width: Size? = none,
   // The most columns of indent that all of an excerpt's lines may share. Any more are dropped from
-  // each line. With none, the whole indent is shown.
+  // each line, as far as the labels allow. With none, the whole indent is shown.
   indent_limit: Size? = none,
 }
 

@@ -13,6 +13,18 @@ pub fn Line.indent(self) -> Size? {
   if end == @edges.size - 1 { none } else { @edges[end].column }
 }
 
+// Returns the column of the symbol that has this byte, or none if it's past the line's end.
+pub fn Line.column_at(self, offset: Size) -> Size? {
+  symbol = @symbols(Range { start: offset, end: offset }).start
+  if symbol == @edges.size - 1 { none } else { @edges[symbol].column }
+}
+
+// Returns the column of the last symbol that begins before this byte, if any does.
+pub fn Line.column_before(self, offset: Size) -> Size? {
+  end = @symbols(Range { start: 0, end: offset }).end
+  if end == 0 { none } else { @edges[end - 1].column }
+}
+
 // Moves the line left by that many columns. Its symbols keep their bytes' offsets, so spans still
 // find them.
 pub fn Line.drop_indent(edit self, columns: Size) {

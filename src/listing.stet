@@ -67,6 +67,18 @@ fn Marks.ends(self, source: Source, number: Size) -> List<Range> {
   offsets.map(offset => Range { start: offset - line_start, end: offset - line_start })
 }
 
+// Returns the first column that the markers need to keep, if they need any. Each needs all of its
+// first line from its start on, and its last symbol.
+fn Marks.first_needed_column(self, source: Source, number: Size, line: Line) -> Size? {
+  proved require number < source.line_count() and @are_on(source, number)
+
+  line_start = source.line_start(number)
+  columns = @whole.filter_map(marker => line.column_at(marker.bytes.start - line_start))
+    + @opening.filter_map(railed => line.column_at(railed.marker.bytes.start - line_start))
+    + @closing.filter_map(railed => line.column_before(railed.marker.bytes.end - line_start))
+  columns.min()
+}
+
 // An end of a span of several lines, where its rail turns toward its underline.
 data Turn { marker: Marker, underline: Underline, lane: Size }
 
@@ -131,7 +143,7 @@ pub fn add_listing(
   room = sheet.room(:bar, rails.width())
   sheet.add_location(first_location(source, markers))
   runs = shown_lines(source, markers, context_lines)
-  excess = excess_indent(source, runs, indent_limit, measure)
+  excess = excess_indent(source, runs, marks_by_line, indent_limit, measure)
   for index, run in runs {
     if index > 0 { sheet.add(:gap, rails.margin()) }
     for number in run.start..run.end {
@@ -150,10 +162,17 @@ pub fn add_listing(
   }
 }
 
-// Returns the columns by which the least indented of these lines is over the limit. Blank lines
-// don't count.
-fn excess_indent(source: Source, runs: [Range], indent_limit: Size?, measure: Measure) -> Size {
+// Returns the columns by which the least indented of these lines is over the limit, or as many of
+// them as the markers can spare. Blank lines have no indent to count, but their markers do count.
+fn excess_indent(
+  source: Source,
+  runs: [Range],
+  marks_by_line: Map<Size, Marks>,
+  indent_limit: Size?,
+  measure: Measure,
+) -> Size {
   proved require every run in runs { run.end <= source.line_count() }
+  proved require every number, marks in marks_by_line { marks.are_on(source, number) }
   claim if indent_limit is none { result == 0 }
   claim every run in runs {
     every number in run.start..run.end {
@@ -162,7 +181,7 @@ fn excess_indent(source: Source, runs: [Range], indent_limit: Size?, measure: Me
   }
 
   limit = indent_limit else return 0
-  var least: Size? = none
+  var least: Size? = none, needed: Size? = none
   for at, run in runs {
     invariant every done in runs[..at] {
       are_indented(source, done.start, done.end, least, measure)
@@ -175,12 +194,17 @@ fn excess_indent(source: Source, runs: [Range], indent_limit: Size?, measure: Me
 
       invariant are_indented(source, run.start, number, least, measure)
 
-      indent = Line(source.line(number), measure).indent() else continue
-      least = min(indent, least else indent)
+      line = Line(source.line(number), measure)
+      if line.indent() is some(indent) { least = min(indent, least else indent) }
+      marks = marks_by_line.get(number) else continue
+      if marks.first_needed_column(source, number, line) is some(column) {
+        needed = min(column, needed else column)
+      }
     }
   }
 
-  if least is some(indent) and indent > limit { indent - limit } else { 0 }
+  excess = if least is some(indent) and indent > limit { indent - limit } else { 0 }
+  min(excess, needed else excess)
 }
 
 // The `open` spans pass the whole strip and would all have the same underline, so they share one.

@@ -80,17 +80,17 @@ fn check_folding(wide: Source, hidden: Source) {
 
 fn check_indents(tall: Source, wide: Source) {
   flush = Options { indent_limit: 0 }
-  many = labelled(spans(50_000, line.size * 20, 4))
+  many =
+    labelled(spans(50_000, line.size * 20, 4).map(span => Span { ..span, start: span.start + 1 }))
   check("dropping the indent of 150,000 lines", tall, many, "| let", 149_999, flush)
 
-  first = labelled(spans(1, 0, 1))
-  check("dropping a tab before 5 MB", Source("a", "\t{wide.text}"), first, "| word", 1, flush)
-  check(
-    "dropping 5 MB of tabs",
-    Source("a", "{"\t".repeat(5_000_000)}END"),
-    first,
-    "| END",
-    1,
-    flush,
-  )
+  word = labelled([Span { start: 1, end: 5 }])
+  check("dropping a tab before 5 MB", Source("a", "\t{wide.text}"), word, "| word", 1, flush)
+
+  tabs = Source("tabs", "{"\t".repeat(5_000_000)}END")
+  end = labelled([Span { start: 5_000_000, end: 5_000_003 }])
+  check("dropping 5 MB of tabs", tabs, end, "| END", 1, flush)
+
+  last_tab = labelled([Span { start: 4_999_999, end: 5_000_000 }])
+  check("keeping the last of those tabs", tabs, last_tab, "|     END", 1, flush)
 }

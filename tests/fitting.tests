@@ -172,8 +172,15 @@ test "an excerpt whose indent is dropped is as if it had never been indented" (
   indent = "{" ".repeat(depth)}\t"
   text = "a{spelled(runs)}a"
   nested = indent + text.replace("\n", "\n{indent}")
-  labels = [primary(bytes(0, 1))].list()
+  var labels = [primary(bytes(0, 1))].list()
     + picks.map(pick => primary(pick.span_in(text), spelled(pick.text)))
+
+  // If a span ends with an empty line, its last symbol would be in the indent, which then stays.
+  // fitting_model.tests and indent_spans.tests have those.
+  labels.retain(label => {
+    not ["\n\n", "\n\r", "\n\r\n"].any(end => text[label.span.start..label.span.end].ends_with(end))
+  })
+
   moved = labels.map(label => {
     ends = [label.span.start, label.span.end].map(
       offset => offset + indent.size * (text[..offset].count("\n") + 1)

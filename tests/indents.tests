@@ -127,25 +127,29 @@ test "an accented space, another kind of space or an invisible symbol ends the i
     == "1 | {symbol}  \n2 |     x\n  |     ^"
 }
 
-test "a span in the indent has the columns that are left, or else the mark of an empty one" {
+test "only the indent before a span is dropped" {
   options = Options { indent_limit: 2 }
-  expect listing("\t\tx", [primary(bytes(each(0, 1), 2), "tab")], options) == "1 |   x\n  | ^^ tab"
-  expect listing("\t\tx", [primary(bytes(0, each(0, 1)), "tab")], options) == "1 |   x\n  | \\ tab"
+  expect listing("\t\tx", [primary(bytes(1, 2), "tab")], options) == "1 |     x\n  | ^^^^ tab"
+
+  labels = [primary(bytes(0, each(0, 1, 2)), "tab")]
+  expect listing("\t\tx", labels, options) == listing("\t\tx", labels)
 }
 
 test "a blank line inside a span is underlined in the columns that it has left" {
   text = "    a\n  \n      \n    b"
-  expect listing(text, [primary(bytes(0, text.size))], flush)
+  expect listing(text, [primary(bytes(4, text.size))], flush)
     == "1 |   a\n  |  _^\n2 | |\n3 | |   \n  | | ^^\n4 | | b\n  | |_^"
 }
 
 test "dropped indent takes no piece of its own before a symbol that's wider than the room" {
   options = Options { indent_limit: 22, tab_width: 24, page_width: 24 }
-  expect trimmed(listing("\t\tx", [primary(bytes(0, 3))], options)) == """
+  expect trimmed(listing("\n\t\tx", [primary(bytes(0, 4))], options)) == """
     1 |
-      | {"^".repeat(22)}
-    . | x
-      | ^
+      |  _\\
+    2 | |
+      | | {"^".repeat(22)}
+    . | | x
+      | |_^
     """
 }
 
