@@ -1,4 +1,4 @@
-import excerpt { Diagnostic, Edit, Label, Options, Source, Span, render }
+import excerpt { Diagnostic, Edit, Fix, Label, Options, Source, Span, render }
 
 pub type Level = error | warning
 pub type Color = red | blue
@@ -37,3 +37,14 @@ pub fn listing(text: Str, labels: [Label<Color>], options: Options = Options {})
 pub fn folded(text: Str, labels: [Label<Color>], page_width: Size) -> Text {
   trimmed(listing(text, labels, Options { page_width }))
 }
+
+// Renders one fix, and returns the rows between its location and the closing bar.
+pub fn preview(text: Str, edits: [Edit], options: Options = Options {}) -> Text {
+  report = Report { severity: :error, message: "", fixes: [Fix { message: "", edits }] }
+  plain = "{render([Source("a", text)], report, options)}"
+  rows = plain.lines()
+  rows[4..rows.size - 1].join("\n")
+}
+
+// A width function that gives a column even to what's invisible.
+pub fn one_column(_symbol: Str) -> Size { 1 }

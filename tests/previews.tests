@@ -1,13 +1,5 @@
-import excerpt { Edit, Fix, Options, Source, Span, render }
-import ./helpers { Report, change, listing, primary }
-
-// Renders one fix, and returns the rows between its location and the closing bar.
-fn preview(text: Str, edits: [Edit], options: Options = Options {}) -> Text {
-  report = Report { severity: :error, message: "", fixes: [Fix { message: "", edits }] }
-  plain = "{render([Source("a", text)], report, options)}"
-  rows = plain.lines()
-  rows[4..rows.size - 1].join("\n")
-}
+import excerpt { Fix, Options, Source, Span, render }
+import ./helpers { Report, change, listing, preview, primary }
 
 test "fixes follow the notes, and show each source that they change" {
   sources = [Source("a.x", "fn sum()\n"), Source("b.x", "sum()\n\nprint(sum())\n")]
