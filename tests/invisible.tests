@@ -15,18 +15,34 @@ table Character | text: Str   | escape: Str {
   selector      | "\u{e0100}" | "<U+E0100>"
 }
 
+const hidden = [Character.joiner, :selector]
+
 type Run = List<Character> where it.size <= 2
 data Step { kept: Run, taken: Run, given: Run }
 type Steps = List<Step> where it.size <= 4
 
-// A line on one side of the fix, and for each of its bytes, whether an edit has it.
-data Side { text: Text = "", is_edited: List<Bool> = [] }
+// A line on one side of the fix, and for each of its bytes, whether an edit has it. `stretches` is
+// the same text, cut on both sides of each hidden character that's edited.
+data Side {
+  text: Text = "",
+  is_edited: List<Bool> = [],
+  edited: List<Character> = [],
+  stretches: List<Text> = [""],
+}
 
 fn spelled(run: Run) -> Text { run.map(character => copy character.text).join("") }
 
 fn Side.add(edit self, run: Run, is_edited: Bool) {
   @text.add(spelled(run))
   @is_edited.grow_to(@text.size, is_edited)
+  if is_edited { @edited.extend(run) }
+  for character in run {
+    if is_edited and hidden.has(character) {
+      @stretches.append([copy character.text, ""])
+    } else {
+      @stretches[@stretches.size - 1].add(character.text)
+    }
+  }
 }
 
 fn escapes(symbol: Str) -> Text {
@@ -39,10 +55,11 @@ fn joined(segments: [Segment<Color>]) -> Text { segments.map(segment => segment.
 
 fn Side.expect_to_be_in(self, rows: [List<Segment<Color>>], role: Role, mark: Str) {
   var shown = "", changed = "", marks = "", offset = 0
-  for symbol in unicode.graphemes(@text) {
+  for symbol in @stretches.flat_map(text => unicode.graphemes(text).map(each => copy each)) {
     is_changed = @is_edited[offset..offset + symbol.size].has(true)
     offset += symbol.size
-    drawn: Text = if is_changed and default_width(symbol) == 0 { escapes(symbol) } else { symbol }
+    is_unseen = default_width(symbol) == 0 or hidden.any(character => character.text == symbol)
+    drawn: Text = if is_changed and is_unseen { escapes(symbol) } else { symbol }
     shown.add(drawn)
     if is_changed { changed.add(drawn) }
     marks.add((if is_changed { mark } else { " " }).repeat(default_width(drawn)))
@@ -54,6 +71,11 @@ fn Side.expect_to_be_in(self, rows: [List<Segment<Color>>], role: Role, mark: St
   // Whatever the model says, nothing that's changed may be invisible.
   for segment in segments.filter(segment => segment.role == role) {
     expect unicode.graphemes(segment.text).all(symbol => default_width(symbol) > 0)
+  }
+
+  // Nor may it hide inside a symbol that's visible.
+  for character in hidden {
+    expect joined(segments).count(character.escape) >= @edited.count(each => each == character)
   }
 
   expect joined(segments) == shown
