@@ -24,6 +24,7 @@
 12. The indent limit only ever drops spaces and tabs that begin a line.
 13. A span within one line has an underline as wide with an indent limit as without, unless the line
     is shortened, and no span loses either end.
+14. Every hidden character that a fix's rows remove or add is spelled out.
 
 ## Other rules
 - A line ends at LF or CR LF. A lone CR is a control character.
@@ -56,7 +57,11 @@
   symbol.
 - In a fix's rows, a changed symbol that the width function gives no columns is spelled out, with
   one `<U+200B>` for each of its characters. Later tab stops, and whether the line is shortened, go
-  by what's shown. A symbol that takes columns isn't, even if an edit has only its accent or joiner.
+  by what's shown. A symbol that takes columns isn't, even if an edit has only its accent.
+- The hidden characters are U+034F, U+17B4, U+17B5, U+180B to U+180F, U+200C, U+200D, U+FE00 to
+  U+FE0F, and U+E0000 to U+E0FFF. In a fix's rows, each that counts as changed is spelled out, even
+  inside an emoji, and whatever the width function says. It's a symbol by itself, so the text on
+  either side is measured, marked and folded separately.
 - Where a run of a fix's rows doesn't all end alike, those with CR LF or with no ending say so.
 - In a run that has only `+` rows, a line also says how it ends if that isn't the source's usual
   ending. That's the ending of its first line before the fix, or LF if there's none. No line has

@@ -97,9 +97,12 @@ The columns line up if the width function gives printable ASCII one column, and 
 with it and doesn't wrap or reorder the row, as some do for right-to-left scripts.
 
 If a fix removes or adds a symbol that takes no columns, its rows spell that out, as in
-`pass<U+200B>word`. They mention line endings where those of one run of rows differ, and where a run
-only adds lines and one doesn't have the source's usual ending, which is its first line's, or else
-LF. Use `fix.apply` for the exact text.
+`pass<U+200B>word`. They do the same for a hidden character, such as a joiner, a variation selector
+or a tag, even inside an emoji. [NOTES.md](NOTES.md) lists those.
+
+The rows mention line endings where those of one run of rows differ, and where a run only adds lines
+and one doesn't have the source's usual ending, which is its first line's, or else LF. Use
+`fix.apply` for the exact text.
 
 ## Fitting a terminal
 

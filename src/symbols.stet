@@ -1,6 +1,6 @@
 // Works out how a line of text is shown, and which columns each part of it occupies.
 
-part folding, indent, proofs/symbols
+part folding, hidden, indent, proofs/symbols
 
 import unicode
 import ./sheet { Piece, Role, Room, escaped, is_safe, part_is_safe, printable_is_safe, spelled_out }
@@ -40,21 +40,32 @@ data Edge { offset: Size, shown_at: Size, column: Size, is_omitted: Bool = false
 pub type Line { shown: Text, edges: List<Edge> }
   claim is_safe(@shown) and are_edges_of(@shown, @edges)
 
-// An invisible symbol is spelled out if it has one of the `changes` bytes.
+// An invisible symbol or a hidden character is spelled out if it has one of the `changes` bytes.
 pub fn Line.new(text: Str, measure: Measure, changes: [Range] = []) -> Line {
   proved require are_in_order(changes)
 
   // The symbols make up the whole text, and each takes the columns that the display gives it.
   claim result.offset(0) == 0 and result.offset(result.count()) == text.size
   claim every i in 0..result.count() { result.is_measured(i, text, measure, changes) }
+  claim result.sets_hidden_changes_apart(text, changes)
 
   var line = Line.empty_at(0)
-  var symbols = unicode.graphemes(text), offset = 0
+  var symbols = unicode.graphemes(text[..0]), must_spell = false, offset = 0
   while offset < text.size {
     invariant offset == line.offset(line.count())
-      and offset <= text.size
-      and symbols.rest == text[offset..]
+      and text.slice(offset, offset + symbols.rest.size) == symbols.rest
+    invariant if not symbols.rest.is_empty() {
+      is_stretch(text, offset, offset + symbols.rest.size, changes)
+        and must_spell == is_hidden_change(text, offset, changes)
+    }
+
     invariant every i in 0..line.count() { line.is_measured(i, text, measure, changes) }
+    invariant line.sets_hidden_changes_apart(text, changes)
+
+    if symbols.rest.is_empty() {
+      symbols = unicode.graphemes(stretch_at(text, offset, changes))
+      must_spell = hidden_change_at(text, offset, changes) is not none
+    }
 
     symbol = symbols.next() else panic("text that isn't empty has a symbol")
     prove symbol == text[offset..offset + symbol.size]
@@ -65,20 +76,16 @@ pub fn Line.new(text: Str, measure: Measure, changes: [Range] = []) -> Line {
       width = measure.tab_width - line.width() % measure.tab_width
       spaces = " ".repeat(width)
       line.push(spaces, width, offset)
-      prove is_shown_as(symbol, is_changed, spaces, before.width(), before.width() + width, measure)
     } else if symbol.chars.any(c => c.is_unsafe_to_print()) {
       escape = escaped(symbol)
       line.push(escape, measure.width_of_all(escape), offset)
-      prove is_shown_as(symbol, is_changed, escape, before.width(), line.width(), measure)
     } else {
       width = measure.width(symbol)
-      if width == 0 and has_change(changes, offset - symbol.size, offset) {
+      if (width == 0 or must_spell) and has_change(changes, offset - symbol.size, offset) {
         escape = spelled_out(symbol)
         line.push(escape, measure.width_of_all(escape), offset)
-        prove is_shown_as(symbol, is_changed, escape, before.width(), line.width(), measure)
       } else {
         line.push(symbol, width, offset)
-        prove is_shown_as(symbol, is_changed, symbol, before.width(), line.width(), measure)
       }
     }
 
@@ -343,7 +350,8 @@ spec fn has_changed_byte(changes: [Range], start: Int, end: Int) -> Bool {
 spec fn Line.is_measured(self, i: Int, text: Str, measure: Measure, changes: [Range]) -> Bool {
   symbol = text.slice(@offset(i), @offset(i + 1)) else return false
   is_changed = has_changed_byte(changes, @offset(i), @offset(i + 1))
-  is_shown_as(symbol, is_changed, @shown_of(i), @column(i), @column(i + 1), measure)
+  must_spell = is_hidden_change(text, @offset(i), changes)
+  is_shown_as(symbol, is_changed, must_spell, @shown_of(i), @column(i), @column(i + 1), measure)
 }
 
 // Whether a symbol that begins at column `start` should be shown like this, and end at column
@@ -351,6 +359,7 @@ spec fn Line.is_measured(self, i: Int, text: Str, measure: Measure, changes: [Ra
 spec fn is_shown_as(
   symbol: Str,
   is_changed: Bool,
+  must_spell: Bool,
   shown: [u8],
   start: Int,
   end: Int,
@@ -365,7 +374,7 @@ spec fn is_shown_as(
       and shown == repeated_byte(' ', width)
   } else if not is_safe(symbol) {
     shown == escaped(symbol) and width == measure.width_of_all(escaped(symbol))
-  } else if is_changed and measure.width(symbol) == 0 {
+  } else if is_changed and (must_spell or measure.width(symbol) == 0) {
     shown == spelled_out(symbol) and width == measure.width_of_all(spelled_out(symbol))
   } else {
     shown == symbol and width == measure.width(symbol)

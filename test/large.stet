@@ -56,6 +56,10 @@ fn main() {
   hidden = Source("hidden", "\u{200b}".repeat(1_000_000))
   check("50,000 invisible edits", hidden, fixing(spans(50_000, 60, 3)), "<U+200B>", 50_000)
 
+  joined = Source("joined", "語" + "\u{200d}".repeat(1_000_000))
+  check("50,000 edits in one symbol", joined, fixing(spans(50_000, 60, 3)), "<U+200D>", 49_999)
+  check("a million joiners", joined, fixing(spans(1, 0, joined.text.size)), "<U+200D>", 1_000_000)
+
   check_folding(wide, hidden)
   check_indents(tall, wide)
 }

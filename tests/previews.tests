@@ -172,7 +172,7 @@ test "a wholly changed line spells out its invisible symbols, and has no marks" 
 test "an invisible symbol isn't spelled out unless it's changed, nor is part of a visible one" {
   expect preview("a\u{200b}b c\n", [change(6, 7, "C")])
     == "1 - a\u{200b}b c\n  |    -\n1 + a\u{200b}b C\n  |    +"
-  expect preview("ab\n", [change(1, 1, "\u{200d}")]) == "1 - ab\n1 + a\u{200d}b\n  | +"
+  expect preview("ab\n", [change(1, 1, "\u{301}")]) == "1 - ab\n1 + a\u{301}b\n  | +"
   expect listing("pass\u{200b}word\n", [primary(Span { start: 4, end: 7 })])
     == "1 | pass\u{200b}word\n  |     \\"
 }
