@@ -104,3 +104,12 @@ test "the pieces of a fix keep their roles" {
     frame[  |]added[++++++++]
     """
 }
+
+test "every piece of a wholly changed line has marks if the line ends with a space" {
+  expect rows("a\n", [change(2, 2, "one two three four five \n")]) == """
+    2 + one two three four
+      | +++++++++++++++++++
+    . + five
+      | +++++
+    """
+}

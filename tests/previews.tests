@@ -204,3 +204,9 @@ test "a run with a - row isn't compared with the usual ending" {
   expect preview("a\r\nb\n", [change(3, 5, "")]) == "2 - b"
   expect preview("a\r\nb\n", [change(3, 4, "c\nd")]) == "2 - b\n2 + c\n3 + d"
 }
+
+test "a wholly changed line has marks if it ends with a space or a tab" {
+  expect preview("a\n    \nb\n", [change(2, 6, "")]) == "2 -     \n  | ----\n2 +"
+  expect preview("a  \n", [change(0, 3, "a")]) == "1 - a  \n  | ---\n1 + a"
+  expect preview("a\r\n", [change(3, 3, "b\t\r\n c\r\n")]) == "2 + b   \n  | ++++\n3 +  c"
+}
