@@ -8,6 +8,7 @@ table Character | text: Str {
   letter        | "a"
   greek         | "α"
   hidden        | "ω"
+  space         | " "
   tab           | "\t"
   cr            | "\r"
   lf            | "\n"
@@ -162,8 +163,14 @@ fn Seen.expect_to_show(self, whole: Whole, limit: Size?) {
   below = @segments
     .map(segment => (if segment.role == @side { mark } else { " " }).repeat(columns(segment.text)))
     .join("")
-  expect @marks
-    == if columns(whole.changed) == columns(whole.shown) { "" } else { below.trim_end() }
+
+  // Whatever the model says, only marks can show a change to the spaces that end a row.
+  if @segments.last() is some(last) and last.role == @side and last.text.ends_with(" ") {
+    expect @marks.size == @segments.sum(segment => columns(segment.text))
+  }
+
+  is_bare = columns(whole.changed) == columns(whole.shown) and not whole.shown.ends_with(" ")
+  expect @marks == if is_bare { "" } else { below.trim_end() }
 }
 
 test "a fix's rows, marks and remarks are as the model draws them" (
