@@ -54,7 +54,7 @@
   sides, so where that wouldn't hold, as with a new line that borrows the next one's indent, the
   run's lines count as wholly changed.
 - A line has no row of marks if all of its columns are changed, even if it keeps an invisible
-  symbol.
+  symbol. But if its last character is a space or a tab, it has marks under all of its columns.
 - In a fix's rows, a changed symbol that the width function gives no columns is spelled out, with
   one `<U+200B>` for each of its characters. Later tab stops, and whether the line is shortened, go
   by what's shown. A symbol that takes columns isn't, even if an edit has only its accent.
@@ -98,8 +98,8 @@
 - Tabs keep the widths that they had. A tab, an escape, a spelled-out symbol or a `...` is never
   split.
 - Later pieces have a `.` in place of the line number, aligned right, and the same bar or sign.
-- Each piece is followed by its own underlines and labels, or its own marks. A wholly changed line
-  has no marks, but a wholly changed piece of another line does. A remark follows the last piece.
+- Each piece is followed by its own underlines and labels, or its own marks. Whether there are
+  marks goes by the whole line, even for a wholly changed piece. A remark follows the last piece.
 - A span within one line is underlined on each piece where it has columns, with no rail. Its label
   goes with the last.
 - A rail opens at the piece with its span's first column, and closes at the one with its last. The

@@ -100,6 +100,8 @@ If a fix removes or adds a symbol that takes no columns, its rows spell that out
 `pass<U+200B>word`. They do the same for a hidden character, such as a joiner, a variation selector
 or a tag, even inside an emoji. [NOTES.md](NOTES.md) lists those.
 
+A wholly changed line has no marks, unless it ends with a space or a tab.
+
 The rows mention line endings where those of one run of rows differ, and where a run only adds lines
 and one doesn't have the source's usual ending, which is its first line's, or else LF. Use
 `fix.apply` for the exact text.

@@ -53,9 +53,11 @@ fn add_line(
   remarked: [Ending],
   measure: Measure,
 ) {
-  var line = Line(without_ending(changed.text), measure, changed.changes)
+  content = without_ending(changed.text)
+  var line = Line(content, measure, changed.changes)
   line.shorten(changed.changes, measure)
-  marks = marked_columns(line, changed.changes)
+  ends_with_space = content.ends_with(" ") or content.ends_with("\t")
+  marks = marked_columns(line, changed.changes, ends_with_space)
   for at, strip in line.fold(sheet.room(side.gutter)) {
     pieces = line.pieces(strip.symbols, changed.changes, side.role)
     sheet.add(side.gutter, pieces, changed.number, is_continued: at > 0)
@@ -69,7 +71,7 @@ fn add_line(
   }
 }
 
-fn marked_columns(line: Line, changes: [Range]) -> List<Range> {
+fn marked_columns(line: Line, changes: [Range], ends_with_space: Bool) -> List<Range> {
   claim are_in_order(result)
 
   var marks = List<Range>(), marked = 0
@@ -85,8 +87,8 @@ fn marked_columns(line: Line, changes: [Range]) -> List<Range> {
     }
   }
 
-  // Where the whole line changes, the sign in its gutter says enough.
-  if marked < line.width() { marks } else { [] }
+  // Where the whole line changes, the sign in its gutter says enough, unless its end can't be seen.
+  if marked < line.width() or ends_with_space { marks } else { [] }
 }
 
 fn add_marks(edit sheet: Sheet, marks: [Range], strip: Strip, side: Side) {
