@@ -1,7 +1,7 @@
 // Fixes that move the byte order mark that begins a source.
 
-import excerpt { Options }
-import ./helpers { change, one_column, preview }
+import excerpt { Edit, Fix, Options, Source, render }
+import ./helpers { Report, change, one_column, preview }
 
 const mark = "\u{feff}"
 
@@ -40,4 +40,60 @@ test "a mark that isn't moved, or doesn't begin its source, isn't shown" {
     == "1 - {mark}abc\n1 + {mark}// c\n2 + abc"
   expect preview("{mark}a\nb\n", [change(0, 0, ""), change(5, 6, "c")]) == "2 - b\n2 + c"
   expect preview("a\n{mark}b\n", [change(2, 2, "x\n")]) == "2 + x"
+}
+
+table Character | text: Str {
+  letter        | "a"
+  feff          | "\u{feff}"
+  lf            | "\n"
+}
+
+type Run = List<Character> where it.size <= 3
+type Header = List<Character> where 1 <= it.size <= 3
+data Step { kept: Run, taken: Run, given: Run }
+type Steps = List<Step> where it.size <= 2
+
+fn spelled(run: [Character]) -> Text { run.map(character => copy character.text).join("") }
+
+// Whether the page spells out the mark that follows `header`, in the row with this sign.
+fn shows_mark(page: Str, sign: Str, header: Str) -> Bool {
+  gutter = "{header.count("\n") + 1} {sign} "
+  row = page.lines().first_where(each => each.trim_start().starts_with(gutter)) else return false
+  shown = row.trim_start().trim_prefix(gutter).replace("<U+FEFF>", "!").char_list()
+  shown.get(header.split('\n').last()?.char_count() else 0) == '!'
+}
+
+test "wherever an insertion moves the mark, it's spelled out there and where it was" (
+  header: Header,
+  steps: Steps,
+) {
+  var before = copy mark, after = spelled(header) + mark
+  var edits: List<Edit> = [change(0, 0, spelled(header))]
+  for step in steps {
+    before.add(spelled(step.kept))
+    after.add(spelled(step.kept))
+    start = before.size
+
+    // A second insertion at one place would be refused.
+    if step.taken.is_empty() and edits.last()?.span.start == start { continue }
+    before.add(spelled(step.taken))
+    after.add(spelled(step.given))
+    edits.push(change(start, before.size, spelled(step.given)))
+  }
+
+  shortest = Options { width: one_column, shorten_over: 0, context_columns: 0 }
+  fixes = [Fix { message: "it", edits }]
+  report = Report { severity: :error, message: "", fixes }
+  page = "{render([Source("a", before)], report, each(Options {}, shortest))}"
+  if before == after {
+    expect page == "error:\nhelp: it"
+  } else {
+    expect shows_mark(page, "-", "") and shows_mark(page, "+", spelled(header))
+  }
+}
+
+test "a fix that moves the mark, but changes nothing, shows only its message" {
+  fixes = [Fix { message: "it", edits: [change(0, 0, mark), change(3, 6, "")] }]
+  report = Report { severity: :error, message: "", fixes }
+  expect "{render([Source("a", "{mark}{mark}a\n")], report)}" == "error:\nhelp: it"
 }
