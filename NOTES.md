@@ -3,6 +3,9 @@
 ## Open questions
 - If a span ends with the line ending of a line of spaces, which is its last symbol? For now it's
   the last space, so the indent limit keeps that, and the rail still ends at an underline.
+- Does a fix "keep" a byte order mark if an edit replaces it, but only to write the same lines again
+  after a header, as a formatter's would? For now it does, so the mark is shown, unless the fixed
+  text begins with one too.
 
 ## Rules that must always hold
 1. An underline is under exactly the columns that my span's characters occupy, whatever tabs, wide
@@ -62,6 +65,9 @@
   U+FE0F, and U+E0000 to U+E0FFF. In a fix's rows, each that counts as changed is spelled out, even
   inside an emoji, and whatever the width function says. It's a symbol by itself, so the text on
   either side is measured, marked and folded separately.
+- If a fix inserts any text before the U+FEFF that begins a source, and keeps that mark, the mark
+  counts as changed on both sides. Its line is shown on both, even among twins, with the mark
+  spelled out whatever the width function says.
 - Where a run of a fix's rows doesn't all end alike, those with CR LF or with no ending say so.
 - In a run that has only `+` rows, a line also says how it ends if that isn't the source's usual
   ending. That's the ending of its first line before the fix, or LF if there's none. No line has

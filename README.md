@@ -98,7 +98,8 @@ with it and doesn't wrap or reorder the row, as some do for right-to-left script
 
 If a fix removes or adds a symbol that takes no columns, its rows spell that out, as in
 `pass<U+200B>word`. They do the same for a hidden character, such as a joiner, a variation selector
-or a tag, even inside an emoji. [NOTES.md](NOTES.md) lists those.
+or a tag, even inside an emoji. [NOTES.md](NOTES.md) lists those. A byte order mark counts as
+changed if a fix inserts text before it, so its line is shown, with the mark spelled out.
 
 A wholly changed line has no marks, unless it ends with a space or a tab.
 

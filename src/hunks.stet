@@ -5,6 +5,7 @@ part proofs/hunks
 import ./edits {
   Edit, can_apply, edited, group_splices, is_group_of, fit_between, splice, splice_in_two, spliced,
 }
+import ./order_mark
 import ./source {
   Source, later_is_no_higher, line_of, lines_are_in_order, starts_line, without_ending,
 }
@@ -12,11 +13,12 @@ import ./symbols { Range, are_in_order }
 
 // A line with its ending. `changes` has the bytes that each edit took from it or put in it, and an
 // empty range where an edit only touched it. What's outside them is the same on both sides of a
-// hunk.
+// hunk. `moved_mark` is where the line has a byte order mark that the fix moves.
 pub type ChangedLine {
   pub readonly number: Size,
   pub readonly text: Text,
   pub readonly changes: List<Range>,
+  pub readonly moved_mark: Size?,
 }
   claim are_in_order(@changes) and every change in @changes { change.end <= @text.size }
 
@@ -141,8 +143,9 @@ fn hunk_of(
     done = change.span.end
   }
 
-  before = split_lines(text[start..end], first_removed, taken)
-  after = split_lines(fixed, first_added, given)
+  moved = if start == 0 { order_mark.find_move(text[..end], edits, fixed) } else { none }
+  before = split_lines(text[start..end], first_removed, taken, moved?.before)
+  after = split_lines(fixed, first_added, given, moved?.after)
   hunk = without_unchanged_ends(before, after)
   proof trimmed_is_hunk(
     lines_of(text[start..end]),
@@ -183,10 +186,16 @@ fn wholly_changed(lines: [ChangedLine]) -> List<ChangedLine> {
   lines.map(line => ChangedLine { ..line, changes: [Range { start: 0, end: line.text.size }] })
 }
 
-fn split_lines(text: Str, first_number: Size, changes: [Range]) -> List<ChangedLine> {
-  proved require are_in_order(changes)
+fn split_lines(
+  text: Str,
+  first_number: Size,
+  edited_bytes: [Range],
+  moved_mark: Range?,
+) -> List<ChangedLine> {
+  proved require are_in_order(edited_bytes)
   claim result.size == lines_of(text).size and are_run_of(result, lines_of(text), first_number, 0)
 
+  changes = if moved_mark is some(mark) { including(edited_bytes, mark) } else { copy edited_bytes }
   var lines = List<ChangedLine>(), start = 0
   while start < text.size {
     invariant lines.size <= lines_of(text).size
@@ -198,12 +207,28 @@ fn split_lines(text: Str, first_number: Size, changes: [Range]) -> List<ChangedL
       number,
       text: text[start..end],
       changes: changes_on(changes, start, end),
+      moved_mark: if moved_mark?.start is some(at) and start <= at < end {
+        at - start
+      } else {
+        none
+      },
     })
 
     start = end
   }
 
   lines
+}
+
+// Adds one character's bytes to the changes, unless they already have it.
+fn including(changes: [Range], bytes: Range) -> List<Range> {
+  proved require are_in_order(changes)
+  claim are_in_order(result)
+
+  var all = copy changes
+  at = changes.partition_point(change => change.end <= bytes.start)
+  if at == changes.size or bytes.end <= changes[at].start { all.insert(at, bytes) }
+  all
 }
 
 // Returns the part of each change that's on a line, counted from the line's start.
@@ -228,7 +253,7 @@ fn without_unchanged_ends(before: [ChangedLine], after: [ChangedLine]) -> Hunk {
   // text, that line is the neighbor, and mustn't be shown in place of its twin at the back.
   most = if shared > 0 and before[0].is_changed_only_at_end() { shared - 1 } else { shared }
   var front = 0, back = 0
-  while back < most and before[before.size - 1 - back].text == after[after.size - 1 - back].text {
+  while back < most and are_same(before[before.size - 1 - back], after[after.size - 1 - back]) {
     invariant every i in before.size - back..before.size {
       before[i].text == after[i - before.size + after.size].text
     }
@@ -236,8 +261,12 @@ fn without_unchanged_ends(before: [ChangedLine], after: [ChangedLine]) -> Hunk {
     back += 1
   }
 
-  while front + back < shared and before[front].text == after[front].text { front += 1 }
+  while front + back < shared and are_same(before[front], after[front]) { front += 1 }
   Hunk { removed: before[front..before.size - back], added: after[front..after.size - back] }
+}
+
+fn are_same(before: ChangedLine, after: ChangedLine) -> Bool {
+  before.text == after.text and before.moved_mark is none and after.moved_mark is none
 }
 
 // A blank line's end is also its start, where an edit is taken to be about the line itself.

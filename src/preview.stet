@@ -54,7 +54,7 @@ fn add_line(
   measure: Measure,
 ) {
   content = without_ending(changed.text)
-  var line = Line(content, measure, changed.changes)
+  var line = Line(content, measure, changed.changes, changed.moved_mark)
   line.shorten(changed.changes, measure)
   ends_with_space = content.ends_with(" ") or content.ends_with("\t")
   marks = marked_columns(line, changed.changes, ends_with_space)

@@ -40,37 +40,44 @@ data Edge { offset: Size, shown_at: Size, column: Size, is_omitted: Bool = false
 pub type Line { shown: Text, edges: List<Edge> }
   claim is_safe(@shown) and are_edges_of(@shown, @edges)
 
-// An invisible symbol or a hidden character is spelled out if it has one of the `changes` bytes.
-pub fn Line.new(text: Str, measure: Measure, changes: [Range] = []) -> Line {
+// An invisible symbol or a hidden character is spelled out if it has one of the `changes` bytes. So
+// is the byte order mark at `moved_mark`, even if the width function gives it columns.
+pub fn Line.new(
+  text: Str,
+  measure: Measure,
+  changes: [Range] = [],
+  moved_mark: Size? = none,
+) -> Line {
   proved require are_in_order(changes)
 
   // The symbols make up the whole text, and each takes the columns that the display gives it.
   claim result.offset(0) == 0 and result.offset(result.count()) == text.size
-  claim every i in 0..result.count() { result.is_measured(i, text, measure, changes) }
+  claim every i in 0..result.count() { result.is_measured(i, text, measure, changes, moved_mark) }
   claim result.sets_hidden_changes_apart(text, changes)
 
   var line = Line.empty_at(0)
-  var symbols = unicode.graphemes(text[..0]), must_spell = false, offset = 0
+  var symbols = unicode.graphemes(text[..0]), is_at_hidden = false, offset = 0
   while offset < text.size {
     invariant offset == line.offset(line.count())
       and text.slice(offset, offset + symbols.rest.size) == symbols.rest
     invariant if not symbols.rest.is_empty() {
       is_stretch(text, offset, offset + symbols.rest.size, changes)
-        and must_spell == is_hidden_change(text, offset, changes)
+        and is_at_hidden == is_hidden_change(text, offset, changes)
     }
 
-    invariant every i in 0..line.count() { line.is_measured(i, text, measure, changes) }
+    invariant every i in 0..line.count() { line.is_measured(i, text, measure, changes, moved_mark) }
     invariant line.sets_hidden_changes_apart(text, changes)
 
     if symbols.rest.is_empty() {
       symbols = unicode.graphemes(stretch_at(text, offset, changes))
-      must_spell = hidden_change_at(text, offset, changes) is not none
+      is_at_hidden = hidden_change_at(text, offset, changes) is not none
     }
 
     symbol = symbols.next() else panic("text that isn't empty has a symbol")
     prove symbol == text[offset..offset + symbol.size]
     spec before = line
     spec is_changed = has_changed_byte(changes, offset, offset + symbol.size)
+    must_spell = is_at_hidden or moved_mark == offset
     offset += symbol.size
     if symbol == "\t" {
       width = measure.tab_width - line.width() % measure.tab_width
@@ -89,8 +96,8 @@ pub fn Line.new(text: Str, measure: Measure, changes: [Range] = []) -> Line {
       }
     }
 
-    prove line.is_measured(line.count() - 1, text, measure, changes)
-    prove every i in 0..before.count() { line.is_measured(i, text, measure, changes) }
+    prove line.is_measured(line.count() - 1, text, measure, changes, moved_mark)
+    prove every i in 0..before.count() { line.is_measured(i, text, measure, changes, moved_mark) }
   }
 
   line
@@ -347,10 +354,17 @@ spec fn has_changed_byte(changes: [Range], start: Int, end: Int) -> Bool {
   any change in changes { max(start, change.start) < min(end, change.end) }
 }
 
-spec fn Line.is_measured(self, i: Int, text: Str, measure: Measure, changes: [Range]) -> Bool {
+spec fn Line.is_measured(
+  self,
+  i: Int,
+  text: Str,
+  measure: Measure,
+  changes: [Range],
+  moved_mark: Size?,
+) -> Bool {
   symbol = text.slice(@offset(i), @offset(i + 1)) else return false
   is_changed = has_changed_byte(changes, @offset(i), @offset(i + 1))
-  must_spell = is_hidden_change(text, @offset(i), changes)
+  must_spell = is_hidden_change(text, @offset(i), changes) or moved_mark == @offset(i)
   is_shown_as(symbol, is_changed, must_spell, @shown_of(i), @column(i), @column(i + 1), measure)
 }
 

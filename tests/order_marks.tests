@@ -85,11 +85,9 @@ test "wherever an insertion moves the mark, it's spelled out there and where it 
   fixes = [Fix { message: "it", edits }]
   report = Report { severity: :error, message: "", fixes }
   page = "{render([Source("a", before)], report, each(Options {}, shortest))}"
-  if before == after {
-    expect page == "error:\nhelp: it"
-  } else {
-    expect shows_mark(page, "-", "") and shows_mark(page, "+", spelled(header))
-  }
+  expect (page == "error:\nhelp: it") == (before == after)
+  if before == after { return }
+  expect shows_mark(page, "-", "") and shows_mark(page, "+", spelled(header))
 }
 
 test "a fix that moves the mark, but changes nothing, shows only its message" {
