@@ -1,4 +1,4 @@
-import excerpt { Fix, Source, Span, render }
+import excerpt { Edit, Fix, Source, Span, render }
 import ./helpers { Report, change, primary }
 
 // Returns the locations of a label on these bytes, and of a fix that replaces them.
@@ -55,4 +55,19 @@ test "every location is where an editor has that character" (typed: Typed) {
   }
 
   expect locations(text, mark.size, text.size) == "a:1:1 a:1:1"
+}
+
+fn fix_page(text: Str, edits: [Edit]) -> Text {
+  fixes = [Fix { message: "", edits }]
+  "{render([Source("a", text)], Report { severity: :error, message: "", fixes })}"
+}
+
+test "a fix is located on the line of its first row" {
+  text = "a\nb\nc = 1\n"
+  expect fix_page(text, [change(0, 10, "a\nb\nc = 2\n")])
+    .ends_with("a:3:1\n  |\n3 - c = 1\n3 + c = 2\n  |")
+  expect fix_page(text, [change(0, 1, "a"), change(8, 9, "2")])
+    .ends_with("a:3:5\n  |\n3 - c = 1\n  |     -\n3 + c = 2\n  |     +\n  |")
+  expect fix_page("a\nb\n", [change(1, 1, "\nx")]).ends_with("a:2:1\n  |\n2 + x\n  |")
+  expect fix_page("a\n", [change(1, 1, "\nx")]).ends_with("a:2:1\n  |\n2 + x\n  |")
 }
