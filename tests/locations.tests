@@ -71,3 +71,33 @@ test "a fix is located on the line of its first row" {
   expect fix_page("a\nb\n", [change(1, 1, "\nx")]).ends_with("a:2:1\n  |\n2 + x\n  |")
   expect fix_page("a\n", [change(1, 1, "\nx")]).ends_with("a:2:1\n  |\n2 + x\n  |")
 }
+
+// As a formatter's would, an edit may write what it takes again, before what it gives.
+data Step { kept: Run, taken: Run, is_rewritten: Bool, given: Run }
+type Run = List<Character> where it.size <= 3
+type Steps = List<Step> where it.size <= 5
+
+fn spelled(run: Run) -> Text { run.map(character => copy character.text).join("") }
+
+test "any fix is located at its first row, and at the earliest edit on that line" (steps: Steps) {
+  var text = "", edits = List<Edit>(), places = List<(Int, Int)>()
+  for step in steps {
+    text.add(spelled(step.kept))
+
+    // A second insertion at one place would be refused.
+    if step.taken.is_empty() and edits.last()?.span.start == text.size { continue }
+    lines = text.trim_prefix("\u{feff}").split('\n').list()
+    places.push((lines.size, lines[lines.size - 1].char_count() + 1))
+
+    taken = spelled(step.taken)
+    given = if step.is_rewritten { taken + spelled(step.given) } else { spelled(step.given) }
+    edits.push(change(text.size, text.size + taken.size, given))
+    text.add(taken)
+  }
+
+  page = fix_page(text + each("", "\n"), edits.reversed())
+  [_, _, location, _, first_row, ..] = page.lines() else return
+  line = first_row.words().first()?.to_int() else panic("a fix's first row has a number")
+  column = places.first_where(place => place.0 == line)?.1 else 1
+  expect location.trim() == "--> a:{line}:{column}"
+}
