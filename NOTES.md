@@ -72,7 +72,8 @@
 - In a run that has only `+` rows, a line also says how it ends if that isn't the source's usual
   ending. That's the ending of its first line before the fix, or LF if there's none. No line has
   two remarks.
-- A fix's location in a source is that of its earliest edit, even if that edit changes nothing.
+- A fix's location in a source is on the line of its first row there. Its column is that of the
+  earliest edit that begins on that line of the original, even one that changes nothing, or else 1.
 - A fix that changes nothing shows only its message.
 - One bad label or fix refuses the whole diagnostic.
 - The costs that README.md gives are accepted as limits, even that of a huge `tab_width`.

@@ -101,7 +101,8 @@ If a fix removes or adds a symbol that takes no columns, its rows spell that out
 or a tag, even inside an emoji. [NOTES.md](NOTES.md) lists those. A byte order mark counts as
 changed if a fix inserts text before it, so its line is shown, with the mark spelled out.
 
-A wholly changed line has no marks, unless it ends with a space or a tab.
+A fix's location is on the line of its first row. A wholly changed line has no marks, unless it ends
+with a space or a tab.
 
 The rows mention line endings where those of one run of rows differ, and where a run only adds lines
 and one doesn't have the source's usual ending, which is its first line's, or else LF. Use

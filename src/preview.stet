@@ -1,6 +1,6 @@
 // Draws a fix as the lines that it removes, each run followed by the lines that take their place.
 
-import ./edits { Edit, first_span, fit_between }
+import ./edits { Edit, fit_between }
 import ./hunks { ChangedLine, Hunk, find_hunks }
 import ./messages { wrapped }
 import ./pen { Pen }
@@ -23,9 +23,9 @@ pub fn add_preview(edit sheet: Sheet, source: Source, edits: [Edit], measure: Me
   proved require fit_between(source.text, 0, source.text.size, edits)
 
   hunks = find_hunks(source, edits)
-  if hunks.is_empty() { return }
+  first_line = line_numbers(hunks.first_items(1)).first() else return
 
-  sheet.add_location(source.location(first_span(edits).start))
+  sheet.add_location(location_on(source, first_line, edits))
   for index, hunk in hunks {
     if index > 0 { sheet.add(:bar) }
 
@@ -41,9 +41,24 @@ pub fn add_preview(edit sheet: Sheet, source: Source, edits: [Edit], measure: Me
 pub fn last_previewed_line(source: Source, edits: [Edit]) -> Size? {
   proved require fit_between(source.text, 0, source.text.size, edits)
 
-  find_hunks(source, edits)
-    .flat_map(hunk => hunk.removed.map(line => line.number) + hunk.added.map(line => line.number))
-    .max()
+  line_numbers(find_hunks(source, edits)).max()
+}
+
+fn line_numbers(hunks: [Hunk]) -> List<Size> {
+  hunks.flat_map(
+    hunk => hunk.removed.map(line => line.number) + hunk.added.map(line => line.number)
+  )
+}
+
+// Returns the location of the earliest edit that begins on the line, or else of the line's start.
+fn location_on(source: Source, line: Size, edits: [Edit]) -> Text {
+  proved require fit_between(source.text, 0, source.text.size, edits)
+
+  for change in edits {
+    if source.line_at(change.span.start) == line { return source.location(change.span.start) }
+  }
+
+  source.location_after(line, 0)
 }
 
 fn add_line(

@@ -82,7 +82,12 @@ internal fn Source.location(self, offset: Int) -> Text {
   line = @line_at(offset)
   before = @text[@line_start(line)..offset]
   counted = if line == 0 { before.trim_prefix("\u{feff}") } else { before }
-  "{@name}:{line + 1}:{counted.char_count() + 1}"
+  @location_after(line, counted.char_count())
+}
+
+// The same, for the place that has this many characters before it on a line.
+internal fn Source.location_after(self, line: Size, characters: Size) -> Text {
+  "{@name}:{line + 1}:{characters + 1}"
 }
 
 pub fn without_ending(line: Str) -> Str { line.strip_suffix("\r\n") else line.trim_suffix("\n") }
