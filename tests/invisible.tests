@@ -84,13 +84,18 @@ fn Side.expect_to_be_in(self, rows: [List<Segment<Color>>], role: Role, mark: St
   expect below == if marks.has(' ') { marks.trim_end() } else { "" }
 }
 
-test "every symbol that a fix removes or adds takes room, and has marks in just its columns" (
-  steps: Steps,
-) {
+fn expect_changes_to_show(steps: Steps) {
   var before = Side {}, after = Side {}, edits = List<Edit>()
   for step in steps {
-    before.add(step.kept, false)
-    after.add(step.kept, false)
+    // A byte order mark counts as changed if it's kept, and text is inserted before it.
+    is_moved = before.text.is_empty()
+      and not after.text.is_empty()
+      and step.kept.first() is some(:order_mark)
+    for at, character in step.kept {
+      before.add([character], is_moved and at == 0)
+      after.add([character], is_moved and at == 0)
+    }
+
     start = before.text.size
 
     // A second insertion at one place would be refused.
@@ -105,4 +110,17 @@ test "every symbol that a fix removes or adds takes room, and has marks in just 
   page = render([Source("a", before.text + "\n")], report)
   before.expect_to_be_in(page.rows, :removed, "-")
   after.expect_to_be_in(page.rows, :added, "+")
+}
+
+test "every symbol that a fix removes or adds takes room, and has marks in just its columns" (
+  steps: Steps,
+) {
+  expect_changes_to_show(steps)
+}
+
+test "so does a byte order mark that an accent is inserted before" {
+  expect_changes_to_show([
+    Step { kept: [], taken: [], given: [:accent] },
+    Step { kept: [:order_mark], taken: [], given: [] },
+  ])
 }
