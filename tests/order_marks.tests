@@ -35,6 +35,15 @@ test "a replacement that only puts text before the mark moves it too" {
     == "1 - <U+FEFF>a\n1 + // c\n2 + <U+FEFF>a"
 }
 
+test "a later U+FEFF isn't mistaken for a mark that's replaced" {
+  expect preview("{mark}{mark}b\n", [change(0, 3, "a"), change(6, 6, mark)]) == """
+    1 - <U+FEFF>{mark}b
+      | --------
+    1 + a{mark}<U+FEFF>b
+      | +++++++++
+    """
+}
+
 test "a mark that isn't moved, or doesn't begin its source, isn't shown" {
   expect preview("{mark}abc\n", [change(3, 3, "// c\n")])
     == "1 - {mark}abc\n1 + {mark}// c\n2 + abc"
