@@ -4,8 +4,8 @@
 - If a span ends with the line ending of a line of spaces, which is its last symbol? For now it's
   the last space, so the indent limit keeps that, and the rail still ends at an underline.
 - Does a fix "keep" a byte order mark if an edit replaces it, but only to write the same lines again
-  after a header, as a formatter's would? For now it does, so the mark is shown, unless the fixed
-  text begins with one too.
+  below a header of whole lines, as a formatter's would? For now it does, so the mark is shown,
+  unless the fixed text begins with one too.
 
 ## Rules that must always hold
 1. An underline is under exactly the columns that my span's characters occupy, whatever tabs, wide

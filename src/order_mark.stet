@@ -27,6 +27,8 @@ fn new_offset(text: Str, edits: [Edit], fixed: Str) -> Size? {
     return edits.first_where(change => change.span.end == 0)?.replacement.size
   }
 
-  // An edit may take the mark only to write it again after a header, as a formatter's would.
-  if fixed.starts_with(mark) { none } else { fixed.strip_suffix(text)?.size }
+  // An edit may take the mark only to write its lines again below a header, as a formatter's would.
+  // They'd pass for unchanged. With a header on the mark's own line, that line is shown anyway.
+  header = try fixed.strip_suffix(text)
+  if header.ends_with("\n") and not header.starts_with(mark) { header.size } else { none }
 }
