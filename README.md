@@ -213,8 +213,10 @@ reaches the page unchanged.
 - **Indent.** Dropping indent moves a line left by exactly the columns that were chosen for its
   excerpt, or empties a blank line that's shorter. Only spaces and tabs that begin the line go, and
   the rest is unchanged, apart from a tab that the cut goes through. With no limit, no columns are
-  chosen. That all of an excerpt's lines move together, how far they move, and that locations and
-  fixes are left alone are only tested.
+  chosen. Those that are chosen have nothing from a span's start on, on the line where it begins,
+  and no part of its last symbol. That each line is asked about all of its spans, that all of an
+  excerpt's lines move together and as far as they may, and that locations and fixes are left alone
+  are only tested.
 - **Long lines.** Shortening a line changes no symbol that it keeps, and no `...` covers or touches
   the bytes that it's asked to keep. That it's asked to keep each span's ends and each edit, and how
   much it leaves out, are only tested.
@@ -259,8 +261,10 @@ Only tested, by comparing generated pages with separate models:
 - With a page width, no row is too wide, and the lines, marks and messages are those of the page
   with none (tests/fitting.tests). Folds, breaks and cramped labels are where the rules put them
   (tests/fitting_model.tests).
-- With an indent limit, just the excess is dropped (tests/fitting_model.tests), and what's left is
-  shortened, folded and labelled as if it had never been indented (tests/fitting.tests).
+- With an indent limit, just the excess that the labels can spare is dropped
+  (tests/fitting_model.tests), and what's left is shortened, folded and labelled as if it had never
+  been indented (tests/fitting.tests). A span within one line has as wide an underline as with no
+  limit, and a longer one keeps both ends (tests/indent_spans.tests).
 
 test/large.stet renders a million lines, a line of 5 MB, 50,000 labels and 50,000 edits, and
 spells out 50,000 of a million invisible symbols. It also folds lines of 5 MB, wraps notes and

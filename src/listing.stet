@@ -71,12 +71,15 @@ fn Marks.ends(self, source: Source, number: Size) -> List<Range> {
 // first line from its start on, and its last symbol.
 fn Marks.first_needed_column(self, source: Source, number: Size, line: Line) -> Size? {
   proved require number < source.line_count() and @are_on(source, number)
+  claim every columns in 0..(result else max_columns) + 1 {
+    @can_spare(columns, source.line_start(number), line)
+  }
 
   line_start = source.line_start(number)
-  columns = @whole.filter_map(marker => line.column_at(marker.bytes.start - line_start))
+  needed = @whole.filter_map(marker => line.column_at(marker.bytes.start - line_start))
     + @opening.filter_map(railed => line.column_at(railed.marker.bytes.start - line_start))
     + @closing.filter_map(railed => line.column_before(railed.marker.bytes.end - line_start))
-  columns.min()
+  needed.min()
 }
 
 // An end of a span of several lines, where its rail turns toward its underline.
@@ -180,19 +183,29 @@ fn excess_indent(
     }
   }
 
+  // No span loses either end.
+  claim result == 0 or every run in runs {
+    can_all_spare(source, run.start, run.end, marks_by_line, result, measure)
+  }
+
   limit = indent_limit else return 0
   var least: Size? = none, needed: Size? = none
   for at, run in runs {
+    invariant (least else 0) <= max_columns and (needed else 0) <= max_columns
     invariant every done in runs[..at] {
       are_indented(source, done.start, done.end, least, measure)
+        and can_all_spare(source, done.start, done.end, marks_by_line, needed, measure)
     }
 
     for number in run.start..run.end {
+      invariant (least else 0) <= max_columns and (needed else 0) <= max_columns
       invariant every done in runs[..at] {
         are_indented(source, done.start, done.end, least, measure)
+          and can_all_spare(source, done.start, done.end, marks_by_line, needed, measure)
       }
 
       invariant are_indented(source, run.start, number, least, measure)
+      invariant can_all_spare(source, run.start, number, marks_by_line, needed, measure)
 
       line = Line(source.line(number), measure)
       if line.indent() is some(indent) { least = min(indent, least else indent) }
@@ -200,6 +213,13 @@ fn excess_indent(
       if marks.first_needed_column(source, number, line) is some(column) {
         needed = min(column, needed else column)
       }
+
+      prove can_all_spare(source, run.start, number, marks_by_line, needed, measure)
+      prove every columns in 0..(needed else max_columns) + 1 {
+        marks.can_spare(columns, source.line_start(number), line)
+      }
+
+      prove can_all_spare(source, number, number + 1, marks_by_line, needed, measure)
     }
   }
 
@@ -367,6 +387,43 @@ spec fn are_indented(
 ) -> Bool {
   every number in start..min(end, source.line_count()) {
     Line(source.line(number), measure).has_only_spaces_before(least else max_columns)
+  }
+}
+
+// Whether the markers on these lines can spare up to `most` columns, or with none, any number.
+spec fn can_all_spare(
+  source: Source,
+  start: Size,
+  end: Size,
+  marks_by_line: Map<Size, Marks>,
+  most: Size?,
+  measure: Measure,
+) -> Bool {
+  every number in start..min(end, source.line_count()) {
+    if marks_by_line.get(number) is some(marks) {
+      line = Line(source.line(number), measure)
+      every columns in 0..(most else max_columns) + 1 {
+        marks.can_spare(columns, source.line_start(number), line)
+      }
+    }
+  }
+}
+
+// Whether a line's first `columns` have nothing from the start on of a marker that begins there,
+// and no part of the last symbol of one that ends there.
+spec fn Marks.can_spare(self, columns: Int, line_start: Int, line: Line) -> Bool {
+  opaque
+
+  every i in 0..line.count() {
+    if line.column(i) < columns {
+      (start, end) = (line_start + line.offset(i), line_start + line.offset(i + 1))
+      every marker in @whole { end <= marker.bytes.start }
+        and every railed in @opening { end <= railed.marker.bytes.start }
+        and every railed in @closing {
+          railed.marker.bytes.end <= start
+            or (end < railed.marker.bytes.end and i + 1 < line.count())
+        }
+    }
   }
 }
 
