@@ -254,6 +254,7 @@ fn without_unchanged_ends(before: [ChangedLine], after: [ChangedLine]) -> Hunk {
   most = if shared > 0 and before[0].is_changed_only_at_end() { shared - 1 } else { shared }
   var front = 0, back = 0
   while back < most and are_same(before[before.size - 1 - back], after[after.size - 1 - back]) {
+    // The last `back` lines are the same on both sides.
     invariant every i in before.size - back..before.size {
       before[i].text == after[i - before.size + after.size].text
     }

@@ -337,6 +337,7 @@ fn shown_lines(source: Source, markers: [Marker], context_lines: Size) -> List<R
   var runs = List<Range>()
   ends = markers.flat_map(marker => [marker.first_line, marker.last_line]).sorted()
   for at, line in ends {
+    // The ends are in order, so no run that's extended can end before it starts.
     invariant every run in runs {
       run.end <= source.line_count() and at > 0 and run.start <= ends[at - 1]
     }

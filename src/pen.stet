@@ -16,6 +16,8 @@ pub fn Pen.draw(edit self, start: Size, end: Size, mark: Str, role: Role) {
 
   @pieces.push(padding(start - @column))
   marks = mark.repeat(end - start)
+
+  // Marks are printable ASCII, so they need no escaping.
   proof printable_is_safe(marks)
   @pieces.push(Piece(marks, role))
   @column = end

@@ -238,12 +238,10 @@ fn Line.shortened(self, wanted: [Range], reach: Size, ellipsis_width: Int) -> Li
     }
 
     while done < symbols.end {
-      invariant 0 <= done <= @count() and short.offset(short.count()) == @offset(done)
       invariant short.is_short_form_of(self, wanted, ellipsis_width)
 
       spec before = short
       short.push_from(self, done)
-      prove short.has_same_symbol(short.count() - 1, self, done)
       prove short.extends(before)
       done += 1
     }

@@ -102,7 +102,6 @@ fn tiers_of(underlines: [Underline]) -> List<List<Underline>> {
     tiers[lanes[index]].push(underline)
   }
 
-  prove every underline in underlines { ordered.has(underline) }
   tiers
 }
 

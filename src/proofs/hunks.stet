@@ -234,6 +234,8 @@ proof fn skip_to(
   kept = lines_of(text[cut..end])
   nothing = Hunk { removed: [], added: [] }
   prove is_hunk_at(kept, kept, before.size, after.size, 0, nothing)
+
+  // The lines that are skipped extend the diff as an empty hunk would.
   diff_extends(before, after, hunks, kept, kept, nothing)
   if starts_line(text, end) { lines_are_counted(text[..end]) }
 }
