@@ -70,6 +70,8 @@ text, with any byte order mark, though a location's column leaves the mark out. 
 position in `sources`, and is 0 if you leave it out. A severity may be of any type that prints in a
 string.
 
+Sources are told apart by position, never by name, so pass each file once.
+
 | Option | Default | What it sets |
 |-|-|-|
 | `width` | `default_width` | A named function from a symbol to its columns. A symbol is a grapheme cluster, such as a letter with its accents or a joined emoji. The function has to give printable ASCII one column. The default gives 2 to East Asian wide characters and emoji. |
@@ -105,8 +107,10 @@ A fix's location is on the line of its first row. A wholly changed line has no m
 with a space or a tab.
 
 The rows mention line endings where those of one run of rows differ, and where a run only adds lines
-and one doesn't have the source's usual ending, which is its first line's, or else LF. Use
-`fix.apply` for the exact text.
+and one doesn't have the source's usual ending, which is its first line's, or else LF.
+
+A fix's rows show tabs as spaces, and may be shortened, so they aren't always safe to copy. Use
+`fix.apply` for the exact text. A fix may also show lines that end up the same.
 
 ## Fitting a terminal
 
@@ -163,8 +167,7 @@ are indented by 12 and 16 columns are shown like this:
 
 All of an excerpt's lines move left together, until the least indented is at the limit. Lines of
 context count, and blank ones don't. Each source's excerpt goes by itself, and shortening, folding
-and the room for labels go by what's left. Locations don't change, and nor do a fix's rows, since
-people copy from them.
+and the room for labels go by what's left. Locations don't change, and nor do a fix's rows.
 
 No span loses either end. If one begins or ends in the indent, the whole excerpt stops short of that
 symbol, so a label on a stray tab still points at it.
