@@ -208,6 +208,9 @@ reaches the page unchanged.
   is given all the columns of the symbols that have a byte of its span, and no others. So is the
   shared underline between a rail's ends, even on a folded line. Splitting a line into symbols,
   spelling and measuring an escape, and finding which spans share an underline are only tested.
+- **Hidden characters.** Each one in a line's changed bytes is a symbol by itself, and is spelled
+  out whatever the width function says. Which characters are hidden, which bytes count as changed,
+  and showing a byte order mark that moves are only tested.
 - **Underlines.** Each underline is drawn whole, in exactly the columns that it's given, and nothing
   is drawn over it. Choosing the lines and their underlines, keeping the margin as wide on every
   row, and placing the labels are only tested.
@@ -252,15 +255,16 @@ Only tested, by comparing generated pages with separate models:
   page (tests/label_model.tests).
 - The order of the sources, the lines that are shown, the rails, shared underlines, and the ends of
   spans on shortened lines (tests/listing_model.tests).
-- A location has the line and column that an editor gives, with or without a byte order mark
-  (tests/locations.tests).
+- A location has the line and column that an editor gives, with or without a byte order mark, and a
+  fix's is on the line of its first row (tests/locations.tests).
 - Patching a text by a page's `-` and `+` rows gives the fixed text, apart from its line endings
   (tests/fix_model.tests). Lines that are added or removed whole have their own numbers, even among
   twins, and the page tells how each such added line ends (tests/whole_lines.tests).
 - A fix's rows, marks and remarks follow the options in every source, and no difference between its
   rows is inside a `...` (tests/fix_display.tests).
 - Every symbol that a fix removes or adds takes room, and has marks in just its columns, even among
-  accents and joiners (tests/invisible.tests).
+  accents and joiners (tests/invisible.tests). A byte order mark that an insertion moves is spelled
+  out on both sides (tests/order_marks.tests).
 - With a page width, no row is too wide, and the lines, marks and messages are those of the page
   with none (tests/fitting.tests). Folds, breaks and cramped labels are where the rules put them
   (tests/fitting_model.tests).
@@ -270,7 +274,7 @@ Only tested, by comparing generated pages with separate models:
   limit, and a longer one keeps both ends (tests/indent_spans.tests).
 
 test/large.stet renders a million lines, a line of 5 MB, 50,000 labels and 50,000 edits, and
-spells out 50,000 of a million invisible symbols. It also folds lines of 5 MB, wraps notes and
-labels of that size, and drops that much indent.
+spells out 50,000 of a million invisible symbols, and a million joiners. It also folds lines of
+5 MB, wraps notes and labels of that size, and drops that much indent.
 slow/as_user.sh adds the package to a new program, and releases that. It can take two minutes, so
 the gate leaves it out. Run it from this folder after you change the code or a claim.
