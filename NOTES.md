@@ -1,6 +1,10 @@
 # Notes
 
-There are no open questions.
+## Open questions
+- Should a long line with no span's end keep `context_columns` columns, or one more? It keeps each
+  symbol that begins within that many columns of its start, so by default a line of 48 spaces and 90
+  letters is shown as 41 spaces and `...`. The tidying ticket's case 7 says 40, but that ticket also
+  keeps every answer as it was, so for now it's 41.
 
 ## Rules that must always hold
 1. An underline is under exactly the columns that my span's characters occupy, whatever tabs, wide

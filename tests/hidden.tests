@@ -25,6 +25,14 @@ test "a changed joiner is spelled out even inside an emoji" {
     """
 }
 
+test "a symbol is measured without its changed selector, and isn't marked" {
+  expect preview("x ❤\u{fe0f}\n", [change(5, 8, "")]) == """
+    1 - x ❤<U+FE0F>
+      |    --------
+    1 + x ❤
+    """
+}
+
 test "a joiner that isn't changed stays in its emoji, and so does one that's labelled" {
   text = "👩\u{200d}🔬 x\n"
   expect preview(text, [change(12, 13, "y")])

@@ -103,6 +103,11 @@ test "folding and shortening go by what's left" {
   }
 }
 
+test "a long line of context may be shortened to just its indent" {
+  text = "if a \{\n{spaces(48)}{"x".repeat(90)}\n"
+  expect listing(text, [primary(bytes(0, 2))], flush) == "1 | if a \{\n  | ^^\n2 | {spaces(41)}..."
+}
+
 test "lines on both sides of a gap move together, and those in it don't count" {
   text = "      a\nx\nx\n    b\n"
   labels = [primary(span_of(text, "a")), primary(span_of(text, "b"))]

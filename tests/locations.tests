@@ -1,4 +1,4 @@
-import excerpt { Edit, Fix, Source, Span, render }
+import excerpt { Edit, Fix, Fixed, Source, Span, render }
 import ./helpers { Report, change, primary }
 
 // Returns the locations of a label on these bytes, and of a fix that replaces them.
@@ -70,6 +70,30 @@ test "a fix is located on the line of its first row" {
     .ends_with("a:3:5\n  |\n3 - c = 1\n  |     -\n3 + c = 2\n  |     +\n  |")
   expect fix_page("a\nb\n", [change(1, 1, "\nx")]).ends_with("a:2:1\n  |\n2 + x\n  |")
   expect fix_page("a\n", [change(1, 1, "\nx")]).ends_with("a:2:1\n  |\n2 + x\n  |")
+}
+
+test "a fix's column is that of an edit on that line of the original" {
+  page = fix_page("a\n  b\n", [change(1, 1, "\nq"), change(4, 5, "c")])
+  expect page.lines()[2..].join("\n") == """
+     --> a:2:3
+      |
+    2 + q
+      |
+    2 -   b
+      |   -
+    3 +   c
+      |   +
+      |
+    """
+}
+
+test "two sources with one name are told apart by position" {
+  sources = [Source("a", "abc\n"), Source("a", "abc\n")]
+  fix = Fix { message: "", edits: [change(0, 2, "X", 0), change(1, 3, "Y", 1)] }
+  page = "{render(sources, Report { severity: :error, message: "", fixes: [fix] })}"
+  expect page.lines().filter(row => row.contains("-->")).join("") == " --> a:1:1 --> a:1:2"
+  expect fix.apply(sources)
+    == [Fixed { source: 0, text: "Xc\n" }, Fixed { source: 1, text: "aY\n" }]
 }
 
 // As a formatter's would, an edit may write what it takes again, before what it gives.

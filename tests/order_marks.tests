@@ -35,6 +35,11 @@ test "a replacement that only puts text before the mark moves it too" {
     == "1 - <U+FEFF>a\n1 + // c\n2 + <U+FEFF>a"
 }
 
+test "a replacement doesn't move the mark if the fixed text begins with one too" {
+  text = "{mark}a\nb\n"
+  expect preview(text, [change(0, 7, "{mark}// c\n{text}")]) == "1 + <U+FEFF>// c"
+}
+
 test "a later U+FEFF isn't mistaken for a mark that's replaced" {
   expect preview("{mark}{mark}b\n", [change(0, 3, "a"), change(6, 6, mark)]) == """
     1 - <U+FEFF>{mark}b

@@ -80,6 +80,17 @@ test "whole lines have no marks" {
   expect preview("a\nb\n", [change(2, 2, "one\n\n")]) == "2 + one\n3 +"
 }
 
+test "a line in the middle of an edit is shown, even if it ends up the same" {
+  expect preview("a\nb\nc\n", [change(0, 6, "A\nb\nC\n")]) == """
+    1 - a
+    2 - b
+    3 - c
+    1 + A
+    2 + b
+    3 + C
+    """
+}
+
 test "an edit that begins at a line's end is shown below that line, even if it has a twin" {
   expect preview("use a\nuse a\n", [change(5, 11, "")]) == "2 - use a"
   expect preview("if a\nend\n", [change(8, 8, "\nif b\nend")]) == "3 + if b\n4 + end"
@@ -209,4 +220,10 @@ test "a wholly changed line has marks if it ends with a space or a tab" {
   expect preview("a\n    \nb\n", [change(2, 6, "")]) == "2 -     \n  | ----\n2 +"
   expect preview("a  \n", [change(0, 3, "a")]) == "1 - a  \n  | ---\n1 + a"
   expect preview("a\r\n", [change(3, 3, "b\t\r\n c\r\n")]) == "2 + b   \n  | ++++\n3 +  c"
+}
+
+test "a space that doesn't break, or that carries an accent, isn't such a space" {
+  replacement = each("b\u{a0}", "b \u{301}")
+  expect preview("a\n", [change(0, 1, replacement)]) == "1 - a\n1 + {replacement}"
+  expect preview("a\n", [change(0, 1, "b ")]) == "1 - a\n1 + b \n  | ++"
 }
