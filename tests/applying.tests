@@ -1,9 +1,7 @@
-import excerpt { Edit, Fix, Fixed, Source }
-import ./helpers { change }
+import excerpt { Edit, Fixed, Source }
+import ./helpers { change, fix_of }
 
-fn applied(edits: [Edit]) -> Text {
-  Fix { message: "", edits }.apply([Source("a", "abcdef")])[0].text
-}
+fn applied(edits: [Edit]) -> Text { fix_of(edits).apply([Source("a", "abcdef")])[0].text }
 
 test "edits are in the original's offsets, whatever their order" {
   expect applied([change(4, 6, ""), change(0, 1, "AAA"), change(2, 2, "-")]) == "AAAb-cd"
@@ -29,8 +27,8 @@ test "an edit outside the text is refused" {
 
 test "one fix may edit several sources, at the same offsets" {
   sources = [Source("a", "one"), Source("b", "two"), Source("c", "three")]
-  fix = Fix { message: "", edits: [change(0, 1, "T", 2), change(0, 1, "O", 0)] }
+  fix = fix_of([change(0, 1, "T", 2), change(0, 1, "O", 0)])
   expect fix.apply(sources)
     == [Fixed { source: 0, text: "One" }, Fixed { source: 2, text: "Three" }]
-  expect Fix { message: "", edits: [] }.apply(sources).is_empty()
+  expect fix_of([]).apply(sources).is_empty()
 }

@@ -2,8 +2,8 @@
 // doesn't ask where the folds are, but unlike fitting_model.tests it has fixes, many rails and
 // shortened lines.
 
-import excerpt { Fix, Label, Options, Page, Role, Segment, Source, Span, render }
-import ./helpers { Color, Report, bytes, change, listing, primary }
+import excerpt { Fix, Label, Options, Page, Role, Segment, Span }
+import ./helpers { Color, Report, bytes, change, listing, page_of, primary }
 
 table Character | text: Str {
   letter        | "a"
@@ -144,8 +144,8 @@ test "no row is wider than the page, and nothing is lost" (
     context_columns: reach else 0,
   }
 
-  whole = render([Source("a", text)], report, options)
-  fitted = render([Source("a", text)], report, Options { ..options, page_width })
+  whole = page_of(text, report, options)
+  fitted = page_of(text, report, Options { ..options, page_width })
   is_long = labels.map(label => {
     text.bytes[label.span.start..max(label.span.start, label.span.end - 1)].has('\n')
   })
@@ -157,7 +157,7 @@ test "no row is wider than the page, and nothing is lost" (
   }
 
   // A page that's wide enough for everything is as it would be with no width.
-  expect render([Source("a", text)], report, Options { ..options, page_width: 1 << 56 }) == whole
+  expect page_of(text, report, Options { ..options, page_width: 1 << 56 }) == whole
 }
 
 test "an excerpt whose indent is dropped is as if it had never been indented" (

@@ -1,8 +1,8 @@
 // Draws an excerpt on a page of some width, slowly and straight from the rules in NOTES.md. It
 // knows each symbol's width from a table, and calls nothing in the package.
 
-import excerpt { Label, Options, Source, render }
-import ./helpers { Color, Report, bytes, trimmed }
+import excerpt { Label, Options, render }
+import ./helpers { Color, Report, bytes, listing, trimmed }
 
 table Symbol | text: Str  | shown: Str | width: Size {
   letter     | "a"        | "a"        | 1
@@ -351,9 +351,7 @@ fn expect_as_drawn(
   spans.sort_by(span => not span.is_primary)
   room = max(page_width - if rail is none { 4 } else { 6 }, 20)
   options = Options { page_width, tab_width, indent_limit, context_lines: 9, shorten_over: none }
-  page = "{render([Source("a", text)], Report { severity: :error, message: "", labels }, options)}"
-  rows = page.lines()
-  expect trimmed(rows[3..rows.size - 1].join("\n"))
+  expect trimmed(listing(text, labels, options))
     == draw(pieces_of_all(lines, spans, options, room), rail, room)
 }
 

@@ -1,8 +1,8 @@
 // Compares how a fix's rows are drawn with a model that knows which characters each edit takes or
 // gives. Unlike fix_model.tests, it varies the options and edits several sources.
 
-import excerpt { Edit, Fix, Options, Role, Segment, Source, render }
-import ./helpers { Color, Report, change }
+import excerpt { Edit, Options, Role, Segment, Source, render }
+import ./helpers { Color, change, fix_of, fixing, report_of }
 
 table Character | text: Str {
   letter        | "a"
@@ -181,10 +181,10 @@ test "a fix's rows, marks and remarks are as the model draws them" (
 ) {
   stories = List.filled_by(all_steps.size, source => story_of(all_steps[source], source))
   sources = List.filled_by(stories.size, at => Source("{at}", spelled(stories[at].before)))
-  fix = Fix { message: "", edits: stories.flat_map(story => story.edits).reversed() }
+  fix = fix_of(stories.flat_map(story => story.edits).reversed())
   limit = shorten_over.map(most => Size(most))
   options = Options { tab_width, width: width_of, shorten_over: limit, context_columns }
-  page = render(sources, Report { severity: :error, message: "", fixes: [fix] }, options)
+  page = render(sources, report_of(fixes: [fix]), options)
   seen = read_rows(page.rows[2..])
 
   expect seen.map(row => row.source).is_sorted()
@@ -261,12 +261,7 @@ test "every difference between a run's - and + rows is marked, and is never left
 ) {
   story = story_of(each(steps, steps_among_twins(line, cuts)), 0)
   sources = [Source("0", spelled(story.before))]
-  report = Report {
-    severity: :error,
-    message: "",
-    fixes: [Fix { message: "", edits: story.edits }],
-  }
-
+  report = fixing(story.edits)
   whole = read_rows(render(sources, report, Options { shorten_over: none }).rows[2..])
   for run in whole.chunks_by(row => row.run) {
     expect letters(run, :removed, :source) == letters(run, :added, :source)

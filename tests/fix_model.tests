@@ -1,9 +1,9 @@
 // Builds a text, its edits and the fixed text side by side, so that the right answer is known
 // without applying anything. Then patches the text by hand, as a reader of the page would.
 
-import excerpt { Edit, Fix, Options, Page, Source, render }
+import excerpt { Edit, Options, Page, Source, render }
 import random
-import ./helpers { Color, Report, change }
+import ./helpers { Color, change, fix_of, report_of }
 
 table Character | text: Str {
   a             | "a"
@@ -69,8 +69,8 @@ test "a fix shows what applying it produces" (steps: List<Step>, seed: Int) {
   var story = story_of(steps), rng = random.new(seed)
   rng.shuffle(edit story.edits)
   sources = [Source("a", story.before)]
-  fix = Fix { message: "", edits: story.edits }
-  report = Report { severity: :error, message: "", fixes: [fix] }
+  fix = fix_of(story.edits)
+  report = report_of(fixes: [fix])
   if story.is_ambiguous() {
     expect fix.apply(sources) fails :conflict(_, _)
     expect render(sources, report) fails :bad_fix(0, :conflict(_, _))

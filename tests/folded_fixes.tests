@@ -1,23 +1,17 @@
 // The lines of a fix, on a page that has a width.
 
-import excerpt { Edit, Fix, Options, Page, Source, render }
-import ./helpers { Color, Report, change, trimmed }
+import excerpt { Edit, Options }
+import ./helpers { change, preview, preview_page, trimmed }
 
 const narrow = Options { page_width: 24 }
 
-fn page_of(text: Str, edits: [Edit], options: Options = narrow) -> Page<Color> {
-  fixes = [Fix { message: "", edits }]
-  page = render([Source("a", text)], Report { severity: :error, message: "", fixes }, options)
-  Page { rows: page.rows[4..page.rows.size - 1] }
-}
-
 fn rows(text: Str, edits: [Edit], options: Options = narrow) -> Text {
-  trimmed("{page_of(text, edits, options)}")
+  trimmed(preview(text, edits, options))
 }
 
 // The pieces of a line that's removed, in a room of 20.
 fn pieces(line: Str) -> Text {
-  "{page_of(line, [change(0, line.size, "")])}".lines().map(row => row[4..]).join("|")
+  preview(line, [change(0, line.size, "")], narrow).lines().map(row => row[4..]).join("|")
 }
 
 test pieces {
@@ -89,7 +83,7 @@ test "a symbol that's wider than the room has a piece to itself" {
 }
 
 test "the pieces of a fix keep their roles" {
-  page = page_of("aaaa bbbb cccc dddd eeee\n", [change(17, 22, "\u{200b}")])
+  page = preview_page("aaaa bbbb cccc dddd eeee\n", [change(17, 22, "\u{200b}")], narrow)
   painted = page.paint(segment => {
     if segment.role is :padding { "" } else { "{segment.role}[{segment.text}]" }
   })

@@ -1,7 +1,9 @@
 // The lines of an excerpt, on a page that has a width.
 
-import excerpt { Fix, Options, Source, render }
-import ./helpers { Report, bytes, change, folded, listing, primary, secondary, span_of, trimmed }
+import excerpt { Options, Source, render }
+import ./helpers {
+  bytes, change, fix_of, folded, listing, primary, report_of, secondary, span_of, trimmed,
+}
 
 test "a span that crosses a fold is underlined on each piece, and a mark at one goes on the later" {
   labels = [primary(bytes(19, 27), "these"), secondary(bytes(24, 24), "gap")]
@@ -108,10 +110,10 @@ test "rails open and close at their own pieces, and share the underline of those
 test "a fix that widens the margin can fold a line of an excerpt" {
   sources = [Source("a", "{"\n".repeat(8)}aaaa bbbb cccc dddd eeeeee\nx\n")]
   options = Options { page_width: 30, context_lines: 0 }
-  var report = Report { severity: :error, message: "", labels: [primary(bytes(8, 12))] }
+  var report = report_of([primary(bytes(8, 12))])
   expect "{render(sources, report, options)}".contains("\n9 | aaaa bbbb cccc dddd eeeeee\n")
 
-  report.fixes = [Fix { message: "", edits: [change(35, 36, "y")] }]
+  report.fixes = [fix_of([change(35, 36, "y")])]
   report.notes = ["see https://example.org/rules/repeated-word for more"]
   expect trimmed("{render(sources, report, options)}").lines()[3..11].join("\n") == """
      9 | aaaa bbbb cccc dddd

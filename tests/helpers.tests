@@ -1,4 +1,6 @@
-import excerpt { Diagnostic, Edit, Fix, Label, Options, Source, Span, render }
+// What the tests share. It only builds inputs and reads pages, so it has no expected answers.
+
+import excerpt { Diagnostic, Edit, Fix, Label, Options, Page, Source, Span, render }
 
 pub type Level = error | warning
 pub type Color = red | blue
@@ -22,13 +24,27 @@ pub fn change(start: Int, end: Int, replacement: Str, source: Int = 0) -> Edit {
   Edit { span: Span { source, start, end }, replacement }
 }
 
+pub fn fix_of(edits: [Edit]) -> Fix { Fix { message: "", edits } }
+
+// An error with no message.
+pub fn report_of(labels: [Label<Color>] = [], notes: [Text] = [], fixes: [Fix] = []) -> Report {
+  Report { severity: :error, message: "", labels, notes, fixes }
+}
+
+// The same, with just one fix.
+pub fn fixing(edits: [Edit]) -> Report { report_of(fixes: [fix_of(edits)]) }
+
+// Renders a report about one text, which is named "a".
+pub fn page_of(text: Str, report: Report, options: Options = Options {}) -> Page<Color> {
+  render([Source("a", text)], report, options)
+}
+
 // Leaves out the spaces at the end of each row, such as the one that a piece is cut after.
 pub fn trimmed(rows: Str) -> Text { rows.lines().map(row => row.trim_end()).join("\n") }
 
 // Renders labels on one text, and returns the rows between the heading and the closing bar.
 pub fn listing(text: Str, labels: [Label<Color>], options: Options = Options {}) -> Text {
-  page = render([Source("a", text)], Report { severity: :error, message: "", labels }, options)
-  plain = "{page}"
+  plain = "{page_of(text, report_of(labels), options)}"
   rows = plain.lines()
   rows[3..rows.size - 1].join("\n")
 }
@@ -39,11 +55,14 @@ pub fn folded(text: Str, labels: [Label<Color>], page_width: Size) -> Text {
 }
 
 // Renders one fix, and returns the rows between its location and the closing bar.
+pub fn preview_page(text: Str, edits: [Edit], options: Options = Options {}) -> Page<Color> {
+  rows = page_of(text, fixing(edits), options).rows
+  Page { rows: rows[4..rows.size - 1] }
+}
+
+// The same, as plain text.
 pub fn preview(text: Str, edits: [Edit], options: Options = Options {}) -> Text {
-  report = Report { severity: :error, message: "", fixes: [Fix { message: "", edits }] }
-  plain = "{render([Source("a", text)], report, options)}"
-  rows = plain.lines()
-  rows[4..rows.size - 1].join("\n")
+  "{preview_page(text, edits, options)}"
 }
 
 // A width function that gives a column even to what's invisible.

@@ -1,8 +1,8 @@
 // Labels lines that are mostly indent, and compares the underlines with those that have no limit.
 // This doesn't ask how much is dropped, but whether a reader still sees what each label is about.
 
-import excerpt { Options, Source, Span, render }
-import ./helpers { Report, bytes, primary }
+import excerpt { Options, Span }
+import ./helpers { bytes, page_of, primary, report_of }
 
 table Blank | text: Str {
   space     | " "
@@ -22,8 +22,7 @@ fn Line.text(self) -> Text {
 // Returns the span's underlines, from top to bottom. It isn't the page's only label.
 fn underlines(text: Str, span: Span, indent_limit: Size?) -> List<Text> {
   labels = [primary(bytes(text.size, text.size)), primary(span)]
-  report = Report { severity: :error, message: "", labels }
-  render([Source("a", text)], report, Options { indent_limit }).rows
+  page_of(text, report_of(labels), Options { indent_limit }).rows
     .flat_map(row => row.filter(segment => segment.role is :underline(1)))
     .map(segment => segment.text)
 }

@@ -1,7 +1,7 @@
 // Excerpts whose indent is over a limit.
 
 import excerpt { Fix, Options, Source, Span, render }
-import ./helpers { Report, bytes, change, listing, primary, secondary, span_of, trimmed }
+import ./helpers { bytes, change, listing, primary, report_of, secondary, span_of, trimmed }
 
 const flush = Options { indent_limit: 0 }
 
@@ -9,13 +9,8 @@ fn spaces(count: Size) -> Text { " ".repeat(count) }
 
 test "the excess is dropped from an excerpt, but not from a location or a fix" {
   sources = [Source("a", "{spaces(12)}if ready \{\n{spaces(16)}go(fast)\n{spaces(12)}}\n")]
-  report = Report {
-    severity: :error,
-    message: "",
-    labels: [primary(bytes(42, 46), "unknown")],
-    fixes: [Fix { message: "rename", edits: [change(42, 46, "quick")] }],
-  }
-
+  fixes = [Fix { message: "rename", edits: [change(42, 46, "quick")] }]
+  report = report_of([primary(bytes(42, 46), "unknown")], fixes: fixes)
   expect "{render(sources, report, Options { indent_limit: 2 })}" == """
     error:
      --> a:2:20
@@ -66,7 +61,7 @@ test "each source's excerpt goes by itself" {
     primary(bytes(8, 9), "called"),
     secondary(Span { source: 1, start: 7, end: 8 }, "defined"),
   ]
-  expect "{render(sources, Report { severity: :error, message: "", labels }, flush)}" == """
+  expect "{render(sources, report_of(labels), flush)}" == """
     error:
      --> a:1:9
       |

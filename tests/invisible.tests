@@ -1,9 +1,9 @@
 // Edits a line of characters that take no room, or that join their neighbors in one symbol, so an
 // edit often has only part of a symbol, or makes a new one. fix_display.tests has no such symbols.
 
-import excerpt { Edit, Fix, Role, Segment, Source, default_width, render }
+import excerpt { Edit, Role, Segment, default_width }
 import unicode
-import ./helpers { Color, Report, change }
+import ./helpers { Color, change, fixing, page_of }
 
 table Character | text: Str   | escape: Str {
   letter        | "a"         | ""
@@ -106,8 +106,7 @@ fn expect_changes_to_show(steps: Steps) {
   }
 
   if before.text == after.text { return }
-  report = Report { severity: :error, message: "", fixes: [Fix { message: "", edits }] }
-  page = render([Source("a", before.text + "\n")], report)
+  page = page_of(before.text + "\n", fixing(edits))
   before.expect_to_be_in(page.rows, :removed, "-")
   after.expect_to_be_in(page.rows, :added, "+")
 }

@@ -1,8 +1,8 @@
 // Reads generated pages back as a display would show them, and compares them with a model that
 // knows each symbol's width from a table and calls nothing in the package.
 
-import excerpt { Label, Options, Page, Role, Source, Span, render }
-import ./helpers { Color, Report }
+import excerpt { Label, Options, Page, Role, Span }
+import ./helpers { Color, page_of, report_of }
 
 table Symbol | text: Str      | shown: Str     | width: Size {
   letter     | "a"            | "a"            | 1
@@ -110,9 +110,8 @@ test "underlines and labels are where the model puts them" (
   // The text begins with a labelled letter, so some row always shows where the margin ends.
   model = model_of([Symbol.letter].list() + symbols, tab_width)
   labels = labels_for(model.text, picks + [Pick { from: 0, to: 1, is_primary: true }].list())
-  report = Report { severity: :error, message: "", labels }
   options = Options { tab_width, context_lines, shorten_over: none }
-  page = render([Source("a", model.text)], report, options)
+  page = page_of(model.text, report_of(labels), options)
   seen = read_page(page)
 
   lines = seen.filter(each => each.role is :source)

@@ -1,5 +1,5 @@
 import excerpt { Label, Options, Source, Span, render }
-import ./helpers { Report, listing, primary, secondary, span_of }
+import ./helpers { Report, listing, page_of, primary, report_of, secondary, span_of }
 
 test "labels in two files, with the primary one first" {
   library = "// Prices.\nfn tax(cents: Int)\n"
@@ -79,7 +79,7 @@ test "a label's style comes back on its underline, its stem and its words" {
     Label { ..primary(Span { start: 2, end: 3 }, "two"), style: :blue },
   ]
 
-  page = render([Source("a", "x y")], Report { severity: :error, message: "", labels })
+  page = page_of("x y", report_of(labels))
   styled = page.paint(segment => {
     if segment.style is some(color) { "{color}({segment.text})" } else { "" }
   })
@@ -89,7 +89,7 @@ test "a label's style comes back on its underline, its stem and its words" {
 
 test "each of several stems belongs to its own label" {
   labels = [0, 2, 4].map(start => primary(Span { start, end: start + 1 }, "it")).list()
-  page = render([Source("a", "x y z")], Report { severity: :error, message: "", labels })
+  page = page_of("x y z", report_of(labels))
   owners = page.paint(segment => if segment.role is :connector(label) { "{label}" } else { "" })
   expect owners.trim() == "01\n0"
 }

@@ -3,7 +3,7 @@
 // that's shown says where it came from.
 
 import excerpt { Label, Options, Role, Source, Span, render }
-import ./helpers { Color, Report }
+import ./helpers { Color, report_of }
 
 const alphabet = "abcdefghijklmnopqrstuvwxyz"
 
@@ -43,7 +43,7 @@ fn draw(wanted: [Wanted], lengths: Lengths, options: Options) -> List<Listing> {
   text = lengths.map(size => "{alphabet[..size]}\n").join("")
   sources = [0, 1, 2].map(name => Source("{name}", text))
   labels = wanted.map(each => each.label(lengths))
-  page = render(sources, Report { severity: :error, message: "", labels }, options)
+  page = render(sources, report_of(labels), options)
 
   var listings = List<Listing>(), line = 0
   for row in page.rows[1..] {

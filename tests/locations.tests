@@ -1,11 +1,11 @@
-import excerpt { Edit, Fix, Fixed, Source, Span, render }
-import ./helpers { Report, change, primary }
+import excerpt { Edit, Fixed, Source, Span, render }
+import ./helpers { change, fix_of, fixing, page_of, primary, report_of }
 
 // Returns the locations of a label on these bytes, and of a fix that replaces them.
 fn locations(text: Str, start: Int, end: Int, replacement: Str = "y") -> Text {
   labels = [primary(Span { start, end })]
-  fixes = [Fix { message: "", edits: [change(start, end, replacement)] }]
-  page = render([Source("a", text)], Report { severity: :error, message: "", labels, fixes })
+  fixes = [fix_of([change(start, end, replacement)])]
+  page = page_of(text, report_of(labels, fixes: fixes))
   segments = page.rows.flat_map(row => row.filter(segment => segment.role is :location))
   segments.map(segment => segment.text).join(" ")
 }
@@ -57,23 +57,20 @@ test "every location is where an editor has that character" (typed: Typed) {
   expect locations(text, mark.size, text.size) == "a:1:1 a:1:1"
 }
 
-fn fix_page(text: Str, edits: [Edit]) -> Text {
-  fixes = [Fix { message: "", edits }]
-  "{render([Source("a", text)], Report { severity: :error, message: "", fixes })}"
-}
-
 test "a fix is located on the line of its first row" {
   text = "a\nb\nc = 1\n"
-  expect fix_page(text, [change(0, 10, "a\nb\nc = 2\n")])
-    .ends_with("a:3:1\n  |\n3 - c = 1\n3 + c = 2\n  |")
-  expect fix_page(text, [change(0, 1, "a"), change(8, 9, "2")])
-    .ends_with("a:3:5\n  |\n3 - c = 1\n  |     -\n3 + c = 2\n  |     +\n  |")
-  expect fix_page("a\nb\n", [change(1, 1, "\nx")]).ends_with("a:2:1\n  |\n2 + x\n  |")
-  expect fix_page("a\n", [change(1, 1, "\nx")]).ends_with("a:2:1\n  |\n2 + x\n  |")
+  rewriting = page_of(text, fixing([change(0, 10, "a\nb\nc = 2\n")]))
+  expect "{rewriting}".ends_with("a:3:1\n  |\n3 - c = 1\n3 + c = 2\n  |")
+
+  editing = page_of(text, fixing([change(0, 1, "a"), change(8, 9, "2")]))
+  expect "{editing}".ends_with("a:3:5\n  |\n3 - c = 1\n  |     -\n3 + c = 2\n  |     +\n  |")
+
+  adding = page_of(each("a\nb\n", "a\n"), fixing([change(1, 1, "\nx")]))
+  expect "{adding}".ends_with("a:2:1\n  |\n2 + x\n  |")
 }
 
 test "a fix's column is that of an edit on that line of the original" {
-  page = fix_page("a\n  b\n", [change(1, 1, "\nq"), change(4, 5, "c")])
+  page = "{page_of("a\n  b\n", fixing([change(1, 1, "\nq"), change(4, 5, "c")]))}"
   expect page.lines()[2..].join("\n") == """
      --> a:2:3
       |
@@ -89,8 +86,8 @@ test "a fix's column is that of an edit on that line of the original" {
 
 test "two sources with one name are told apart by position" {
   sources = [Source("a", "abc\n"), Source("a", "abc\n")]
-  fix = Fix { message: "", edits: [change(0, 2, "X", 0), change(1, 3, "Y", 1)] }
-  page = "{render(sources, Report { severity: :error, message: "", fixes: [fix] })}"
+  fix = fix_of([change(0, 2, "X", 0), change(1, 3, "Y", 1)])
+  page = "{render(sources, report_of(fixes: [fix]))}"
   expect page.lines().filter(row => row.contains("-->")).join("") == " --> a:1:1 --> a:1:2"
   expect fix.apply(sources)
     == [Fixed { source: 0, text: "Xc\n" }, Fixed { source: 1, text: "aY\n" }]
@@ -119,7 +116,7 @@ test "any fix is located at its first row, and at the earliest edit on that line
     text.add(taken)
   }
 
-  page = fix_page(text + each("", "\n"), edits.reversed())
+  page = "{page_of(text + each("", "\n"), fixing(edits.reversed()))}"
   [_, _, location, _, first_row, ..] = page.lines() else return
   line = first_row.words().first()?.to_int() else panic("a fix's first row has a number")
   column = places.first_where(place => place.0 == line)?.1 else 1

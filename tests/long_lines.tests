@@ -1,5 +1,5 @@
-import excerpt { Edit, Fix, Options, Source, Span, render }
-import ./helpers { Report, change, listing, primary, secondary, span_of }
+import excerpt { Options, Span }
+import ./helpers { change, listing, page_of, preview, primary, report_of, secondary, span_of }
 
 const narrow = Options { shorten_over: 20, context_columns: 2 }
 const alphabet = "abcdefghijklmnopqrstuvwxyz"
@@ -55,9 +55,7 @@ test "a line keeps the end of every span that opens or closes on it" {
 }
 
 test "what a fix changes is never left out" {
-  fixes = [Fix { message: "shout", edits: [change(8, 18, alphabet.upper_ascii())] }]
-  page = render([Source("a", alphabet)], Report { severity: :error, message: "", fixes }, narrow)
-  expect "{page}".lines()[4..8].join("\n") == """
+  expect preview(alphabet, [change(8, 18, alphabet.upper_ascii())], narrow) == """
     1 - ...fghijklmnopqrstu...
       |       ----------
     1 + ...fghABCDEFGHIJKLMNOPQRSTUVWXYZstu...
@@ -65,17 +63,11 @@ test "what a fix changes is never left out" {
     """
 }
 
-fn fix_rows(text: Str, only: Edit) -> Text {
-  fixes = [Fix { message: "", edits: [only] }]
-  page = render([Source("a", text)], Report { severity: :error, message: "", fixes }, narrow)
-  "{page}".lines()[4..].join("\n").trim_suffix("\n  |")
-}
-
 test "a line that comes or goes is shown whole, even if the edit begins in its twin" {
   line = "{alphabet}\n"
-  expect fix_rows(line, change(24, 24, "yz\n{alphabet[..24]}")) == "1 + {alphabet}"
-  expect fix_rows(line, change(0, 0, "{line}X")) == "2 + X{alphabet}"
-  expect fix_rows(line + line, change(24, 51, "")) == "1 - {alphabet}"
+  expect preview(line, [change(24, 24, "yz\n{alphabet[..24]}")], narrow) == "1 + {alphabet}"
+  expect preview(line, [change(0, 0, "{line}X")], narrow) == "2 + X{alphabet}"
+  expect preview(line + line, [change(24, 51, "")], narrow) == "1 - {alphabet}"
 }
 
 type Widths = List<Bool> where it.size <= 60
@@ -98,7 +90,7 @@ test "underlines are exact on a shortened line" (
   ranges = picks.map(((a, b)) => [Int(a) % offsets.size, Int(b) % offsets.size].sorted())
   labels = ranges.map(ends => primary(Span { start: offsets[ends[0]], end: offsets[ends[1]] }))
   options = Options { shorten_over: 0, context_columns }
-  page = render([Source("a", text)], Report { severity: :error, message: "", labels }, options)
+  page = page_of(text, report_of(labels), options)
 
   // For each column, the character that's shown in it, or the first that its dots stand for.
   var origins = List<Int>(), next = 0

@@ -1,5 +1,5 @@
 import excerpt { Diagnostic, Fix, Label, Options, Source, Span, render }
-import ./helpers { Color, Level, Report, change }
+import ./helpers { Color, Report, change, page_of }
 
 test "a message with no labels is one row" {
   page = render([], Report { severity: :warning, message: "nothing to check" })
@@ -58,7 +58,7 @@ test "a message that's only a byte order mark keeps its row" {
   text = "\u{feff}"
   labels = [Label<Color> { span: Span { start: 0, end: 1 }, message: text }]
   report = Report { severity: :error, message: text, labels, notes: [text] }
-  expect "{render([Source("a", "x")], report)}".replace(text, "BOM") == """
+  expect "{page_of("x", report)}".replace(text, "BOM") == """
     error: BOM
      --> a:1:1
       |
@@ -85,7 +85,7 @@ test "each segment is painted by its role" {
 
 test "the parts of a fix have their roles" {
   fixes = [Fix { message: "end it", edits: [change(1, 2, "c\n")] }]
-  page = render([Source("a", "ab")], Report { severity: :error, message: "bad", fixes })
+  page = page_of("ab", Report { severity: :error, message: "bad", fixes })
   painted = page.paint(segment => {
     if segment.role is :padding { "" } else { "{segment.role}[{segment.text.trim()}]" }
   })

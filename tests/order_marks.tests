@@ -1,7 +1,7 @@
 // Fixes that move the byte order mark that begins a source.
 
-import excerpt { Edit, Fix, Options, Source, render }
-import ./helpers { Report, change, one_column, preview }
+import excerpt { Edit, Fix, Options }
+import ./helpers { change, one_column, page_of, preview, report_of }
 
 const mark = "\u{feff}"
 
@@ -97,8 +97,7 @@ test "wherever an insertion moves the mark, it's spelled out there and where it 
 
   shortest = Options { width: one_column, shorten_over: 0, context_columns: 0 }
   fixes = [Fix { message: "it", edits }]
-  report = Report { severity: :error, message: "", fixes }
-  page = "{render([Source("a", before)], report, each(Options {}, shortest))}"
+  page = "{page_of(before, report_of(fixes: fixes), each(Options {}, shortest))}"
   expect (page == "error:\nhelp: it") == (before == after)
   if before == after { return }
   expect shows_mark(page, "-", "") and shows_mark(page, "+", spelled(header))
@@ -106,6 +105,5 @@ test "wherever an insertion moves the mark, it's spelled out there and where it 
 
 test "a fix that moves the mark, but changes nothing, shows only its message" {
   fixes = [Fix { message: "it", edits: [change(0, 0, mark), change(3, 6, "")] }]
-  report = Report { severity: :error, message: "", fixes }
-  expect "{render([Source("a", "{mark}{mark}a\n")], report)}" == "error:\nhelp: it"
+  expect "{page_of("{mark}{mark}a\n", report_of(fixes: fixes))}" == "error:\nhelp: it"
 }

@@ -1,5 +1,5 @@
 import excerpt { Fix, Options, Source, Span, render }
-import ./helpers { Report, change, listing, preview, primary }
+import ./helpers { Report, change, fix_of, fixing, listing, page_of, preview, primary, report_of }
 
 test "fixes follow the notes, and show each source that they change" {
   sources = [Source("a.x", "fn sum()\n"), Source("b.x", "sum()\n\nprint(sum())\n")]
@@ -36,7 +36,7 @@ test "fixes follow the notes, and show each source that they change" {
 test "a fix shows every source that it changes" {
   sources = ["a", "b", "c", "d"].map(name => Source(name, "old")).list()
   edits = [3, 0, 2].map(source => change(0, 3, "new", source))
-  report = Report { severity: :error, message: "", fixes: [Fix { message: "", edits }] }
+  report = fixing(edits)
   shown = "{render(sources, report)}"
   expect shown.lines().filter(row => row.contains("-->")).join("")
     == " --> a:1:1 --> c:1:1 --> d:1:1"
@@ -122,14 +122,9 @@ test "any row of a run can be the one that ends differently" {
 }
 
 test "a bad fix is refused, and the reason says which one it is" {
-  clashing = Fix { message: "", edits: [change(0, 2, ""), change(1, 3, "")] }
-  report = Report {
-    severity: :error,
-    message: "",
-    fixes: [Fix { message: "", edits: [] }, clashing],
-  }
-
-  reason = "{render([Source("a", "abc")], report)}" catch refusal { "{refusal}" }
+  clashing = fix_of([change(0, 2, ""), change(1, 3, "")])
+  report = report_of(fixes: [fix_of([]), clashing])
+  reason = "{page_of("abc", report)}" catch refusal { "{refusal}" }
   expect reason == "fix 1 can't be applied: edits 0 and 1 overlap, or insert at the same place"
   expect preview("abc", [change(-1, 0, "")]) fails :bad_fix(0, :bad_span(0, :outside(-1, 3)))
 }

@@ -1,8 +1,7 @@
 // Adds or removes a block of whole lines, so the rows that the page should have are known. Most
 // lines have twins, and a diff that showed those would lead to the same text.
 
-import excerpt { Fix, Source, render }
-import ./helpers { Report, change }
+import ./helpers { change, fixing, page_of, preview }
 
 table Line | text: Str {
   a        | "a"
@@ -39,16 +38,12 @@ test "a fix shows the very lines that it adds or removes" (
     change(start, start, edited)
   }
 
-  fixes = [Fix { message: "", edits: [only] }]
-  page = "{render([Source("a", text)], Report { severity: :error, message: "", fixes })}"
-  rows = page.lines()
-
   sign = if is_removal { "-" } else { "+" }
   wanted = List.filled_by(block.size, at => "{above.size + at + 1} {sign} {block[at].text}")
 
   // An empty source's usual ending is LF.
   remark = if text.is_empty() and ending == "\r\n" { "\n  \\ the line ends with CR LF" } else { "" }
-  expect rows[4..rows.size - 1].join("\n") == wanted.map(row => row.trim_end() + remark).join("\n")
+  expect preview(text, [only]) == wanted.map(row => row.trim_end() + remark).join("\n")
 }
 
 table Ending | text: Str | remark: Str {
@@ -73,9 +68,8 @@ test "an added line ends as its remark says, or else as the source's first line 
   last = if below.is_empty() { each("", "a") } else { "" }
   added = with_endings(block) + last
   start = with_endings(above).size
-  sources = [Source("a", with_endings(above) + with_endings(below))]
-  fixes = [Fix { message: "", edits: [change(start, start, added)] }]
-  page = "{render(sources, Report { severity: :error, message: "", fixes })}"
+  original = with_endings(above) + with_endings(below)
+  page = "{page_of(original, fixing([change(start, start, added)]))}"
 
   usual = if (above + below).first()?.is_crlf == true { Ending.crlf } else { :lf }
   rows = page.lines()

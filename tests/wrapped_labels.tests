@@ -1,7 +1,9 @@
 // Labels on a page that has a width.
 
-import excerpt { Fix, Label, Options, Source, render }
-import ./helpers { Color, Report, bytes, change, folded, primary, secondary, trimmed }
+import excerpt { Fix, Label, Options }
+import ./helpers {
+  Color, Report, bytes, change, folded, page_of, primary, report_of, secondary, trimmed,
+}
 
 test "a whole page fits in 40 columns" {
   text = "It went on to say that the the committee had met on Tuesday.\n"
@@ -21,7 +23,7 @@ test "a whole page fits in 40 columns" {
     ],
   }
 
-  expect trimmed("{render([Source("a", text)], report, Options { page_width: 40 })}") == """
+  expect trimmed("{page_of(text, report, Options { page_width: 40 })}") == """
     error: the same word is written twice in
            a row here
      --> a:1:28
@@ -132,8 +134,8 @@ test "cramped labels go from left to right, above the end of a rail, which keeps
 test "every piece and row keeps its role and its style" {
   text = "aaaa bbbb cccc dddd eeee"
   labels = [Label<Color> { span: bytes(15, 24), message: "one two three four five", style: :red }]
-  report = Report { severity: :error, message: "", labels, notes: [text] }
-  painted = render([Source("a", text)], report, Options { page_width: 24 }).paint(segment => {
+  report = report_of(labels, notes: [text])
+  painted = page_of(text, report, Options { page_width: 24 }).paint(segment => {
     style = segment.style.map(color => " {color}") else ""
     if segment.role is :padding { "" } else { "{segment.role}{style}[{segment.text}]" }
   })

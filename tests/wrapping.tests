@@ -1,7 +1,7 @@
 // Messages on a page that has a width.
 
 import excerpt { Diagnostic, Edit, Fix, Options, Source, Span, render }
-import ./helpers { Color, Report, change, primary }
+import ./helpers { Color, Report, change, fix_of, page_of, primary, report_of }
 
 // The rows of a heading's message, if it has a room of 20.
 fn heading(message: Str) -> Text {
@@ -62,13 +62,8 @@ test "with no page width, a message is neither wrapped nor measured" {
 
 test "a note, a fix's message and a remark wrap where they begin, and a location never does" {
   name = "a name that is far wider than the page"
-  report = Report {
-    severity: :error,
-    message: "",
-    notes: ["aaaa bbbb cccc ddddd e"],
-    fixes: [Fix { message: "aaaa bbbb cccc ddddd e", edits: [change(3, 3, "b\n")] }],
-  }
-
+  fixes = [Fix { message: "aaaa bbbb cccc ddddd e", edits: [change(3, 3, "b\n")] }]
+  report = report_of(notes: ["aaaa bbbb cccc ddddd e"], fixes: fixes)
   expect "{render([Source(name, "a\r\n")], report, Options { page_width: 24 })}" == """
     error:
       = note: aaaa bbbb cccc ddddd
@@ -86,15 +81,8 @@ test "a note, a fix's message and a remark wrap where they begin, and a location
 
 // How many letters the first row of a long note has, on a page of 40 columns.
 fn note_room(text: Str, spans: [Span], edits: [Edit]) -> Size {
-  report = Report {
-    severity: :error,
-    message: "",
-    labels: spans.map(span => primary(span)),
-    notes: ["z".repeat(50)],
-    fixes: [Fix { message: "", edits }],
-  }
-
-  page = "{render([Source("a", text)], report, Options { page_width: 40 })}"
+  report = report_of(spans.map(span => primary(span)), ["z".repeat(50)], [fix_of(edits)])
+  page = "{page_of(text, report, Options { page_width: 40 })}"
   row = page.lines().first_where(each => each.contains("note:")) else panic("there's a note")
   expect row.size == 40
   row.count("z")
