@@ -3,7 +3,9 @@
 // shortened lines.
 
 import excerpt { Fix, Label, Options, Page, Role, Segment, Span }
-import ./helpers { Color, Report, bytes, change, listing, page_of, primary }
+import ./helpers {
+  Color, Report, bytes, change, listing, odd_width, page_of, primary, span_between, texts_of,
+}
 
 table Character | text: Str {
   letter        | "a"
@@ -16,17 +18,8 @@ table Character | text: Str {
   crlf          | "\r\n"
 }
 
-// No usual display agrees with this, so a row that's measured in any other way is wrong.
-fn width_of(symbol: Str) -> Size {
-  match symbol {
-    "α" => 3
-    "ω" => 0
-    else => 1
-  }
-}
-
 fn columns(row: [Segment<Color>]) -> Size {
-  row.sum(segment => segment.text.char_list().sum(c => width_of("{c}")))
+  row.sum(segment => segment.text.char_list().sum(c => odd_width("{c}")))
 }
 
 // A line as its pieces join to give it, and the marks below them, by their columns in the whole
@@ -76,10 +69,6 @@ fn read_lines(page: Page<Color>, is_long: [Bool], page_width: Size?) -> List<Joi
   lines
 }
 
-fn texts(page: Page<Color>, role: Role) -> List<Text> {
-  page.rows.flat_map(row => row.filter(each => each.role == role).map(each => each.text))
-}
-
 fn expect_only_spaces_lost(whole: [Text], rows: [Text]) {
   var rest = whole.join("\n")
   for row in rows {
@@ -102,11 +91,7 @@ fn spelled(runs: Runs) -> Text {
 data Pick { from: u8, to: u8, is_primary: Bool, text: Runs }
 type Picks = List<Pick> where it.size <= 5
 
-fn Pick.span_in(self, text: Str) -> Span {
-  offsets = List.filled_by(text.size + 1, at => at).filter(at => text.is_boundary(at))
-  (a, b) = (offsets[Int(@from) % offsets.size], offsets[Int(@to) % offsets.size])
-  bytes(min(a, b), max(a, b))
-}
+fn Pick.span_in(self, text: Str) -> Span { span_between(text, @from, @to) }
 
 type PageWidth = Size where it <= 50
 type TabStop = Size where 1 <= it <= 8
@@ -139,7 +124,7 @@ test "no row is wider than the page, and nothing is lost" (
   report = Report { severity: :error, message: spelled(message), labels, notes, fixes }
   options = Options {
     tab_width,
-    width: width_of,
+    width: odd_width,
     shorten_over: reach.map(_ => Size(25)),
     context_columns: reach else 0,
   }
@@ -153,7 +138,7 @@ test "no row is wider than the page, and nothing is lost" (
   expect read_lines(fitted, is_long, page_width) == read_lines(whole, is_long, none)
   for role in [Role.message, :note, :fix].list()
       + List.filled_by(labels.size, at => Role.label(at)) {
-    expect_only_spaces_lost(texts(whole, role), texts(fitted, role))
+    expect_only_spaces_lost(texts_of(whole, role), texts_of(fitted, role))
   }
 
   // A page that's wide enough for everything is as it would be with no width.
@@ -194,7 +179,7 @@ test "an excerpt whose indent is dropped is as if it had never been indented" (
   options = Options {
     tab_width,
     page_width,
-    width: width_of,
+    width: odd_width,
     shorten_over: reach.map(_ => Size(25)),
     context_columns: reach else 0,
   }

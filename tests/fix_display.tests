@@ -2,7 +2,7 @@
 // gives. Unlike fix_model.tests, it varies the options and edits several sources.
 
 import excerpt { Edit, Options, Role, Segment, Source, render }
-import ./helpers { Color, change, fix_of, fixing, report_of }
+import ./helpers { Color, Draft, fix_of, fixing, joined, odd_width, report_of }
 
 table Character | text: Str {
   letter        | "a"
@@ -14,15 +14,6 @@ table Character | text: Str {
   lf            | "\n"
 }
 
-// No usual display agrees with this, so a row that's measured in any other way is wrong.
-fn width_of(symbol: Str) -> Size {
-  match symbol {
-    "α" => 3
-    "ω" => 0
-    else => 1
-  }
-}
-
 type Run = List<Character> where it.size <= 4
 data Step { kept: Run, taken: Run, given: Run }
 type Steps = List<Step> where it.size <= 5
@@ -32,7 +23,7 @@ type Limit = Size where it <= 12
 type Reach = Size where it <= 2
 
 data Placed { character: Character, is_changed: Bool }
-data Story { before: List<Placed> = [], after: List<Placed> = [], edits: List<Edit> = [] }
+data Story { before: List<Placed>, after: List<Placed>, edits: List<Edit> = [] }
 
 fn spelled(text: [Placed]) -> Text { text.map(each => copy each.character.text).join("") }
 
@@ -41,21 +32,20 @@ fn placed(run: [Character], is_changed: Bool) -> List<Placed> {
 }
 
 fn story_of(steps: [Step], source: Int) -> Story {
-  var story = Story {}
+  var before = List<Placed>(), after = List<Placed>(), draft = Draft { source }
   for step in steps {
-    story.before.append(placed(step.kept, false))
-    story.after.append(placed(step.kept, false))
-    start = spelled(story.before).size
+    kept = placed(step.kept, false)
+    draft.keep(spelled(kept))
+    before.extend(kept)
+    after.extend(kept)
 
-    // A second insertion at one place would be refused, which fix_model.tests checks.
-    if step.taken.is_empty() and story.edits.last()?.span.start == start { continue }
-    story.before.append(placed(step.taken, true))
-    story.after.append(placed(step.given, true))
-    given = spelled(placed(step.given, true))
-    story.edits.push(change(start, spelled(story.before).size, given, source))
+    (taken, given) = (placed(step.taken, true), placed(step.given, true))
+    if not draft.swap(spelled(taken), spelled(given)) { continue }
+    before.extend(taken)
+    after.extend(given)
   }
 
-  story
+  Story { before, after, edits: draft.edits }
 }
 
 fn Story.wholly_changed(self) -> Story {
@@ -99,7 +89,7 @@ fn lines_of(text: [Placed], tab_width: Size) -> List<Whole> {
   lines
 }
 
-fn columns(shown: Str) -> Size { shown.char_list().sum(c => width_of("{c}")) }
+fn columns(shown: Str) -> Size { shown.char_list().sum(c => odd_width("{c}")) }
 
 // A "-" or "+" row, with the marks and the remark below it. Rows in one run have the same `run`.
 data Seen {
@@ -116,7 +106,7 @@ fn read_rows(rows: [List<Segment<Color>>]) -> List<Seen> {
   var seen = List<Seen>(), source = 0, run = 0
   for row in rows {
     segments = row[min(2, row.size)..]
-    text = segments.map(segment => segment.text).join("")
+    text = joined(segments)
     match row[0].text.words().list() {
       ["-->"] => source = text.cut(':').0.to_int() else panic("each source is named by a number")
       ["|"] => if text.is_empty() { run += 1 } else { seen[seen.size - 1].marks = text }
@@ -150,14 +140,12 @@ fn is_shortened_to(text: Str, parts: [Text]) -> Bool {
 }
 
 fn Seen.expect_to_show(self, whole: Whole, limit: Size?) {
-  parts = @segments
-    .split_where(segment => segment.role is :omitted)
-    .map(part => part.map(segment => segment.text).join(""))
+  parts = @segments.split_where(segment => segment.role is :omitted).map(part => joined(part))
   expect is_shortened_to(whole.shown, parts)
   expect parts.size == 1 or (limit is some(most) and columns(whole.shown) > most)
 
   changed = @segments.filter(segment => segment.role == @side)
-  expect changed.map(segment => segment.text).join("") == whole.changed
+  expect joined(changed) == whole.changed
 
   mark = if @side is :removed { "-" } else { "+" }
   below = @segments
@@ -183,7 +171,7 @@ test "a fix's rows, marks and remarks are as the model draws them" (
   sources = List.filled_by(stories.size, at => Source("{at}", spelled(stories[at].before)))
   fix = fix_of(stories.flat_map(story => story.edits).reversed())
   limit = shorten_over.map(most => Size(most))
-  options = Options { tab_width, width: width_of, shorten_over: limit, context_columns }
+  options = Options { tab_width, width: odd_width, shorten_over: limit, context_columns }
   page = render(sources, report_of(fixes: [fix]), options)
   seen = read_rows(page.rows[2..])
 

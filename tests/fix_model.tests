@@ -3,7 +3,7 @@
 
 import excerpt { Edit, Options, Page, Source, render }
 import random
-import ./helpers { Color, change, fix_of, report_of }
+import ./helpers { Color, change, fix_of, joined, report_of }
 
 table Character | text: Str {
   a             | "a"
@@ -55,7 +55,7 @@ fn patched(take lines: List<Text>, page: Page<Color>) -> List<Text> {
   for row in page.rows {
     gutter = row[0].text.words().list()
     if gutter is [number, sign] and number.to_int() is some(line) {
-      text = row[min(2, row.size)..].map(segment => segment.text).join("")
+      text = joined(row[min(2, row.size)..])
       if sign == "-" { removed.push((line - 1, text)) } else { added.push((line - 1, text)) }
     }
   }

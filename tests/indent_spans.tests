@@ -2,7 +2,7 @@
 // This doesn't ask how much is dropped, but whether a reader still sees what each label is about.
 
 import excerpt { Options, Span }
-import ./helpers { bytes, page_of, primary, report_of }
+import ./helpers { bytes, page_of, primary, report_of, texts_of }
 
 table Blank | text: Str {
   space     | " "
@@ -22,9 +22,7 @@ fn Line.text(self) -> Text {
 // Returns the span's underlines, from top to bottom. It isn't the page's only label.
 fn underlines(text: Str, span: Span, indent_limit: Size?) -> List<Text> {
   labels = [primary(bytes(text.size, text.size)), primary(span)]
-  page_of(text, report_of(labels), Options { indent_limit }).rows
-    .flat_map(row => row.filter(segment => segment.role is :underline(1)))
-    .map(segment => segment.text)
+  texts_of(page_of(text, report_of(labels), Options { indent_limit }), :underline(1))
 }
 
 test "no span loses either end to the indent limit" (lines: Lines, limit: Limit) {

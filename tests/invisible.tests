@@ -1,9 +1,9 @@
 // Edits a line of characters that take no room, or that join their neighbors in one symbol, so an
 // edit often has only part of a symbol, or makes a new one. fix_display.tests has no such symbols.
 
-import excerpt { Edit, Role, Segment, default_width }
+import excerpt { Role, Segment, default_width }
 import unicode
-import ./helpers { Color, change, fixing, page_of }
+import ./helpers { Color, Draft, fixing, joined, page_of }
 
 table Character | text: Str   | escape: Str {
   letter        | "a"         | ""
@@ -51,8 +51,6 @@ fn escapes(symbol: Str) -> Text {
   text
 }
 
-fn joined(segments: [Segment<Color>]) -> Text { segments.map(segment => segment.text).join("") }
-
 fn Side.expect_to_be_in(self, rows: [List<Segment<Color>>], role: Role, mark: Str) {
   var shown = "", changed = "", marks = "", offset = 0
   for symbol in @stretches.flat_map(text => unicode.graphemes(text).map(each => copy each)) {
@@ -85,7 +83,7 @@ fn Side.expect_to_be_in(self, rows: [List<Segment<Color>>], role: Role, mark: St
 }
 
 fn expect_changes_to_show(steps: Steps) {
-  var before = Side {}, after = Side {}, edits = List<Edit>()
+  var before = Side {}, after = Side {}, draft = Draft {}
   for step in steps {
     // A byte order mark counts as changed if it's kept, and text is inserted before it.
     is_moved = before.text.is_empty()
@@ -96,17 +94,14 @@ fn expect_changes_to_show(steps: Steps) {
       after.add([character], is_moved and at == 0)
     }
 
-    start = before.text.size
-
-    // A second insertion at one place would be refused.
-    if step.taken.is_empty() and edits.last()?.span.start == start { continue }
+    draft.keep(spelled(step.kept))
+    if not draft.swap(spelled(step.taken), spelled(step.given)) { continue }
     before.add(step.taken, true)
     after.add(step.given, true)
-    edits.push(change(start, before.text.size, spelled(step.given)))
   }
 
   if before.text == after.text { return }
-  page = page_of(before.text + "\n", fixing(edits))
+  page = page_of(draft.text + "\n", fixing(draft.edits))
   before.expect_to_be_in(page.rows, :removed, "-")
   after.expect_to_be_in(page.rows, :added, "+")
 }

@@ -2,7 +2,7 @@
 // knows each symbol's width from a table and calls nothing in the package.
 
 import excerpt { Label, Options, Page, Role, Span }
-import ./helpers { Color, page_of, report_of }
+import ./helpers { Color, page_of, report_of, span_between }
 
 table Symbol | text: Str      | shown: Str     | width: Size {
   letter     | "a"            | "a"            | 1
@@ -92,11 +92,9 @@ type Picks = List<Pick> where it.size <= 8
 
 // A span may begin or end at any character, even in the middle of a symbol or of a CR LF.
 fn labels_for(text: Str, picks: [Pick]) -> List<Label<Color>> {
-  offsets = List.filled_by(text.size + 1, at => at).filter(at => text.is_boundary(at))
   List.filled_by(picks.size, index => {
     pick = picks[index]
-    (a, b) = (offsets[Int(pick.from) % offsets.size], offsets[Int(pick.to) % offsets.size])
-    span = Span { start: min(a, b), end: max(a, b) }
+    span = span_between(text, pick.from, pick.to)
     Label<Color> { span, message: "label {index}.\nmore {index}.", is_primary: pick.is_primary }
   })
 }

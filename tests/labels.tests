@@ -1,5 +1,5 @@
 import excerpt { Label, Options, Source, Span, render }
-import ./helpers { Report, listing, page_of, primary, report_of, secondary, span_of }
+import ./helpers { Report, listing, page_of, primary, report_of, secondary, span_of, wide_greek }
 
 test "labels in two files, with the primary one first" {
   library = "// Prices.\nfn tax(cents: Int)\n"
@@ -32,10 +32,6 @@ test "underlines stay aligned through tabs, wide symbols and accents" {
   text = "\t名前\t= cafe\u{301} + 1"
   labels = [primary(span_of(text, "名前")), secondary(span_of(text, "cafe"))]
   expect listing(text, labels) == "1 |     名前    = cafe\u{301} + 1\n  |     ^^^^      ----"
-}
-
-fn wide_greek(symbol: Str) -> Size {
-  if symbol == "α" { 2 } else { 1 }
 }
 
 test "the user's width function and tab width are used" {

@@ -3,7 +3,7 @@
 // that's shown says where it came from.
 
 import excerpt { Label, Options, Role, Source, Span, render }
-import ./helpers { Color, report_of }
+import ./helpers { Color, joined, report_of }
 
 const alphabet = "abcdefghijklmnopqrstuvwxyz"
 
@@ -56,7 +56,7 @@ fn draw(wanted: [Wanted], lengths: Lengths, options: Options) -> List<Listing> {
       line,
       is_source: gutter.size == 2,
       is_gap: gutter is [":"],
-      text: segments.map(segment => segment.text).join(""),
+      text: joined(segments),
       roles: segments.flat_map(segment => List.filled(segment.text.size, segment.role)),
     })
   }

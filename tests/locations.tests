@@ -1,13 +1,11 @@
-import excerpt { Edit, Fixed, Source, Span, render }
-import ./helpers { change, fix_of, fixing, page_of, primary, report_of }
+import excerpt { Fixed, Source, Span, render }
+import ./helpers { Draft, change, fix_of, fixing, page_of, primary, report_of, texts_of }
 
 // Returns the locations of a label on these bytes, and of a fix that replaces them.
 fn locations(text: Str, start: Int, end: Int, replacement: Str = "y") -> Text {
   labels = [primary(Span { start, end })]
   fixes = [fix_of([change(start, end, replacement)])]
-  page = page_of(text, report_of(labels, fixes: fixes))
-  segments = page.rows.flat_map(row => row.filter(segment => segment.role is :location))
-  segments.map(segment => segment.text).join(" ")
+  texts_of(page_of(text, report_of(labels, fixes: fixes)), :location).join(" ")
 }
 
 test "a byte order mark at the start of a source isn't a column" {
@@ -101,22 +99,18 @@ type Steps = List<Step> where it.size <= 5
 fn spelled(run: Run) -> Text { run.map(character => copy character.text).join("") }
 
 test "any fix is located at its first row, and at the earliest edit on that line" (steps: Steps) {
-  var text = "", edits = List<Edit>(), places = List<(Int, Int)>()
+  var draft = Draft {}, places = List<(Int, Int)>()
   for step in steps {
-    text.add(spelled(step.kept))
-
-    // A second insertion at one place would be refused.
-    if step.taken.is_empty() and edits.last()?.span.start == text.size { continue }
-    lines = text.trim_prefix("\u{feff}").split('\n').list()
-    places.push((lines.size, lines[lines.size - 1].char_count() + 1))
+    draft.keep(spelled(step.kept))
+    lines = draft.text.trim_prefix("\u{feff}").split('\n').list()
+    place = (lines.size, lines[lines.size - 1].char_count() + 1)
 
     taken = spelled(step.taken)
     given = if step.is_rewritten { taken + spelled(step.given) } else { spelled(step.given) }
-    edits.push(change(text.size, text.size + taken.size, given))
-    text.add(taken)
+    if draft.swap(taken, given) { places.push(place) }
   }
 
-  page = "{page_of(text + each("", "\n"), fixing(edits.reversed()))}"
+  page = "{page_of(draft.text + each("", "\n"), fixing(draft.edits.reversed()))}"
   [_, _, location, _, first_row, ..] = page.lines() else return
   line = first_row.words().first()?.to_int() else panic("a fix's first row has a number")
   column = places.first_where(place => place.0 == line)?.1 else 1

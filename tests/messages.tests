@@ -1,5 +1,5 @@
 import excerpt { Diagnostic, Fix, Label, Options, Source, Span, render }
-import ./helpers { Color, Report, change, page_of }
+import ./helpers { Color, Report, change, one_column, page_of }
 
 test "a message with no labels is one row" {
   page = render([], Report { severity: :warning, message: "nothing to check" })
@@ -31,11 +31,9 @@ test "a severity is printed in the user's words, and measured" {
   expect "{page}" == "错误: a\n      b"
 }
 
-fn narrow(_symbol: Str) -> Size { 1 }
-
 test "a severity is measured by the user's width function" {
   diagnostic = Diagnostic<Verdict, Color> { severity: :fatal, message: "a\nb" }
-  expect "{render([], diagnostic, Options { width: narrow })}" == "错误: a\n    b"
+  expect "{render([], diagnostic, Options { width: one_column })}" == "错误: a\n    b"
 }
 
 type Count = Size where it <= 12

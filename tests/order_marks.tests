@@ -1,7 +1,7 @@
 // Fixes that move the byte order mark that begins a source.
 
-import excerpt { Edit, Fix, Options }
-import ./helpers { change, one_column, page_of, preview, report_of }
+import excerpt { Fix, Options }
+import ./helpers { Draft, change, one_column, page_of, preview, report_of }
 
 const mark = "\u{feff}"
 
@@ -81,20 +81,15 @@ test "wherever an insertion moves the mark, it's spelled out there and where it 
   header: Header,
   steps: Steps,
 ) {
-  var before = copy mark, after = spelled(header) + mark
-  var edits: List<Edit> = [change(0, 0, spelled(header))]
+  var draft = Draft { text: mark, edits: [change(0, 0, spelled(header))] }
+  var after = spelled(header) + mark
   for step in steps {
-    before.add(spelled(step.kept))
+    draft.keep(spelled(step.kept))
     after.add(spelled(step.kept))
-    start = before.size
-
-    // A second insertion at one place would be refused.
-    if step.taken.is_empty() and edits.last()?.span.start == start { continue }
-    before.add(spelled(step.taken))
-    after.add(spelled(step.given))
-    edits.push(change(start, before.size, spelled(step.given)))
+    if draft.swap(spelled(step.taken), spelled(step.given)) { after.add(spelled(step.given)) }
   }
 
+  Draft { text: before, edits, .. } = draft
   shortest = Options { width: one_column, shorten_over: 0, context_columns: 0 }
   fixes = [Fix { message: "it", edits }]
   page = "{page_of(before, report_of(fixes: fixes), each(Options {}, shortest))}"

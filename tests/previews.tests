@@ -1,5 +1,7 @@
 import excerpt { Fix, Options, Source, Span, render }
-import ./helpers { Report, change, fix_of, fixing, listing, page_of, preview, primary, report_of }
+import ./helpers {
+  Report, change, fix_of, fixing, listing, page_of, preview, primary, report_of, wide_greek,
+}
 
 test "fixes follow the notes, and show each source that they change" {
   sources = [Source("a.x", "fn sum()\n"), Source("b.x", "sum()\n\nprint(sum())\n")]
@@ -41,10 +43,6 @@ test "a fix shows every source that it changes" {
   expect shown.lines().filter(row => row.contains("-->")).join("")
     == " --> a:1:1 --> c:1:1 --> d:1:1"
   expect shown.count("1 - old\n1 + new") == 3
-}
-
-fn wide_greek(symbol: Str) -> Size {
-  if symbol == "α" { 2 } else { 1 }
 }
 
 test "a fix's rows use the user's width function and tab width" {

@@ -1,14 +1,12 @@
 // Messages on a page that has a width.
 
 import excerpt { Diagnostic, Edit, Fix, Options, Source, Span, render }
-import ./helpers { Color, Report, change, fix_of, page_of, primary, report_of }
+import ./helpers { Color, Report, change, fix_of, joined, page_of, primary, report_of }
 
 // The rows of a heading's message, if it has a room of 20.
 fn heading(message: Str) -> Text {
   page = render([], Report { severity: :error, message }, Options { page_width: 27 })
-  page.rows
-    .map(row => row.filter(each => each.role is :message).map(each => each.text).join(""))
-    .join("|")
+  page.rows.map(row => joined(row.filter(each => each.role is :message))).join("|")
 }
 
 test heading {
