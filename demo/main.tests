@@ -1,3 +1,5 @@
+// Runs the demo, with and without colors.
+
 import system { FakeEnv, FakeLog, FakeStdout }
 
 fn output(arguments: [Text]) -> Text {

@@ -1,3 +1,5 @@
+// The lines that edits remove and add, and the bytes that change in them.
+
 import ./edits { edits_fault }
 import ./source { Span }
 

@@ -1,3 +1,5 @@
+// Which ranges share a lane, and how many lanes there are.
+
 fn lanes_of(pairs: [(Size, Size)]) -> List<Size> {
   assign_lanes(pairs.map(((start, size)) => Range { start, end: start + size }))
 }

@@ -1,3 +1,5 @@
+// A source's lines and locations, and the reasons for refusing a span.
+
 test "lines end at LF or CR LF, and not at a lone CR" {
   source = Source("a", "one\r\ntwo\rtwo\n\nlast")
   expect source.line_count() == 4

@@ -1,3 +1,5 @@
+// How one line is shown, and the columns that its bytes have.
+
 import ../excerpt { default_width }
 
 const usual = Measure { tab_width: 4, width: default_width }

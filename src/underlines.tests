@@ -1,3 +1,5 @@
+// The rows of underlines and labels below one line.
+
 import ../excerpt { default_width }
 
 // Each case is the start and end of an underline, and its label. The first is primary.

@@ -1,3 +1,5 @@
+// The texts that `Fix.apply` returns, and the edits that it refuses.
+
 import excerpt { Edit, Fixed, Source }
 import ./helpers { change, fix_of }
 

@@ -2,21 +2,9 @@
 // doesn't ask where the folds are, but unlike fitting_model.tests it has fixes, many rails and
 // shortened lines.
 
-import excerpt { Fix, Label, Options, Page, Role, Segment, Span }
-import ./helpers {
-  Color, Report, bytes, change, listing, odd_width, page_of, primary, span_between, texts_of,
-}
-
-table Character | text: Str {
-  letter        | "a"
-  space         | " "
-  greek         | "α"
-  hidden        | "ω"
-  escape        | "\u{1b}"
-  tab           | "\t"
-  lf            | "\n"
-  crlf          | "\r\n"
-}
+import excerpt { Fix, Label, Options, Page, Role, Segment }
+import ./helpers { Color, Report, bytes, change, odd_width, page_of, primary, texts_of }
+import ./mixed_text { PageWidth, Picks, Reach, Runs, TabStop, spelled }
 
 fn columns(row: [Segment<Color>]) -> Size {
   row.sum(segment => segment.text.char_list().sum(c => odd_width("{c}")))
@@ -80,23 +68,6 @@ fn expect_only_spaces_lost(whole: [Text], rows: [Text]) {
   expect rest.trim().is_empty()
 }
 
-type Count = Size where 1 <= it <= 11
-data Run { character: Character, count: Count }
-type Runs = List<Run> where it.size <= 10
-
-fn spelled(runs: Runs) -> Text {
-  runs.map(run => run.character.text.repeat(run.count)).join("")
-}
-
-data Pick { from: u8, to: u8, is_primary: Bool, text: Runs }
-type Picks = List<Pick> where it.size <= 5
-
-fn Pick.span_in(self, text: Str) -> Span { span_between(text, @from, @to) }
-
-type PageWidth = Size where it <= 50
-type TabStop = Size where 1 <= it <= 8
-type Reach = Size where it <= 12
-
 test "no row is wider than the page, and nothing is lost" (
   runs: Runs,
   picks: Picks,
@@ -143,47 +114,4 @@ test "no row is wider than the page, and nothing is lost" (
 
   // A page that's wide enough for everything is as it would be with no width.
   expect page_of(text, report, Options { ..options, page_width: 1 << 56 }) == whole
-}
-
-test "an excerpt whose indent is dropped is as if it had never been indented" (
-  runs: Runs,
-  picks: Picks,
-  depth: Count,
-  page_width: PageWidth?,
-  tab_width: TabStop,
-  reach: Reach?,
-) {
-  // The indent is a whole number of tab stops, so that later tabs are as wide in both texts.
-  indent = "{" ".repeat(depth)}\t"
-  text = "a{spelled(runs)}a"
-  nested = indent + text.replace("\n", "\n{indent}")
-  var labels = [primary(bytes(0, 1))].list()
-    + picks.map(pick => primary(pick.span_in(text), spelled(pick.text)))
-
-  // If a span ends with an empty line, its last symbol would be in the indent, which then stays.
-  // fitting_model.tests and indent_spans.tests have those.
-  labels.retain(label => {
-    not ["\n\n", "\n\r", "\n\r\n"].any(end => text[label.span.start..label.span.end].ends_with(end))
-  })
-
-  moved = labels.map(label => {
-    ends = [label.span.start, label.span.end].map(
-      offset => offset + indent.size * (text[..offset].count("\n") + 1)
-    )
-
-    // A span that ends with a line ending mustn't reach the next line's indent.
-    has_ending = text[label.span.start..label.span.end].ends_with("\n")
-    primary(bytes(ends[0], ends[1] - if has_ending { indent.size } else { 0 }), label.message)
-  })
-
-  options = Options {
-    tab_width,
-    page_width,
-    width: odd_width,
-    shorten_over: reach.map(_ => Size(25)),
-    context_columns: reach else 0,
-  }
-
-  expect listing(nested, moved, Options { ..options, indent_limit: 0 })
-    == listing(text, labels, options)
 }

@@ -1,5 +1,6 @@
-// Draws an excerpt on a page of some width, slowly and straight from the rules in NOTES.md. It
-// knows each symbol's width from a table, and calls nothing in the package.
+// Draws an excerpt on a page of some width, with or without an indent limit, and wraps a message.
+// It works slowly and straight from the rules in README.md and NOTES.md, knows each symbol's width
+// from a table, and calls nothing in the package.
 
 import excerpt { Label, Options, render }
 import ./helpers { Color, Report, bytes, listing, trimmed }

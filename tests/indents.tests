@@ -1,7 +1,11 @@
-// Excerpts whose indent is over a limit.
+// Excerpts whose indent is over a limit. The last test draws them, and compares each with the same
+// text with no indent.
 
 import excerpt { Fix, Options, Source, Span, render }
-import ./helpers { bytes, change, listing, primary, report_of, secondary, span_of, trimmed }
+import ./helpers {
+  bytes, change, listing, odd_width, primary, report_of, secondary, span_of, trimmed,
+}
+import ./mixed_text { Count, PageWidth, Picks, Reach, Runs, TabStop, spelled }
 
 const flush = Options { indent_limit: 0 }
 
@@ -213,4 +217,47 @@ test "a longer span keeps its last symbol, but not the indent that it passes thr
 test "a span that ends with a blank line keeps its last tab whole, with or without the ending" {
   expect listing("\t\t\ta\n\t\t\r\n", [primary(bytes(3, each(7, 8, 9)))], flush)
     == "1 |           a\n  |  _________^\n2 | |     \n  | |_^^^^"
+}
+
+test "an excerpt whose indent is dropped is as if it had never been indented" (
+  runs: Runs,
+  picks: Picks,
+  depth: Count,
+  page_width: PageWidth?,
+  tab_width: TabStop,
+  reach: Reach?,
+) {
+  // The indent is a whole number of tab stops, so that later tabs are as wide in both texts.
+  indent = "{" ".repeat(depth)}\t"
+  text = "a{spelled(runs)}a"
+  nested = indent + text.replace("\n", "\n{indent}")
+  var labels = [primary(bytes(0, 1))].list()
+    + picks.map(pick => primary(pick.span_in(text), spelled(pick.text)))
+
+  // If a span ends with an empty line, its last symbol would be in the indent, which then stays.
+  // fitting_model.tests and indent_spans.tests have those.
+  labels.retain(label => {
+    not ["\n\n", "\n\r", "\n\r\n"].any(end => text[label.span.start..label.span.end].ends_with(end))
+  })
+
+  moved = labels.map(label => {
+    ends = [label.span.start, label.span.end].map(
+      offset => offset + indent.size * (text[..offset].count("\n") + 1)
+    )
+
+    // A span that ends with a line ending mustn't reach the next line's indent.
+    has_ending = text[label.span.start..label.span.end].ends_with("\n")
+    primary(bytes(ends[0], ends[1] - if has_ending { indent.size } else { 0 }), label.message)
+  })
+
+  options = Options {
+    tab_width,
+    page_width,
+    width: odd_width,
+    shorten_over: reach.map(_ => Size(25)),
+    context_columns: reach else 0,
+  }
+
+  expect listing(nested, moved, Options { ..options, indent_limit: 0 })
+    == listing(text, labels, options)
 }

@@ -1,10 +1,66 @@
-// Edits a line of characters that take no room, or that join their neighbors in one symbol, so an
-// edit often has only part of a symbol, or makes a new one. fix_display.tests has no such symbols.
+// Fixes that remove or add invisible symbols, which take no columns until they're spelled out.
 
-import excerpt { Role, Segment, default_width }
+import excerpt { Options, Role, Segment, Span, default_width }
 import unicode
-import ./helpers { Color, Draft, fixing, joined, page_of }
+import ./helpers { Color, Draft, change, fixing, joined, listing, page_of, preview, primary }
 
+test "an invisible symbol that a fix removes is spelled out and marked" {
+  expect preview("pass\u{200b}word\n", [change(4, 7, "")]) == """
+    1 - pass<U+200B>word
+      |     --------
+    1 + password
+    """
+
+  expect preview("a\u{200b}b c\n", [change(1, 4, ""), change(6, 7, "C")]) == """
+    1 - a<U+200B>b c
+      |  --------  -
+    1 + ab C
+      |    +
+    """
+}
+
+test "a byte order mark is spelled out as any invisible symbol is" {
+  expect preview("\u{feff}let x\n", [change(0, 3, "")]) == """
+    1 - <U+FEFF>let x
+      | --------
+    1 + let x
+    """
+}
+
+test "tab stops and shortening go by what's spelled out" {
+  edits = [change(1, 1, "\u{200b}\u{2060}")]
+  expect preview("abc\td\n", edits) == """
+    1 - abc d
+    1 + a<U+200B><U+2060>bc d
+      |  ++++++++++++++++
+    """
+
+  options = Options { shorten_over: 20, context_columns: 0 }
+  expect preview("abcdefgh\n", edits, options) == """
+    1 - abcdefgh
+    1 + a<U+200B><U+2060>b...
+      |  ++++++++++++++++
+    """
+}
+
+test "a wholly changed line spells out its invisible symbols, and has no marks" {
+  expect preview("a\n\u{200b}\nb\n", [change(2, 5, "")]) == "2 - <U+200B>\n2 +"
+
+  // No edit has the indent that the new line borrows.
+  expect preview("\u{200b}a\n", [change(3, 3, "b\n\u{200b}")]) == "1 + <U+200B>b"
+}
+
+test "an invisible symbol isn't spelled out unless it's changed, nor is part of a visible one" {
+  expect preview("a\u{200b}b c\n", [change(6, 7, "C")])
+    == "1 - a\u{200b}b c\n  |    -\n1 + a\u{200b}b C\n  |    +"
+  expect preview("ab\n", [change(1, 1, "\u{301}")]) == "1 - ab\n1 + a\u{301}b\n  | +"
+  expect listing("pass\u{200b}word\n", [primary(Span { start: 4, end: 7 })])
+    == "1 | pass\u{200b}word\n  |     \\"
+}
+
+// The model edits a line of characters that take no room, or that join their neighbors in one
+// symbol, so an edit often has only part of a symbol, or makes a new one. fix_display.tests has
+// none that join.
 table Character | text: Str   | escape: Str {
   letter        | "a"         | ""
   emoji         | "👩"        | ""

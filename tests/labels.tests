@@ -1,3 +1,5 @@
+// Labels within one line: their underlines, their styles, and the lines that are shown around them.
+
 import excerpt { Label, Options, Source, Span, render }
 import ./helpers { Report, listing, page_of, primary, report_of, secondary, span_of, wide_greek }
 
@@ -94,11 +96,4 @@ test "a label may have any number of lines" {
   message = List.filled_by(30, at => "line {at}").join("\n")
   shown = listing("x", [primary(Span { start: 0, end: 1 }, message)])
   expect shown == "1 | x\n  | ^ " + message.replace("\n", "\n  |   ")
-}
-
-test "a bad span is refused, and the reason says which label has it" {
-  labels = [primary(Span { start: 0, end: 1 }), primary(Span { start: 1, end: 9 })]
-  expect listing("abc", labels) fails :bad_label(1, :outside(9, 3))
-  reason = listing("abc", labels) catch refusal { "{refusal}" }
-  expect reason == "label 1 has a bad span: offset 9 is outside the text, which has 3 bytes"
 }

@@ -1,3 +1,5 @@
+// The name, line and column that head an excerpt or a fix.
+
 import excerpt { Fixed, Source, Span, render }
 import ./helpers { Draft, change, fix_of, fixing, page_of, primary, report_of, texts_of }
 

@@ -1,3 +1,5 @@
+// Lines that are shortened, in an excerpt or a fix.
+
 import excerpt { Options, Span }
 import ./helpers { change, listing, page_of, preview, primary, report_of, secondary, span_of }
 
@@ -60,6 +62,17 @@ test "what a fix changes is never left out" {
       |       ----------
     1 + ...fghABCDEFGHIJKLMNOPQRSTUVWXYZstu...
       |       ++++++++++++++++++++++++++
+    """
+}
+
+test "a long line keeps what's near each of its edits" {
+  edits = [change(0, 1, "A"), change(12, 13, ""), change(25, 25, "NEW")]
+  options = Options { shorten_over: 20, context_columns: 1 }
+  expect preview("abcdefghijklmnopqrstuvwxyz", edits, options) == """
+    1 - abc...klmno...xyz
+      | -       -
+    1 + Abc...klno...xyNEWz
+      | +              +++
     """
 }
 

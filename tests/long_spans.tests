@@ -1,3 +1,5 @@
+// Spans of several lines, and the rails that join their ends.
+
 import excerpt { Options, Span }
 import ./helpers { listing, primary, secondary, span_of }
 

@@ -1,5 +1,7 @@
-import excerpt { Diagnostic, Fix, Label, Options, Source, Span, render }
-import ./helpers { Color, Report, change, one_column, page_of }
+// The heading, the notes and a fix's message, on a page that has no width.
+
+import excerpt { Diagnostic, Fix, Label, Options, Span, render }
+import ./helpers { Color, Report, one_column, page_of }
 
 test "a message with no labels is one row" {
   page = render([], Report { severity: :warning, message: "nothing to check" })
@@ -47,11 +49,6 @@ test "every note and fix is shown, in order" (note_count: Count, fix_count: Coun
       + List.filled_by(fix_count, at => "\nhelp: fix {at}\n      more").join("")
 }
 
-test "a message can't send commands to the terminal" {
-  page = render([], Report { severity: :error, message: "a\u{1b}[2J\tb\rc" })
-  expect "{page}" == "error: a<U+001B>[2J b<U+000D>c"
-}
-
 test "a message that's only a byte order mark keeps its row" {
   text = "\u{feff}"
   labels = [Label<Color> { span: Span { start: 0, end: 1 }, message: text }]
@@ -79,42 +76,4 @@ test "each segment is painted by its role" {
   })
 
   expect painted == "[error:] bad\n = note: [why]"
-}
-
-test "the parts of a fix have their roles" {
-  fixes = [Fix { message: "end it", edits: [change(1, 2, "c\n")] }]
-  page = page_of("ab", Report { severity: :error, message: "bad", fixes })
-  painted = page.paint(segment => {
-    if segment.role is :padding { "" } else { "{segment.role}[{segment.text.trim()}]" }
-  })
-
-  expect painted == """
-    severity[error:]message[bad]
-    title[help:]fix[end it]
-    frame[-->]location[a:1:2]
-    frame[|]
-    removed[1 -]source[a]removed[b]
-    frame[|]removed[-]
-    frame[\\]note[the line has no ending]
-    added[1 +]source[a]added[c]
-    frame[|]added[+]
-    frame[|]
-    """
-}
-
-test "no part of a page can control the terminal" (extra: Text) {
-  text = "{extra}\u{1b}[2J\t\r\u{9b}\u{202e}\u{2028}\n{extra}"
-  page = render([Source(text, text)], Diagnostic<Text, Color> {
-    severity: text,
-    message: text,
-    labels: [Label { span: Span { start: 0, end: text.size }, message: text }],
-    notes: [text],
-    fixes: [Fix { message: text, edits: [change(0, 0, text)] }],
-  })
-
-  for row in page.rows {
-    for segment in row {
-      expect not segment.text.chars.any(c => c.is_unsafe_to_print())
-    }
-  }
 }

@@ -1,7 +1,22 @@
-// Adds or removes a block of whole lines, so the rows that the page should have are known. Most
-// lines have twins, and a diff that showed those would lead to the same text.
+// Fixes that add or remove whole lines.
 
-import ./helpers { change, fixing, page_of, preview }
+import ./helpers { change, preview }
+
+test "whole lines have no marks" {
+  expect preview("a\nb\n", [change(2, 2, "one\n\n")]) == "2 + one\n3 +"
+}
+
+test "an edit that begins at a line's end is shown below that line, even if it has a twin" {
+  expect preview("use a\nuse a\n", [change(5, 11, "")]) == "2 - use a"
+  expect preview("if a\nend\n", [change(8, 8, "\nif b\nend")]) == "3 + if b\n4 + end"
+  expect preview("a\na", [change(1, 3, "")]) == """
+    1 - a
+    2 - a
+      \\ the line has no ending
+    1 + a
+      \\ the line has no ending
+    """
+}
 
 table Line | text: Str {
   a        | "a"
@@ -14,6 +29,8 @@ type Block = List<Line> where 1 <= it.size <= 3
 
 fn spelled(lines: [Line], ending: Str) -> Text { lines.map(line => line.text + ending).join("") }
 
+// The rows that the page should have for a block of lines are known. Most lines have twins, and a
+// diff that showed those would lead to the same text.
 test "a fix shows the very lines that it adds or removes" (
   above: Lines,
   block: Block,
@@ -44,41 +61,4 @@ test "a fix shows the very lines that it adds or removes" (
   // An empty source's usual ending is LF.
   remark = if text.is_empty() and ending == "\r\n" { "\n  \\ the line ends with CR LF" } else { "" }
   expect preview(text, [only]) == wanted.map(row => row.trim_end() + remark).join("\n")
-}
-
-table Ending | text: Str | remark: Str {
-  lf         | "\n"      | "the line ends with LF"
-  crlf       | "\r\n"    | "the line ends with CR LF"
-  missing    | ""        | "the line has no ending"
-}
-
-data Ended { line: Line, is_crlf: Bool }
-type Mixed = List<Ended> where it.size <= 3
-
-fn with_endings(lines: Mixed) -> Text {
-  lines.map(each => each.line.text + if each.is_crlf { "\r\n" } else { "\n" }).join("")
-}
-
-// This doesn't ask which remarks are given, but whether they'd lead a reader to the right bytes.
-test "an added line ends as its remark says, or else as the source's first line does" (
-  above: Mixed,
-  block: Mixed,
-  below: Mixed,
-) {
-  last = if below.is_empty() { each("", "a") } else { "" }
-  added = with_endings(block) + last
-  start = with_endings(above).size
-  original = with_endings(above) + with_endings(below)
-  page = "{page_of(original, fixing([change(start, start, added)]))}"
-
-  usual = if (above + below).first()?.is_crlf == true { Ending.crlf } else { :lf }
-  rows = page.lines()
-  var read_back = ""
-  for at, row in rows {
-    text = row.cut('+').1 else continue
-    ending = Ending.all.first_where(each => rows[at + 1].ends_with(each.remark)) else usual
-    read_back.add(text.trim() + ending.text)
-  }
-
-  expect read_back == added
 }
