@@ -14,7 +14,7 @@ import ./src/edits {
 import ./src/listing { Marker, add_listing, last_listed_line }
 import ./src/messages { add_titled }
 import ./src/preview { add_preview, last_previewed_line }
-import ./src/sheet { Bounds, Piece, Sheet, escaped, is_safe }
+import ./src/sheet { Bounds, Sheet, escaped, is_safe }
 import ./src/source
 import ./src/symbols { Line, Measure }
 
@@ -153,7 +153,7 @@ fn lay_out<Severity: Owned + Shown, Style: Owned + Copy>(
     }
   }))
 
-  severity = Piece(escaped("{diagnostic.severity}:"), :severity)
+  severity = sheet.Segment(escaped("{diagnostic.severity}:"), :severity)
   indent = Line(severity.text, measure).width()
   add_titled(edit drawn, none, severity, indent, diagnostic.message, :message, measure)
 
@@ -170,12 +170,12 @@ fn lay_out<Severity: Owned + Shown, Style: Owned + Copy>(
   }
 
   for text in diagnostic.notes {
-    title = Piece("note:", :title)
+    title = sheet.Segment("note:", :title)
     add_titled(edit drawn, :note, title, title.text.size, text, :note, measure)
   }
 
   for fix in diagnostic.fixes {
-    title = Piece("help:", :title)
+    title = sheet.Segment("help:", :title)
     add_titled(edit drawn, none, title, title.text.size, fix.message, :fix, measure)
     for changes in edits_by_source(fix.edits) {
       proof group_splices(sources, fix.edits, changes)
@@ -183,7 +183,7 @@ fn lay_out<Severity: Owned + Shown, Style: Owned + Copy>(
     }
   }
 
-  Page { rows: drawn.finish().map(row => row.map(piece => styled(piece, labels))) }
+  Page { rows: drawn.finish().map(row => row.map(segment => styled(segment, labels))) }
 }
 
 // The highest line on the page. Every margin depends on it, so it's found before anything is
@@ -252,14 +252,14 @@ spec fn are_groups_in(sources: [Source], groups: Map<Int, List<Marker>>) -> Bool
   }
 }
 
-fn styled<Style: Owned + Copy>(piece: Piece, labels: [Label<Style>]) -> Segment<Style> {
-  style = match piece.role {
+fn styled<Style: Owned + Copy>(segment: sheet.Segment, labels: [Label<Style>]) -> Segment<Style> {
+  style = match segment.role {
     :underline(label) | :connector(label) | :label(label) =>
-      (labels.get(label) else panic("a piece is drawn for one of the labels")).style
+      (labels.get(label) else panic("a segment is drawn for one of the labels")).style
     else => none
   }
 
-  Segment { text: piece.text, role: piece.role, style }
+  Segment { text: segment.text, role: segment.role, style }
 }
 
 // Joins the rows with line endings, and puts none after the last. `decorate` may wrap each segment

@@ -2,8 +2,7 @@
 
 part of symbols
 
-// The part of a line that's on one row, which README.md calls a piece. Its columns are counted from
-// the start of the whole line.
+// The part of a line that's on one row. Its columns are counted from the start of the whole line.
 pub data Strip { symbols: Range, columns: Range }
 
 pub fn Strip.width(self) -> Size { @columns.end - @columns.start }

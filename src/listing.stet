@@ -2,7 +2,7 @@
 
 import ./lanes { assign_lanes, lane_count }
 import ./rails { Rails }
-import ./sheet { Piece, Room, Sheet }
+import ./sheet { Segment, Room, Sheet }
 import ./source { Source, Span, later_is_no_higher, line_of, lines_are_in_order }
 import ./symbols { Line, Measure, Range, Strip, max_columns }
 import ./underlines { Underline, leader_rows, underline_rows }
@@ -155,7 +155,7 @@ pub fn add_listing(
       line.drop_indent(excess)
       line.shorten(marks.ends(source, number), measure)
       for at, (strip, below) in take marks.fold(source, number, line, room) {
-        sheet.add(:bar, rails.margin() + line.pieces(strip.symbols), number, is_continued: at > 0)
+        sheet.add(:bar, rails.margin() + line.segments(strip.symbols), number, is_continued: at > 0)
         for turn in below.closing { open.retain(marker => marker.label != turn.marker.label) }
         shared = shared_underline(open, source, number, line, strip)
         for turn in below.opening { open.push(turn.marker) }
@@ -287,7 +287,7 @@ fn first_location(source: Source, markers: [Marker]) -> Text {
   source.location(markers[0].bytes.start)
 }
 
-fn add_turn(edit sheet: Sheet, rails: Rails, turn: [Piece], rows: [List<Piece>]) {
+fn add_turn(edit sheet: Sheet, rails: Rails, turn: [Segment], rows: [List<Segment>]) {
   proved require rows.size > 0
 
   sheet.add(:bar, turn + rows[0])

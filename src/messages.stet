@@ -1,13 +1,13 @@
 // Splits a message into rows, at its line endings and wherever it runs out of room.
 
-import ./sheet { Gutter, Piece, Role, Sheet, escaped, is_safe, padding }
+import ./sheet { Gutter, Segment, Role, Sheet, escaped, is_safe, padding }
 import ./symbols { Line, Measure }
 
 // Adds "title: message", with any later rows of the message below its first.
 pub fn add_titled(
   edit sheet: Sheet,
   gutter: Gutter?,
-  title: Piece,
+  title: Segment,
   title_width: Size,
   message: Str,
   role: Role,
@@ -15,8 +15,8 @@ pub fn add_titled(
 ) {
   for index, text in wrapped(message, sheet.room(gutter, title_width + 1), measure) {
     lead = if index == 0 { title } else { padding(title_width) }
-    pieces: List<Piece> = [lead, padding(1), Piece(text, role)]
-    sheet.add(if index == 0 { gutter } else { gutter.map(_ => Gutter.continued) }, pieces)
+    segments: List<Segment> = [lead, padding(1), Segment(text, role)]
+    sheet.add(if index == 0 { gutter } else { gutter.map(_ => Gutter.continued) }, segments)
   }
 }
 

@@ -4,7 +4,7 @@ import ./edits { Edit, fit_between }
 import ./hunks { ChangedLine, Hunk, find_hunks }
 import ./messages { wrapped }
 import ./pen { Pen }
-import ./sheet { Gutter, Piece, Role, Sheet }
+import ./sheet { Gutter, Segment, Role, Sheet }
 import ./source { Source, without_ending }
 import ./symbols { Line, Measure, Range, Strip, are_in_order, overlapping }
 
@@ -74,15 +74,15 @@ fn add_line(
   ends_with_space = content.ends_with(" ") or content.ends_with("\t")
   marks = marked_columns(line, changed.changes, ends_with_space)
   for at, strip in line.fold(sheet.room(side.gutter)) {
-    pieces = line.pieces(strip.symbols, changed.changes, side.role)
-    sheet.add(side.gutter, pieces, changed.number, is_continued: at > 0)
+    segments = line.segments(strip.symbols, changed.changes, side.role)
+    sheet.add(side.gutter, segments, changed.number, is_continued: at > 0)
     add_marks(edit sheet, marks, strip, side)
   }
 
   own_ending = ending(changed.text)
   if not remarked.has(own_ending) { return }
   for index, text in wrapped(own_ending.remark, sheet.room(:remark), measure) {
-    sheet.add(if index == 0 { :remark } else { :continued }, [Piece(text, :note)])
+    sheet.add(if index == 0 { :remark } else { :continued }, [Segment(text, :note)])
   }
 }
 

@@ -2,7 +2,7 @@
 
 part proofs/sheet
 
-// What a piece of the output is for. A number is the position of a label in its diagnostic.
+// What a segment is for. A number is the position of a label in its diagnostic.
 pub type Role =
   | padding
   | severity
@@ -20,14 +20,15 @@ pub type Role =
   | removed
   | added
 
-// Everything on a page is a piece, so nothing on it can control the terminal.
-pub type Piece { pub readonly text: Text, pub readonly role: Role }
+// A run of text in one row, before it's given its label's style. Everything on a page is one, so
+// nothing on it can control the terminal.
+pub type Segment { pub readonly text: Text, pub readonly role: Role }
   claim is_safe(@text)
 
-pub fn Piece.new(take text: Text, role: Role) -> Piece {
+pub fn Segment.new(take text: Text, role: Role) -> Segment {
   proved require is_safe(text)
 
-  Piece { text, role }
+  Segment { text, role }
 }
 
 // What's drawn between a row's line number and its contents.
@@ -43,7 +44,7 @@ pub table Gutter | sign: Str | role: Role {
 }
 
 // A row with no gutter starts at the left edge.
-data Row { gutter: Gutter?, line: Size?, is_continued: Bool, pieces: List<Piece> }
+data Row { gutter: Gutter?, line: Size?, is_continued: Bool, segments: List<Segment> }
 
 // The width of a page, and the highest line that it will show, whose number widens every gutter.
 pub data Bounds { page_width: Size, last_line: Size? }
@@ -72,36 +73,36 @@ pub fn Sheet.room(self, gutter: Gutter?, indent: Int = 0) -> Room? {
 pub fn Sheet.add(
   edit self,
   gutter: Gutter?,
-  take pieces: List<Piece> = [],
+  take segments: List<Segment> = [],
   line: Size? = none,
   is_continued: Bool = false,
 ) {
-  pieces.retain(piece => not piece.text.is_empty())
-  while pieces.last() is some(last) and last.role is :padding { _ = pieces.pop() }
-  @rows.push(Row { gutter, line, is_continued, pieces })
+  segments.retain(segment => not segment.text.is_empty())
+  while segments.last() is some(last) and last.role is :padding { _ = segments.pop() }
+  @rows.push(Row { gutter, line, is_continued, segments })
 }
 
 pub fn Sheet.add_location(edit self, location: Str) {
-  @add(:location, [Piece(escaped(location), :location)])
+  @add(:location, [Segment(escaped(location), :location)])
   @add(:bar)
 }
 
 // Puts each row's gutter in front of it.
-pub fn Sheet.finish(take self) -> List<List<Piece>> {
+pub fn Sheet.finish(take self) -> List<List<Segment>> {
   digits = @rows.map(row => number(row.line).size).max() else 0
-  var finished = List<List<Piece>>()
+  var finished = List<List<Segment>>()
   for row in take @rows {
-    var pieces = List<Piece>()
-    if row.gutter is some(gutter) and (gutter is not :continued or not row.pieces.is_empty()) {
+    var segments = List<Segment>()
+    if row.gutter is some(gutter) and (gutter is not :continued or not row.segments.is_empty()) {
       place: Text = if row.is_continued { "." } else { number(row.line) }
       text = place.pad_start(digits) + gutter.sign
       proof printable_is_safe(text)
-      pieces.push(Piece(text, gutter.role))
-      if not row.pieces.is_empty() { pieces.push(padding(1)) }
+      segments.push(Segment(text, gutter.role))
+      if not row.segments.is_empty() { segments.push(padding(1)) }
     }
 
-    pieces.append(take row.pieces)
-    finished.push(pieces)
+    segments.append(take row.segments)
+    finished.push(segments)
   }
 
   finished
@@ -113,9 +114,9 @@ fn number(line: Size?) -> Text {
   if line is some(index) { "{index + 1}" } else { "" }
 }
 
-pub fn padding(columns: Size) -> Piece {
+pub fn padding(columns: Size) -> Segment {
   spaces = " ".repeat(columns)
-  Piece(spaces, :padding)
+  Segment(spaces, :padding)
 }
 
 // Spells out, as in "<U+001B>", each character that could move the cursor, reorder the row or send

@@ -3,7 +3,9 @@
 part folding, hidden, indent, proofs/symbols
 
 import unicode
-import ./sheet { Piece, Role, Room, escaped, is_safe, part_is_safe, printable_is_safe, spelled_out }
+import ./sheet {
+  Segment, Role, Room, escaped, is_safe, part_is_safe, printable_is_safe, spelled_out,
+}
 
 const ellipsis = "..."
 
@@ -132,15 +134,15 @@ fn column_after(column: Size, width: Size) -> Size {
 }
 
 // Returns what's shown of these symbols. Each that has one of the `changes` bytes is given `role`.
-pub fn Line.pieces(
+pub fn Line.segments(
   self,
   symbols: Range,
   changes: [Range] = [],
   role: Role = :source,
-) -> List<Piece> {
+) -> List<Segment> {
   proved require symbols.end <= @count() and are_in_order(changes)
   spec begin = @edges[symbols.start].shown_at
-  claim result.flat_map(piece => piece.text.bytes)
+  claim result.flat_map(segment => segment.text.bytes)
     == @shown.bytes[begin..@edges[symbols.end].shown_at]
 
   first = symbols.start
@@ -154,20 +156,20 @@ pub fn Line.pieces(
     }
   }
 
-  var pieces = List<Piece>(), start = 0
+  var segments = List<Segment>(), start = 0
   for index, each in roles {
     invariant start <= index and (index < roles.size or start == index)
-    invariant pieces.flat_map(piece => piece.text.bytes)
+    invariant segments.flat_map(segment => segment.text.bytes)
       == @shown.bytes[begin..@edges[first + start].shown_at]
 
     if roles.get(index + 1) == each { continue }
     (from, to) = (@edges[first + start].shown_at, @edges[first + index + 1].shown_at)
     proof part_is_safe(@shown, from, to)
-    pieces.push(Piece(@shown[from..to], each))
+    segments.push(Segment(@shown[from..to], each))
     start = index + 1
   }
 
-  pieces
+  segments
 }
 
 pub fn Line.width(self) -> Size {

@@ -5,7 +5,7 @@ import ../excerpt { default_width }
 const usual = Measure { tab_width: 4, width: default_width }
 
 fn Line.text(self) -> Text {
-  @pieces(@fold(none)[0].symbols).map(piece => piece.text).join("")
+  @segments(@fold(none)[0].symbols).map(segment => segment.text).join("")
 }
 
 fn shown(text: Str) -> Text { Line(text, usual).text() }

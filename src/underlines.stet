@@ -8,7 +8,7 @@
 import ./lanes { assign_lanes, lane_count }
 import ./messages { fits, wrapped }
 import ./pen { Pen, has_mark }
-import ./sheet { Piece, Room, is_safe, min_room }
+import ./sheet { Segment, Room, is_safe, min_room }
 import ./symbols { Measure, Range, Strip, max_columns, strip_at }
 
 // The part of a label that's on one line, or on one strip of it.
@@ -37,8 +37,8 @@ pub fn Underline.on(self, strip: Strip) -> Underline {
 // The top of a backslash points at its column's left edge, which is where an empty span is.
 fn Underline.draw(self, edit pen: Pen) {
   proved require pen.column <= @columns.start
-  claim pen.column == @extent().end and (old pen.pieces).is_prefix_of(pen.pieces)
-  claim @is_drawn_in(pen.pieces)
+  claim pen.column == @extent().end and (old pen.segments).is_prefix_of(pen.segments)
+  claim @is_drawn_in(pen.segments)
 
   mark = if @columns.start == @columns.end { `\` } else if @is_primary { "^" } else { "-" }
   extent = @extent()
@@ -53,7 +53,11 @@ fn Underline.is_cramped(self, room: Room, measure: Measure) -> Bool {
 
 // Underlines that overlap or touch go on separate rows, each of which is followed by its labels.
 // Those with cramped labels come last, and have a row each.
-pub fn underline_rows(underlines: [Underline], room: Room?, measure: Measure) -> List<List<Piece>> {
+pub fn underline_rows(
+  underlines: [Underline],
+  room: Room?,
+  measure: Measure,
+) -> List<List<Segment>> {
   claim every underline in underlines {
     any row in result { underline.is_drawn_in(row) }
   }
@@ -70,7 +74,7 @@ pub fn underline_rows(underlines: [Underline], room: Room?, measure: Measure) ->
   }
 
   tiers = tiers_of(roomy) + from_left_to_right(cramped).map(underline => [underline].list())
-  var rows = List<List<Piece>>()
+  var rows = List<List<Segment>>()
   for at, tier in tiers {
     invariant every done in tiers[..at] {
       every underline in done {
@@ -110,7 +114,7 @@ fn from_left_to_right(underlines: [Underline]) -> List<Underline> {
 }
 
 // Draws an end of a span of several lines, with a leader from its rail at the left.
-pub fn leader_rows(underline: Underline, room: Room?, measure: Measure) -> List<List<Piece>> {
+pub fn leader_rows(underline: Underline, room: Room?, measure: Measure) -> List<List<Segment>> {
   claim result.size > 0 and underline.is_drawn_in(result[0])
 
   var pen = Pen()
@@ -120,13 +124,13 @@ pub fn leader_rows(underline: Underline, room: Room?, measure: Measure) -> List<
 }
 
 // A label is always the last thing on its row, and only the stems of labels to its left pass it.
-fn tier_rows(tier: [Underline], room: Room?, measure: Measure) -> List<List<Piece>> {
+fn tier_rows(tier: [Underline], room: Room?, measure: Measure) -> List<List<Segment>> {
   proved require tier.size > 0 and are_apart(tier)
   claim result.size > 0 and every underline in tier { underline.is_drawn_in(result[0]) }
 
   var pen = Pen()
   for at, underline in tier {
-    invariant every i in 0..at { tier[i].is_drawn_in(pen.pieces) }
+    invariant every i in 0..at { tier[i].is_drawn_in(pen.segments) }
 
     underline.draw(edit pen)
   }
@@ -160,10 +164,10 @@ fn last_label_rows(
   passing: [Underline],
   room: Room?,
   measure: Measure,
-) -> List<List<Piece>> {
+) -> List<List<Segment>> {
   proved require pen.column == underline.extent().end
   proved require are_apart(passing) and every other in passing { other.columns.start < pen.column }
-  claim result.size > 0 and (old pen.pieces).is_prefix_of(result[0])
+  claim result.size > 0 and (old pen.segments).is_prefix_of(result[0])
 
   if room is some(columns) and underline.is_cramped(columns, measure) {
     column = min(underline.columns.start, columns - min_room)
@@ -181,10 +185,10 @@ fn label_rows(
   passing: [Underline],
   room: Room?,
   measure: Measure,
-) -> List<List<Piece>> {
+) -> List<List<Segment>> {
   proved require pen.column <= column
   proved require are_apart(passing) and every other in passing { other.columns.start < column }
-  claim result.size > 0 and (old pen.pieces).is_prefix_of(result[0])
+  claim result.size > 0 and (old pen.segments).is_prefix_of(result[0])
 
   lines = wrapped(underline.message, room.map(columns => columns - column), measure)
   message_rows(pen, underline.label, lines, column, passing)
@@ -197,12 +201,12 @@ fn message_rows(
   lines: [Text],
   column: Size,
   passing: [Underline],
-) -> List<List<Piece>> {
+) -> List<List<Segment>> {
   proved require pen.column <= column and lines.size > 0 and every line in lines { is_safe(line) }
   proved require are_apart(passing) and every other in passing { other.columns.start < column }
-  claim result.size > 0 and (old pen.pieces).is_prefix_of(result[0])
+  claim result.size > 0 and (old pen.segments).is_prefix_of(result[0])
 
-  var rows: List<List<Piece>> = [pen.finish_with(column, lines[0], :label(label))]
+  var rows: List<List<Segment>> = [pen.finish_with(column, lines[0], :label(label))]
   for line in lines[1..] {
     rows.push(stems(passing).finish_with(column, line, :label(label)))
   }
@@ -224,7 +228,7 @@ fn stems(underlines: [Underline]) -> Pen {
 }
 
 // Whether the row has the underline's mark in exactly its columns, or a backslash if it has none.
-pub spec fn Underline.is_drawn_in(self, row: [Piece]) -> Bool {
+pub spec fn Underline.is_drawn_in(self, row: [Segment]) -> Bool {
   (start, end) = (@columns.start, @columns.end)
   if start == end {
     return has_mark(row, start, start + 1, '\\', :underline(@label))

@@ -11,7 +11,7 @@ fn drawn(cases: [(Size, Size, Str)]) -> Text {
   }
 
   underline_rows(underlines, none, Measure { tab_width: 4, width: default_width })
-    .map(row => row.map(piece => piece.text).join(""))
+    .map(row => row.map(segment => segment.text).join(""))
     .join("\n")
 }
 
