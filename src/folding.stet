@@ -3,45 +3,45 @@
 part of symbols
 
 // The part of a line that's on one row. Its columns are counted from the start of the whole line.
-pub data Strip { symbols: Range, columns: Range }
+pub data Piece { symbols: Range, columns: Range }
 
-pub fn Strip.width(self) -> Size { @columns.end - @columns.start }
+pub fn Piece.width(self) -> Size { @columns.end - @columns.start }
 
-// Splits a line of a source into strips. With no room, it's all one. If there's a mark past the
-// line's end, it counts as one more symbol, so the last strip may be empty.
-pub fn Line.fold(self, room: Room?, has_end_mark: Bool = false) -> List<Strip> {
-  claim result.size > 0 and @are_strips_up_to(result, @count())
+// Splits a line of a source into pieces. With no room, it's all one. If there's a mark past the
+// line's end, it counts as one more symbol, so the last piece may be empty.
+pub fn Line.fold(self, room: Room?, has_end_mark: Bool = false) -> List<Piece> {
+  claim result.size > 0 and @are_pieces_up_to(result, @count())
   claim if room is some(most) {
-    every strip in result { @fits(strip.symbols, most) }
+    every piece in result { @fits(piece.symbols, most) }
       and (not has_end_mark or result[result.size - 1].width() < most)
   } else {
     result.size == 1
   }
 
   count = @edges.size - 1
-  most = room else return [@strip(0, count)]
-  var strips = List<Strip>(), start = 0
+  most = room else return [@piece(0, count)]
+  var pieces = List<Piece>(), start = 0
   loop {
-    // Everything before `start` is on a strip that fits.
-    invariant 0 <= start <= count and @are_strips_up_to(strips, start)
-    invariant every strip in strips { @fits(strip.symbols, most) }
+    // Everything before `start` is on a piece that fits.
+    invariant 0 <= start <= count and @are_pieces_up_to(pieces, start)
+    invariant every piece in pieces { @fits(piece.symbols, most) }
 
     end = @end_of_fit(start, most)
     if end == count and (not has_end_mark or @width() - @edges[start].column < most) { break }
 
     cut = @cut_back(start, end)
-    strips.push(@strip(start, cut))
+    pieces.push(@piece(start, cut))
     start = cut
   }
 
-  strips.push(@strip(start, count))
-  strips
+  pieces.push(@piece(start, count))
+  pieces
 }
 
-fn Line.strip(self, start: Size, end: Size) -> Strip {
+fn Line.piece(self, start: Size, end: Size) -> Piece {
   proved require start <= end <= @count()
 
-  Strip {
+  Piece {
     symbols: Range { start, end },
     columns: Range { start: @edges[start].column, end: @edges[end].column },
   }
@@ -56,16 +56,16 @@ fn Line.cut_back(self, start: Size, end: Size) -> Size {
   if @start_of_spaces(start, space) == start { end } else { space + 1 }
 }
 
-// Returns the position of the strip that has a column. The last has those past the line's end.
-pub fn strip_at(strips: [Strip], column: Size) -> Size {
-  proved require strips.size > 0
-  claim result < strips.size
+// Returns the position of the piece that has a column. The last has those past the line's end.
+pub fn piece_at(pieces: [Piece], column: Size) -> Size {
+  proved require pieces.size > 0
+  claim result < pieces.size
 
-  strips[1..].partition_point(strip => strip.columns.start <= column)
+  pieces[1..].partition_point(piece => piece.columns.start <= column)
 }
 
-// Returns the part of some of the line's columns that's on the strip, counted from its start.
-pub fn Strip.part_of(self, columns: Range) -> Range {
+// Returns the part of some of the line's columns that's on the piece, counted from its start.
+pub fn Piece.part_of(self, columns: Range) -> Range {
   claim result.end <= @width()
   claim every column in @columns.start..@columns.end {
     (result.start <= column - @columns.start < result.end)
@@ -162,26 +162,26 @@ fn Line.is_space(self, symbol: Size) -> Bool {
   @shown.bytes[@edges[symbol].shown_at..@edges[symbol + 1].shown_at].all(byte => byte == ' ')
 }
 
-// Whether the strips have each symbol before `end` just once, in order, and say its columns.
-pub spec fn Line.are_strips_up_to(self, strips: [Strip], end: Int) -> Bool {
-  (strips.last()?.symbols.end else 0) == end and every i, strip in strips {
-    strip.symbols.start == (if i == 0 { 0 } else { strips[i - 1].symbols.end })
-      and @has_strip(strip)
+// Whether the pieces have each symbol before `end` just once, in order, and say its columns.
+pub spec fn Line.are_pieces_up_to(self, pieces: [Piece], end: Int) -> Bool {
+  (pieces.last()?.symbols.end else 0) == end and every i, piece in pieces {
+    piece.symbols.start == (if i == 0 { 0 } else { pieces[i - 1].symbols.end })
+      and @has_piece(piece)
   }
 }
 
-pub spec fn Line.has_strip(self, strip: Strip) -> Bool {
-  strip.symbols.end <= @count()
-    and strip.columns.start == @column(strip.symbols.start)
-    and strip.columns.end == @column(strip.symbols.end)
+pub spec fn Line.has_piece(self, piece: Piece) -> Bool {
+  piece.symbols.end <= @count()
+    and piece.columns.start == @column(piece.symbols.start)
+    and piece.columns.end == @column(piece.symbols.end)
 }
 
-// Whether these, counted from the strip's start, are all of the columns of its symbols that have a
+// Whether these, counted from the piece's start, are all of the columns of its symbols that have a
 // byte from `start` to `end`, and no others.
-pub spec fn Line.are_columns_on(self, strip: Strip, columns: Range, start: Int, end: Int) -> Bool {
-  columns.end <= strip.width() and every i in strip.symbols.start..strip.symbols.end {
+pub spec fn Line.are_columns_on(self, piece: Piece, columns: Range, start: Int, end: Int) -> Bool {
+  columns.end <= piece.width() and every i in piece.symbols.start..piece.symbols.end {
     every column in @column(i)..@column(i + 1) {
-      (columns.start <= column - strip.columns.start < columns.end) == @has_byte(i, start, end)
+      (columns.start <= column - piece.columns.start < columns.end) == @has_byte(i, start, end)
     }
   }
 }

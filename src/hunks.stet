@@ -3,7 +3,7 @@
 part proofs/hunks
 
 import ./edits {
-  Edit, can_apply, edited, group_splices, is_group_of, fit_between, splice, splice_in_two, spliced,
+  Edit, can_apply, edited, fit_between, group_splices, is_group_of, splice, splice_in_two, spliced,
 }
 import ./order_mark
 import ./source {

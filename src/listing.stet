@@ -2,9 +2,9 @@
 
 import ./lanes { assign_lanes, lane_count }
 import ./rails { Rails }
-import ./sheet { Segment, Room, Sheet }
+import ./sheet { Room, Segment, Sheet }
 import ./source { Source, Span, later_is_no_higher, line_of, lines_are_in_order }
-import ./symbols { Line, Measure, Range, Strip, max_columns }
+import ./symbols { Line, Measure, Piece, Range, max_columns }
 import ./underlines { Underline, leader_rows, underline_rows }
 
 // A label whose span has been checked, and its position among the diagnostic's labels.
@@ -85,40 +85,40 @@ fn Marks.first_needed_column(self, source: Source, number: Size, line: Line) -> 
 // An end of a span of several lines, where its rail turns toward its underline.
 data Turn { marker: Marker, underline: Underline, lane: Size }
 
-// What's drawn below one strip of a line.
+// What's drawn below one piece of a line.
 data Below { underlines: List<Underline> = [], closing: List<Turn> = [], opening: List<Turn> = [] }
 
-// Folds the line, and gives each strip its part of the markers.
-fn Marks.fold(self, source: Source, number: Size, line: Line, room: Room?) -> List<(Strip, Below)> {
+// Folds the line, and gives each piece its part of the markers.
+fn Marks.fold(self, source: Source, number: Size, line: Line, room: Room?) -> List<(Piece, Below)> {
   from self
   proved require number < source.line_count() and @are_on(source, number)
-  claim every (strip, _) in result { line.has_strip(strip) }
+  claim every (piece, _) in result { line.has_piece(piece) }
 
   whole = @whole.map(marker => marker.underline(source, number, line))
   closing = @closing.map(railed => railed.turn(source, number, line))
   opening = @opening.map(railed => railed.turn(source, number, line))
   has_end_mark = whole.any(underline => underline.columns.start == line.width())
     or (closing + opening).any(turn => turn.underline.columns.start == line.width())
-  strips = line.fold(room, has_end_mark)
+  pieces = line.fold(room, has_end_mark)
 
-  var folded = strips.map(strip => (strip, Below {}))
+  var folded = pieces.map(piece => (piece, Below {}))
   for underline in whole {
-    (first, last) = underline.end_strips(strips)
+    (first, last) = underline.end_pieces(pieces)
     for at in first..=last {
-      // A strip of only invisible symbols has nothing to underline.
-      if first < at < last and strips[at].width() == 0 { continue }
-      folded[at].1.underlines.push(underline.on(strips[at]))
+      // A piece of only invisible symbols has nothing to underline.
+      if first < at < last and pieces[at].width() == 0 { continue }
+      folded[at].1.underlines.push(underline.on(pieces[at]))
     }
   }
 
   for Turn { marker, underline, lane } in closing {
-    (_, at) = underline.end_strips(strips)
-    folded[at].1.closing.push(Turn { marker, underline: underline.on(strips[at]), lane })
+    (_, at) = underline.end_pieces(pieces)
+    folded[at].1.closing.push(Turn { marker, underline: underline.on(pieces[at]), lane })
   }
 
   for Turn { marker, underline, lane } in opening {
-    (at, _) = underline.end_strips(strips)
-    folded[at].1.opening.push(Turn { marker, underline: underline.on(strips[at]), lane })
+    (at, _) = underline.end_pieces(pieces)
+    folded[at].1.opening.push(Turn { marker, underline: underline.on(pieces[at]), lane })
   }
 
   folded
@@ -154,10 +154,10 @@ pub fn add_listing(
       var line = Line(source.line(number), measure)
       line.drop_indent(excess)
       line.shorten(marks.ends(source, number), measure)
-      for at, (strip, below) in take marks.fold(source, number, line, room) {
-        sheet.add(:bar, rails.margin() + line.segments(strip.symbols), number, is_continued: at > 0)
+      for at, (piece, below) in take marks.fold(source, number, line, room) {
+        sheet.add(:bar, rails.margin() + line.segments(piece.symbols), number, is_continued: at > 0)
         for turn in below.closing { open.retain(marker => marker.label != turn.marker.label) }
-        shared = shared_underline(open, source, number, line, strip)
+        shared = shared_underline(open, source, number, line, piece)
         for turn in below.opening { open.push(turn.marker) }
         add_below(edit sheet, edit rails, below, shared, room, measure)
       }
@@ -227,25 +227,25 @@ fn excess_indent(
   min(excess, needed else excess)
 }
 
-// The `open` spans pass the whole strip and would all have the same underline, so they share one.
+// The `open` spans pass the whole piece and would all have the same underline, so they share one.
 fn shared_underline(
   open: [Marker],
   source: Source,
   number: Size,
   line: Line,
-  strip: Strip,
+  piece: Piece,
 ) -> Underline? {
-  proved require number < source.line_count() and line.has_strip(strip)
-  claim (result is none) == (open.is_empty() or strip.width() == 0)
+  proved require number < source.line_count() and line.has_piece(piece)
+  claim (result is none) == (open.is_empty() or piece.width() == 0)
   claim if result is some(underline) {
     any marker in open {
-      marker.has_underline(underline, source.line_start(number), line, strip)
+      marker.has_underline(underline, source.line_start(number), line, piece)
     }
   }
 
-  if strip.width() == 0 { return none }
+  if piece.width() == 0 { return none }
   marker = try open.min_by(each => not each.is_primary)
-  Underline { ..marker.underline(source, number, line).on(strip), message: "" }
+  Underline { ..marker.underline(source, number, line).on(piece), message: "" }
 }
 
 fn add_below(
@@ -364,18 +364,18 @@ pub spec fn Marker.is_in(self, source: Source) -> Bool {
     and source.line_start(@last_line) <= @bytes.end
 }
 
-// Whether the underline is the marker's, in exactly the columns that its span has on the strip.
+// Whether the underline is the marker's, in exactly the columns that its span has on the piece.
 spec fn Marker.has_underline(
   self,
   underline: Underline,
   line_start: Int,
   line: Line,
-  strip: Strip,
+  piece: Piece,
 ) -> Bool {
   (start, end) = (@bytes.start - line_start, @bytes.end - line_start)
   underline.label == @label
     and underline.is_primary == @is_primary
-    and line.are_columns_on(strip, underline.columns, start, end)
+    and line.are_columns_on(piece, underline.columns, start, end)
 }
 
 // Whether each of these lines is blank, or has at least that indent. With none, they're all blank.

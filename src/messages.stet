@@ -1,6 +1,6 @@
 // Splits a message into rows, at its line endings and wherever it runs out of room.
 
-import ./sheet { Gutter, Segment, Role, Sheet, escaped, is_safe, padding }
+import ./sheet { Gutter, Role, Segment, Sheet, escaped, is_safe, padding }
 import ./symbols { Line, Measure }
 
 // Adds "title: message", with any later rows of the message below its first.

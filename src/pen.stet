@@ -1,6 +1,6 @@
 // Draws one row from left to right. It can't go back, so nothing that it draws is overwritten.
 
-import ./sheet { Segment, Role, is_printable, is_safe, padding, printable_is_safe }
+import ./sheet { Role, Segment, is_printable, is_safe, padding, printable_is_safe }
 
 pub type Pen { pub readonly segments: List<Segment>, pub readonly column: Size }
   claim is_ascii_of_width(@segments, @column)

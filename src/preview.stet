@@ -4,9 +4,9 @@ import ./edits { Edit, fit_between }
 import ./hunks { ChangedLine, Hunk, find_hunks }
 import ./messages { wrapped }
 import ./pen { Pen }
-import ./sheet { Gutter, Segment, Role, Sheet }
+import ./sheet { Gutter, Role, Segment, Sheet }
 import ./source { Source, without_ending }
-import ./symbols { Line, Measure, Range, Strip, are_in_order, overlapping }
+import ./symbols { Line, Measure, Piece, Range, are_in_order, overlapping }
 
 table Side | gutter: Gutter | role: Role | mark: Str {
   before   | :removed       | :removed   | "-"
@@ -73,10 +73,10 @@ fn add_line(
   line.shorten(changed.changes, measure)
   ends_with_space = content.ends_with(" ") or content.ends_with("\t")
   marks = marked_columns(line, changed.changes, ends_with_space)
-  for at, strip in line.fold(sheet.room(side.gutter)) {
-    segments = line.segments(strip.symbols, changed.changes, side.role)
+  for at, piece in line.fold(sheet.room(side.gutter)) {
+    segments = line.segments(piece.symbols, changed.changes, side.role)
     sheet.add(side.gutter, segments, changed.number, is_continued: at > 0)
-    add_marks(edit sheet, marks, strip, side)
+    add_marks(edit sheet, marks, piece, side)
   }
 
   own_ending = ending(changed.text)
@@ -106,12 +106,12 @@ fn marked_columns(line: Line, changes: [Range], ends_with_space: Bool) -> List<R
   if marked < line.width() or ends_with_space { marks } else { [] }
 }
 
-fn add_marks(edit sheet: Sheet, marks: [Range], strip: Strip, side: Side) {
+fn add_marks(edit sheet: Sheet, marks: [Range], piece: Piece, side: Side) {
   proved require are_in_order(marks)
 
   var pen = Pen()
-  for mark in overlapping(marks, strip.columns) {
-    columns = strip.part_of(mark)
+  for mark in overlapping(marks, piece.columns) {
+    columns = piece.part_of(mark)
     pen.draw(columns.start, columns.end, side.mark, side.role)
   }
 

@@ -4,7 +4,7 @@ part folding, hidden, indent, proofs/symbols
 
 import unicode
 import ./sheet {
-  Segment, Role, Room, escaped, is_safe, part_is_safe, printable_is_safe, spelled_out,
+  Role, Room, Segment, escaped, is_safe, part_is_safe, printable_is_safe, spelled_out,
 }
 
 const ellipsis = "..."

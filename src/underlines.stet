@@ -1,4 +1,4 @@
-// Lays out the underlines and labels that go below one line, or one strip of a folded line.
+// Lays out the underlines and labels that go below one line, or one piece of a folded line.
 //
 //     total = price * count
 //             ^^^^^   ----- the last label on a row goes beside its underline
@@ -8,10 +8,10 @@
 import ./lanes { assign_lanes, lane_count }
 import ./messages { fits, wrapped }
 import ./pen { Pen, has_mark }
-import ./sheet { Segment, Room, is_safe, min_room }
-import ./symbols { Measure, Range, Strip, max_columns, strip_at }
+import ./sheet { Room, Segment, is_safe, min_room }
+import ./symbols { Measure, Piece, Range, max_columns, piece_at }
 
-// The part of a label that's on one line, or on one strip of it.
+// The part of a label that's on one line, or on one piece of it.
 pub data Underline { label: Size, is_primary: Bool, columns: Range, message: Str }
   where columns.end <= max_columns
 
@@ -20,18 +20,18 @@ fn Underline.extent(self) -> Range {
   Range { start: @columns.start, end: max(@columns.end, @columns.start + 1) }
 }
 
-// Returns the positions of the strips that have its first mark and its last.
-pub fn Underline.end_strips(self, strips: [Strip]) -> (Size, Size) {
-  proved require strips.size > 0
-  claim result.0 < strips.size and result.1 < strips.size
+// Returns the positions of the pieces that have its first mark and its last.
+pub fn Underline.end_pieces(self, pieces: [Piece]) -> (Size, Size) {
+  proved require pieces.size > 0
+  claim result.0 < pieces.size and result.1 < pieces.size
 
-  (strip_at(strips, @columns.start), strip_at(strips, @extent().end - 1))
+  (piece_at(pieces, @columns.start), piece_at(pieces, @extent().end - 1))
 }
 
-// Returns the part that's on a strip. The label goes with the last part.
-pub fn Underline.on(self, strip: Strip) -> Underline {
-  message = if @columns.end <= strip.columns.end { @message } else { "" }
-  Underline { ..self, columns: strip.part_of(@columns), message }
+// Returns the part that's on a piece. The label goes with the last part.
+pub fn Underline.on(self, piece: Piece) -> Underline {
+  message = if @columns.end <= piece.columns.end { @message } else { "" }
+  Underline { ..self, columns: piece.part_of(@columns), message }
 }
 
 // The top of a backslash points at its column's left edge, which is where an empty span is.
