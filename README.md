@@ -89,9 +89,9 @@ Sources are told apart by position, never by name, so pass each file once.
   |  _______________^^^^^^^^^^^^
 2 | |     name
   | | ^^^^^^^^
-  | |     ---- background is marked with dashes
+  | |     ---- background is underlined with dashes
 3 | | } else { 0 }
-  | |             \ an empty span is at the left edge of this mark
+  | |             \ an empty span is at the left edge of this backslash
   | |_^^^^^^^^^^^^ a rail joins the ends of a span of several lines
 ```
 
@@ -143,7 +143,7 @@ help: remove the second of the two, and
   |
 ```
 
-A line is folded into pieces, after a space if it can be, and a `.` marks each later piece. A label
+A line is folded into pieces, after a space if it can be, and each later piece has a `.`. A label
 that's cramped beside its underline goes below it. Long lines are still shortened first, so set
 `shorten_over: none` to see all of one.
 
@@ -194,7 +194,7 @@ Proved of `render` and `apply`, for every call that returns:
 - **Applying a fix.** `apply` returns one text for each source that's edited, in order. It has every
   byte that no edit takes, and each replacement where its span was.
 - **The terminal.** No segment of a page has a character that std calls unsafe to print, such as a
-  control character or a mark that changes the direction of text. Escaping doesn't change text that
+  control character or one that changes the direction of text. Escaping doesn't change text that
   has none. Joining the segments, as `paint` does, is only tested.
 
 The rules below are each proved of one step in laying out a page. Joining those steps is only

@@ -36,7 +36,7 @@ pub data Diagnostic<Severity: Owned, Style: Owned> {
   fixes: List<Fix> = [],
 }
 
-// A primary label marks the problem itself, with ^^^, and any other gives background, with ---.
+// A primary label points at the problem itself, with ^^^, and any other gives background, with ---.
 // Its style is handed back in each segment that's drawn for it.
 pub data Label<Style: Owned> {
   span: Span,
@@ -64,7 +64,7 @@ pub data Options {
   // The distance between tab stops, which are counted from the start of each line.
   tab_width: TabWidth = 4,
   // The number of columns that the display gives to a symbol, such as a letter with its accents.
-  // It has to be 1 for printable ASCII, in which padding, marks and escapes are drawn.
+  // It has to be 1 for printable ASCII, in which padding, underlines, marks and escapes are drawn.
   width: fn(Str) -> Size = default_width,
   // How many lines to show above and below each end of a label's span. Others are left out.
   context_lines: Size = 1,
@@ -79,8 +79,8 @@ pub data Options {
   indent_limit: Size? = none,
 }
 
-// Gives 2 for East Asian wide characters and emoji, 0 for a mark that takes no room, and otherwise
-// 1, as most terminals do.
+// Gives 2 for East Asian wide characters and emoji, 0 for a symbol that takes no room, and
+// otherwise 1, as most terminals do.
 pub fn default_width(symbol: Str) -> Size { unicode.display_width(symbol) }
 
 // A run of text in one row. It has a style if it's drawn for a label that has one.

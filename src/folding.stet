@@ -7,13 +7,13 @@ pub data Piece { symbols: Range, columns: Range }
 
 pub fn Piece.width(self) -> Size { @columns.end - @columns.start }
 
-// Splits a line of a source into pieces. With no room, it's all one. If there's a mark past the
-// line's end, it counts as one more symbol, so the last piece may be empty.
-pub fn Line.fold(self, room: Room?, has_end_mark: Bool = false) -> List<Piece> {
+// Splits a line of a source into pieces. With no room, it's all one. If there's a backslash past
+// the line's end, it counts as one more symbol, so the last piece may be empty.
+pub fn Line.fold(self, room: Room?, has_end_backslash: Bool = false) -> List<Piece> {
   claim result.size > 0 and @are_pieces_up_to(result, @count())
   claim if room is some(most) {
     every piece in result { @fits(piece.symbols, most) }
-      and (not has_end_mark or result[result.size - 1].width() < most)
+      and (not has_end_backslash or result[result.size - 1].width() < most)
   } else {
     result.size == 1
   }
@@ -27,7 +27,7 @@ pub fn Line.fold(self, room: Room?, has_end_mark: Bool = false) -> List<Piece> {
     invariant every piece in pieces { @fits(piece.symbols, most) }
 
     end = @end_of_fit(start, most)
-    if end == count and (not has_end_mark or @width() - @edges[start].column < most) { break }
+    if end == count and (not has_end_backslash or @width() - @edges[start].column < most) { break }
 
     cut = @cut_back(start, end)
     pieces.push(@piece(start, cut))

@@ -54,10 +54,14 @@ fn Marker.underline(self, source: Source, number: Size, line: Line) -> Underline
 data Railed { marker: Marker, lane: Size }
 
 // The markers that begin or end on one line.
-data Marks { whole: List<Marker> = [], closing: List<Railed> = [], opening: List<Railed> = [] }
+data LineMarkers {
+  whole: List<Marker> = [],
+  closing: List<Railed> = [],
+  opening: List<Railed> = [],
+}
 
 // Returns the places where the markers begin and end, counted from the start of their line.
-fn Marks.ends(self, source: Source, number: Size) -> List<Range> {
+fn LineMarkers.ends(self, source: Source, number: Size) -> List<Range> {
   proved require number < source.line_count() and @are_on(source, number)
 
   line_start = source.line_start(number)
@@ -69,7 +73,7 @@ fn Marks.ends(self, source: Source, number: Size) -> List<Range> {
 
 // Returns the first column that the markers need to keep, if they need any. Each needs all of its
 // first line from its start on, and its last symbol.
-fn Marks.first_needed_column(self, source: Source, number: Size, line: Line) -> Size? {
+fn LineMarkers.first_needed_column(self, source: Source, number: Size, line: Line) -> Size? {
   proved require number < source.line_count() and @are_on(source, number)
   claim every columns in 0..(result else max_columns) + 1 {
     @can_spare(columns, source.line_start(number), line)
@@ -89,7 +93,13 @@ data Turn { marker: Marker, underline: Underline, lane: Size }
 data Below { underlines: List<Underline> = [], closing: List<Turn> = [], opening: List<Turn> = [] }
 
 // Folds the line, and gives each piece its part of the markers.
-fn Marks.fold(self, source: Source, number: Size, line: Line, room: Room?) -> List<(Piece, Below)> {
+fn LineMarkers.fold(
+  self,
+  source: Source,
+  number: Size,
+  line: Line,
+  room: Room?,
+) -> List<(Piece, Below)> {
   from self
   proved require number < source.line_count() and @are_on(source, number)
   claim every (piece, _) in result { line.has_piece(piece) }
@@ -97,9 +107,9 @@ fn Marks.fold(self, source: Source, number: Size, line: Line, room: Room?) -> Li
   whole = @whole.map(marker => marker.underline(source, number, line))
   closing = @closing.map(railed => railed.turn(source, number, line))
   opening = @opening.map(railed => railed.turn(source, number, line))
-  has_end_mark = whole.any(underline => underline.columns.start == line.width())
+  has_end_backslash = whole.any(underline => underline.columns.start == line.width())
     or (closing + opening).any(turn => turn.underline.columns.start == line.width())
-  pieces = line.fold(room, has_end_mark)
+  pieces = line.fold(room, has_end_backslash)
 
   var folded = pieces.map(piece => (piece, Below {}))
   for underline in whole {
@@ -141,20 +151,20 @@ pub fn add_listing(
 ) {
   proved require markers.size > 0 and every marker in markers { marker.is_in(source) }
 
-  (marks_by_line, lanes) = place(markers)
+  (markers_by_line, lanes) = place(markers)
   var rails = Rails(lanes), open = List<Marker>()
   room = sheet.room(:bar, rails.width())
   sheet.add_location(first_location(source, markers))
   runs = shown_lines(source, markers, context_lines)
-  excess = excess_indent(source, runs, marks_by_line, indent_limit, measure)
+  excess = excess_indent(source, runs, markers_by_line, indent_limit, measure)
   for index, run in runs {
     if index > 0 { sheet.add(:gap, rails.margin()) }
     for number in run.start..run.end {
-      marks = marks_by_line.get(number) else Marks {}
+      on_line = markers_by_line.get(number) else LineMarkers {}
       var line = Line(source.line(number), measure)
       line.drop_indent(excess)
-      line.shorten(marks.ends(source, number), measure)
-      for at, (piece, below) in take marks.fold(source, number, line, room) {
+      line.shorten(on_line.ends(source, number), measure)
+      for at, (piece, below) in take on_line.fold(source, number, line, room) {
         sheet.add(:bar, rails.margin() + line.segments(piece.symbols), number, is_continued: at > 0)
         for turn in below.closing { open.retain(marker => marker.label != turn.marker.label) }
         shared = shared_underline(open, source, number, line, piece)
@@ -170,12 +180,12 @@ pub fn add_listing(
 fn excess_indent(
   source: Source,
   runs: [Range],
-  marks_by_line: Map<Size, Marks>,
+  markers_by_line: Map<Size, LineMarkers>,
   indent_limit: Size?,
   measure: Measure,
 ) -> Size {
   proved require every run in runs { run.end <= source.line_count() }
-  proved require every number, marks in marks_by_line { marks.are_on(source, number) }
+  proved require every number, on_line in markers_by_line { on_line.are_on(source, number) }
   claim if indent_limit is none { result == 0 }
   claim every run in runs {
     every number in run.start..run.end {
@@ -185,7 +195,7 @@ fn excess_indent(
 
   // No span loses either end.
   claim result == 0 or every run in runs {
-    can_all_spare(source, run.start, run.end, marks_by_line, result, measure)
+    can_all_spare(source, run.start, run.end, markers_by_line, result, measure)
   }
 
   limit = indent_limit else return 0
@@ -194,32 +204,32 @@ fn excess_indent(
     invariant (least else 0) <= max_columns and (needed else 0) <= max_columns
     invariant every done in runs[..at] {
       are_indented(source, done.start, done.end, least, measure)
-        and can_all_spare(source, done.start, done.end, marks_by_line, needed, measure)
+        and can_all_spare(source, done.start, done.end, markers_by_line, needed, measure)
     }
 
     for number in run.start..run.end {
       invariant (least else 0) <= max_columns and (needed else 0) <= max_columns
       invariant every done in runs[..at] {
         are_indented(source, done.start, done.end, least, measure)
-          and can_all_spare(source, done.start, done.end, marks_by_line, needed, measure)
+          and can_all_spare(source, done.start, done.end, markers_by_line, needed, measure)
       }
 
       invariant are_indented(source, run.start, number, least, measure)
-      invariant can_all_spare(source, run.start, number, marks_by_line, needed, measure)
+      invariant can_all_spare(source, run.start, number, markers_by_line, needed, measure)
 
       line = Line(source.line(number), measure)
       if line.indent() is some(indent) { least = min(indent, least else indent) }
-      marks = marks_by_line.get(number) else continue
-      if marks.first_needed_column(source, number, line) is some(column) {
+      on_line = markers_by_line.get(number) else continue
+      if on_line.first_needed_column(source, number, line) is some(column) {
         needed = min(column, needed else column)
       }
 
-      prove can_all_spare(source, run.start, number, marks_by_line, needed, measure)
+      prove can_all_spare(source, run.start, number, markers_by_line, needed, measure)
       prove every columns in 0..(needed else max_columns) + 1 {
-        marks.can_spare(columns, source.line_start(number), line)
+        on_line.can_spare(columns, source.line_start(number), line)
       }
 
-      prove can_all_spare(source, number, number + 1, marks_by_line, needed, measure)
+      prove can_all_spare(source, number, number + 1, markers_by_line, needed, measure)
     }
   }
 
@@ -296,16 +306,16 @@ fn add_turn(edit sheet: Sheet, rails: Rails, turn: [Segment], rows: [List<Segmen
 
 // Files the markers by line, and returns the number of lanes that their rails need. Outer spans
 // choose first, so that the rails of nested ones don't cross.
-fn place(markers: [Marker]) -> (Map<Size, Marks>, Size) {
-  claim every number, marks in result.0 { marks.are_from(markers, number) }
+fn place(markers: [Marker]) -> (Map<Size, LineMarkers>, Size) {
+  claim every number, on_line in result.0 { on_line.are_from(markers, number) }
 
-  var by_line = Map<Size, Marks>(), long = List<Marker>()
+  var by_line = Map<Size, LineMarkers>(), long = List<Marker>()
   for marker in markers {
-    invariant every number, marks in by_line { marks.are_from(markers, number) }
+    invariant every number, on_line in by_line { on_line.are_from(markers, number) }
     invariant every each in long { markers.has(each) }
 
     if marker.first_line == marker.last_line {
-      by_line.get_or_insert(marker.first_line, Marks {}).whole.push(marker)
+      by_line.get_or_insert(marker.first_line, LineMarkers {}).whole.push(marker)
     } else {
       long.push(marker)
     }
@@ -315,11 +325,11 @@ fn place(markers: [Marker]) -> (Map<Size, Marks>, Size) {
   lanes =
     assign_lanes(long.map(marker => Range { start: marker.first_line, end: marker.last_line }))
   for index, marker in long {
-    invariant every number, marks in by_line { marks.are_from(markers, number) }
+    invariant every number, on_line in by_line { on_line.are_from(markers, number) }
 
     railed = Railed { marker, lane: lanes[index] }
-    by_line.get_or_insert(marker.first_line, Marks {}).opening.push(railed)
-    by_line.get_or_insert(marker.last_line, Marks {}).closing.push(railed)
+    by_line.get_or_insert(marker.first_line, LineMarkers {}).opening.push(railed)
+    by_line.get_or_insert(marker.last_line, LineMarkers {}).closing.push(railed)
   }
 
   (by_line, lane_count(lanes))
@@ -396,15 +406,15 @@ spec fn can_all_spare(
   source: Source,
   start: Size,
   end: Size,
-  marks_by_line: Map<Size, Marks>,
+  markers_by_line: Map<Size, LineMarkers>,
   most: Size?,
   measure: Measure,
 ) -> Bool {
   every number in start..min(end, source.line_count()) {
-    if marks_by_line.get(number) is some(marks) {
+    if markers_by_line.get(number) is some(on_line) {
       line = Line(source.line(number), measure)
       every columns in 0..(most else max_columns) + 1 {
-        marks.can_spare(columns, source.line_start(number), line)
+        on_line.can_spare(columns, source.line_start(number), line)
       }
     }
   }
@@ -412,7 +422,7 @@ spec fn can_all_spare(
 
 // Whether a line's first `columns` have nothing from the start on of a marker that begins there,
 // and no part of the last symbol of one that ends there.
-spec fn Marks.can_spare(self, columns: Int, line_start: Int, line: Line) -> Bool {
+spec fn LineMarkers.can_spare(self, columns: Int, line_start: Int, line: Line) -> Bool {
   opaque
 
   every i in 0..line.count() {
@@ -428,7 +438,7 @@ spec fn Marks.can_spare(self, columns: Int, line_start: Int, line: Line) -> Bool
   }
 }
 
-spec fn Marks.are_on(self, source: Source, number: Int) -> Bool {
+spec fn LineMarkers.are_on(self, source: Source, number: Int) -> Bool {
   every marker in @whole { marker.is_in(source) and marker.first_line == number }
     and every railed in @closing {
       railed.marker.is_in(source) and railed.marker.last_line == number
@@ -438,7 +448,7 @@ spec fn Marks.are_on(self, source: Source, number: Int) -> Bool {
     }
 }
 
-spec fn Marks.are_from(self, markers: [Marker], number: Int) -> Bool {
+spec fn LineMarkers.are_from(self, markers: [Marker], number: Int) -> Bool {
   every marker in @whole {
     markers.has(marker) and marker.first_line == number == marker.last_line
   }

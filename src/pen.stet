@@ -7,19 +7,19 @@ pub type Pen { pub readonly segments: List<Segment>, pub readonly column: Size }
 
 pub fn Pen.new() -> Pen { Pen { segments: [], column: 0 } }
 
-// Fills some columns with a mark, which is one ASCII character.
-pub fn Pen.draw(edit self, start: Size, end: Size, mark: Str, role: Role) {
+// Draws a stroke, which is one ASCII character repeated in some columns.
+pub fn Pen.draw(edit self, start: Size, end: Size, fill: Str, role: Role) {
   require @column <= start <= end
-  proved require mark.size == 1 and is_printable(mark)
+  proved require fill.size == 1 and is_printable(fill)
   claim @column == end and (old @segments).is_prefix_of(@segments)
-  claim has_mark(@segments, start, end, mark[0], role)
+  claim has_stroke(@segments, start, end, fill[0], role)
 
   @segments.push(padding(start - @column))
-  marks = mark.repeat(end - start)
+  stroke = fill.repeat(end - start)
 
-  // Marks are printable ASCII, so they need no escaping.
-  proof printable_is_safe(marks)
-  @segments.push(Segment(marks, role))
+  // It's printable ASCII, so it needs no escaping.
+  proof printable_is_safe(stroke)
+  @segments.push(Segment(stroke, role))
   @column = end
 }
 
@@ -35,17 +35,17 @@ pub fn Pen.finish_with(take self, start: Size, text: Str, role: Role) -> List<Se
 
 pub fn Pen.finish(take self) -> List<Segment> { @segments }
 
-// Whether one of the row's segments is this mark, in exactly the columns from `start` to `end`.
-pub spec fn has_mark(row: [Segment], start: Int, end: Int, mark: u8, role: Role) -> Bool {
-  any i in 0..row.size { is_mark(row, i, start, end, mark, role) }
+// Whether one of the row's segments is this stroke, in exactly the columns from `start` to `end`.
+pub spec fn has_stroke(row: [Segment], start: Int, end: Int, fill: u8, role: Role) -> Bool {
+  any i in 0..row.size { is_stroke(row, i, start, end, fill, role) }
 }
 
-spec fn is_mark(row: [Segment], i: Int, start: Int, end: Int, mark: u8, role: Role) -> Bool {
+spec fn is_stroke(row: [Segment], i: Int, start: Int, end: Int, fill: u8, role: Role) -> Bool {
   0 <= i < row.size
     and is_ascii_of_width(row[..i], start)
     and row[i].role == role
     and row[i].text.size == end - start
-    and every byte in row[i].text.bytes { byte == mark }
+    and every byte in row[i].text.bytes { byte == fill }
 }
 
 // The display draws ASCII one column wide, so the width of such segments is their size.

@@ -7,7 +7,7 @@
 
 import ./lanes { assign_lanes, lane_count }
 import ./messages { fits, wrapped }
-import ./pen { Pen, has_mark }
+import ./pen { Pen, has_stroke }
 import ./sheet { Room, Segment, is_safe, min_room }
 import ./symbols { Measure, Piece, Range, max_columns, piece_at }
 
@@ -15,12 +15,12 @@ import ./symbols { Measure, Piece, Range, max_columns, piece_at }
 pub data Underline { label: Size, is_primary: Bool, columns: Range, message: Str }
   where columns.end <= max_columns
 
-// What takes no columns still needs one for its mark.
+// What takes no columns still needs one for its backslash.
 fn Underline.extent(self) -> Range {
   Range { start: @columns.start, end: max(@columns.end, @columns.start + 1) }
 }
 
-// Returns the positions of the pieces that have its first mark and its last.
+// Returns the positions of the pieces that have its first column and its last.
 pub fn Underline.end_pieces(self, pieces: [Piece]) -> (Size, Size) {
   proved require pieces.size > 0
   claim result.0 < pieces.size and result.1 < pieces.size
@@ -40,9 +40,9 @@ fn Underline.draw(self, edit pen: Pen) {
   claim pen.column == @extent().end and (old pen.segments).is_prefix_of(pen.segments)
   claim @is_drawn_in(pen.segments)
 
-  mark = if @columns.start == @columns.end { `\` } else if @is_primary { "^" } else { "-" }
+  fill = if @columns.start == @columns.end { `\` } else if @is_primary { "^" } else { "-" }
   extent = @extent()
-  pen.draw(extent.start, extent.end, mark, :underline(@label))
+  pen.draw(extent.start, extent.end, fill, :underline(@label))
 }
 
 // Whether there's too little room beside the underline for its label, which then goes below it.
@@ -227,14 +227,14 @@ fn stems(underlines: [Underline]) -> Pen {
   pen
 }
 
-// Whether the row has the underline's mark in exactly its columns, or a backslash if it has none.
+// Whether the row has the underline in exactly its columns, or a backslash if it has none.
 pub spec fn Underline.is_drawn_in(self, row: [Segment]) -> Bool {
   (start, end) = (@columns.start, @columns.end)
   if start == end {
-    return has_mark(row, start, start + 1, '\\', :underline(@label))
+    return has_stroke(row, start, start + 1, '\\', :underline(@label))
   }
 
-  has_mark(row, start, end, if @is_primary { '^' } else { '-' }, :underline(@label))
+  has_stroke(row, start, end, if @is_primary { '^' } else { '-' }, :underline(@label))
 }
 
 spec fn are_apart(underlines: [Underline]) -> Bool {

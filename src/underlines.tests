@@ -48,6 +48,6 @@ test "stems pass the later lines of a label" {
     """
 }
 
-test "an empty span has a mark of its own, which is kept clear too" {
+test "an empty span has a backslash of its own, which is kept clear too" {
   expect drawn([(2, 2, "here"), (2, 3, "this")]) == "  \\ here\n  - this"
 }

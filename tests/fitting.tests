@@ -10,13 +10,13 @@ fn columns(row: [Segment<Color>]) -> Size {
   row.sum(segment => segment.text.char_list().sum(c => odd_width("{c}")))
 }
 
-// A line as its pieces join to give it, and the marks below them, by their columns in the whole
-// line. Spans of several lines may share an underline, so theirs aren't told apart.
+// A line as its pieces join to give it, and the underlines or marks below them, by their columns in
+// the whole line. Spans of several lines may share an underline, so theirs aren't told apart.
 data Joined {
   gutter: Text,
   shown: List<(Char, Role)> = [],
   width: Size = 0,
-  marked: Set<(Int, Text)> = Set(),
+  below: Set<(Int, Text)> = Set(),
 }
 
 // Also expects that each row fits. No symbol here is wider than 20 columns.
@@ -43,7 +43,7 @@ fn read_lines(page: Page<Color>, is_long: [Bool], page_width: Size?) -> List<Joi
         is_shared = role is :underline(label) and is_long[label] and text != `\`
         start = piece_start + columns(row[..at]) - margin
         for column in start..start + text.size {
-          lines[lines.size - 1].marked.add((column, if is_shared { "" } else { "{role}{text[0]}" }))
+          lines[lines.size - 1].below.add((column, if is_shared { "" } else { "{role}{text[0]}" }))
         }
       }
     }

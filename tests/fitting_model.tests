@@ -86,22 +86,22 @@ fn wrap(cells: [Cell], room: Int) -> List<Text> {
 }
 
 // A label, or the part of one that's on a line or a piece. Then `start` and `end` are columns.
-data Mark { label: Size, is_primary: Bool, start: Int, end: Int, lines: List<List<Cell>> = [] }
+data Underline { label: Size, is_primary: Bool, start: Int, end: Int, lines: List<List<Cell>> = [] }
 
-fn Mark.right(self) -> Int { max(@end, @start + 1) }
+fn Underline.right(self) -> Int { max(@end, @start + 1) }
 
-fn Mark.drawn(self) -> Text {
+fn Underline.drawn(self) -> Text {
   if @start == @end { return `\` }
   (if @is_primary { "^" } else { "-" }).repeat(@end - @start)
 }
 
-fn Mark.is_cramped(self, room: Int) -> Bool {
+fn Underline.is_cramped(self, room: Int) -> Bool {
   left = room - @right() - 1
   left < 20 and @lines.any(line => not line.is_empty() and left < width(line))
 }
 
 // The label's rows. The first is drawn after `first`, and the others after the stems that pass.
-fn Mark.rows(self, first: Str, passing: [Mark], column: Int, room: Int) -> List<Text> {
+fn Underline.rows(self, first: Str, passing: [Underline], column: Int, room: Int) -> List<Text> {
   texts = @lines.flat_map(line => wrap(line, room - column))
   if texts.is_empty() { return [first] }
   List.filled_by(texts.size, at => {
@@ -109,45 +109,47 @@ fn Mark.rows(self, first: Str, passing: [Mark], column: Int, room: Int) -> List<
   })
 }
 
-fn stems(marks: [Mark]) -> Text {
+fn stems(underlines: [Underline]) -> Text {
   var row = ""
-  for mark in marks { row = row.pad_end(mark.start) + "|" }
+  for underline in underlines { row = row.pad_end(underline.start) + "|" }
   row
 }
 
-fn Mark.alone(self, fill: Str, room: Int) -> List<Text> {
-  underline = fill.repeat(@start) + @drawn()
-  if not @is_cramped(room) { return @rows(underline, [], @right() + 1, room) }
-  [underline].list() + @rows("", [], min(@start, room - 20), room)
+fn Underline.alone(self, fill: Str, room: Int) -> List<Text> {
+  row = fill.repeat(@start) + @drawn()
+  if not @is_cramped(room) { return @rows(row, [], @right() + 1, room) }
+  [row].list() + @rows("", [], min(@start, room - 20), room)
 }
 
-fn underline_rows(marks: [Mark], room: Int) -> List<Text> {
-  ordered = marks.sorted_by(mark => (mark.start, mark.end))
-  var rows = List<Text>(), waiting = ordered.filter(mark => not mark.is_cramped(room))
+fn underline_rows(underlines: [Underline], room: Int) -> List<Text> {
+  ordered = underlines.sorted_by(underline => (underline.start, underline.end))
+  var rows = List<Text>(), waiting = ordered.filter(underline => not underline.is_cramped(room))
   while not waiting.is_empty() {
-    var row = "", tier = List<Mark>()
-    for mark in waiting {
-      if not row.is_empty() and mark.start <= row.size { continue }
-      row = row.pad_end(mark.start) + mark.drawn()
-      tier.push(mark)
+    var row = "", tier = List<Underline>()
+    for underline in waiting {
+      if not row.is_empty() and underline.start <= row.size { continue }
+      row = row.pad_end(underline.start) + underline.drawn()
+      tier.push(underline)
     }
 
-    waiting.retain(mark => not tier.has(mark))
+    waiting.retain(underline => not tier.has(underline))
     last = tier.pop() else panic("the first that waits is always drawn")
-    tier.retain(mark => not mark.lines.is_empty())
+    tier.retain(underline => not underline.lines.is_empty())
     beside = last.rows(row, tier, row.size + 1, room)
     rows += beside
     if beside.size == 1 and not tier.is_empty() { rows.push(stems(tier)) }
-    for at, mark in reverse tier {
-      rows += mark.rows(stems(tier[..at]), tier[..at], mark.start, room)
+    for at, underline in reverse tier {
+      rows += underline.rows(stems(tier[..at]), tier[..at], underline.start, room)
     }
   }
 
-  rows + ordered.filter(mark => mark.is_cramped(room)).flat_map(mark => mark.alone(" ", room))
+  rows + ordered
+    .filter(underline => underline.is_cramped(room))
+    .flat_map(underline => underline.alone(" ", room))
 }
 
 // A piece of a line, with the parts of the spans that are on it.
-data Piece { gutter: Text, text: Text, width: Int, marks: List<Mark> }
+data Piece { gutter: Text, text: Text, width: Int, underlines: List<Underline> }
 
 // `cells` is a line that has the bytes from `start` to `end`, with its ending.
 fn pieces_of(
@@ -155,42 +157,49 @@ fn pieces_of(
   cells: [Cell],
   start: Int,
   end: Int,
-  spans: [Mark],
+  spans: [Underline],
   room: Int,
 ) -> List<Piece> {
-  marks = spans.filter(span => span.start < end and start < span.right()).map(span => Mark {
-    ..span,
-    start: width(cells.filter(cell => cell.offset < span.start)),
-    end: width(cells.filter(cell => cell.offset < span.end)),
-  })
+  underlines = spans
+    .filter(span => span.start < end and start < span.right())
+    .map(span => Underline {
+      ..span,
+      start: width(cells.filter(cell => cell.offset < span.start)),
+      end: width(cells.filter(cell => cell.offset < span.end)),
+    })
 
-  has_end_mark = spans.any(span => {
+  has_end_backslash = spans.any(span => {
     (start <= span.start < end or start < span.right() <= end)
-      and marks.any(mark => mark.label == span.label and mark.start == width(cells))
+      and underlines.any(
+        underline => underline.label == span.label and underline.start == width(cells)
+      )
   })
 
-  folded =
-    fold(cells + List.filled(if has_end_mark { 1 } else { 0 }, Cell { shown: "", width: 1 }), room)
+  folded = fold(
+    cells + List.filled(if has_end_backslash { 1 } else { 0 }, Cell { shown: "", width: 1 }),
+    room,
+  )
   List.filled_by(folded.size, at => {
     left = folded[..at].sum(piece => width(piece))
     right = left + width(folded[at])
     text_right = min(right, width(cells))
-    here = marks.filter(mark => max(mark.start, left) < min(mark.right(), right))
+    here =
+      underlines.filter(underline => max(underline.start, left) < min(underline.right(), right))
     Piece {
       gutter: if at == 0 { "{number} |" } else { ". |" },
       text: shown(folded[at]),
       width: text_right - left,
-      marks: here.map(mark => Mark {
-        ..mark,
-        start: max(mark.start, left) - left,
-        end: min(mark.end, right) - left,
+      underlines: here.map(underline => Underline {
+        ..underline,
+        start: max(underline.start, left) - left,
+        end: min(underline.end, right) - left,
       }),
     }
   })
 }
 
 // Whether the span needs the first of `cells`, a line that has the bytes from `start` to `end`.
-fn Mark.needs_first(self, cells: [Cell], start: Int, end: Int) -> Bool {
+fn Underline.needs_first(self, cells: [Cell], start: Int, end: Int) -> Bool {
   first = cells.first() else return false
   last = cells.last_where(cell => @start <= cell.offset < @end)
   start <= @start <= first.offset or (@end <= end and last?.offset == first.offset)
@@ -198,7 +207,7 @@ fn Mark.needs_first(self, cells: [Cell], start: Int, end: Int) -> Bool {
 
 // Takes a column at a time from the left of every line, until one is within the limit, or a span
 // needs what would go next.
-fn drop_excess(edit lines: List<List<Cell>>, starts: [Int], spans: [Mark], limit: Size) {
+fn drop_excess(edit lines: List<List<Cell>>, starts: [Int], spans: [Underline], limit: Size) {
   loop {
     indents = lines.filter_map(cells => {
       cells.find_where(cell => not cell.is_space).map(end => width(cells[..end]))
@@ -218,7 +227,7 @@ fn drop_excess(edit lines: List<List<Cell>>, starts: [Int], spans: [Mark], limit
   }
 }
 
-fn pieces_of_all(lines: Lines, spans: [Mark], options: Options, room: Int) -> List<Piece> {
+fn pieces_of_all(lines: Lines, spans: [Underline], options: Options, room: Int) -> List<Piece> {
   var all = List<List<Cell>>(), starts: List<Int> = [0], offset = 0
   for runs in lines {
     var cells = List<Cell>()
@@ -250,29 +259,31 @@ fn pieces_of_all(lines: Lines, spans: [Mark], options: Options, room: Int) -> Li
 }
 
 // `rail` is the label of the one span that has several lines, if there is one.
-fn draw(pieces: [Piece], rail: Mark?, room: Int) -> Text {
+fn draw(pieces: [Piece], rail: Underline?, room: Int) -> Text {
   clear = if rail is none { "" } else { "  " }
   var rows = List<Text>(), margin = clear
   for at, piece in pieces {
     rows.push("{piece.gutter} {margin}{piece.text}")
-    var marks = List<Mark>(), turn: Mark? = none
-    for mark in piece.marks {
-      is_last = not pieces[at + 1..].any(later => later.marks.any(each => each.label == mark.label))
-      part = Mark { ..mark, lines: if is_last { mark.lines } else { [] } }
-      if mark.label != rail?.label {
-        marks.push(part)
+    var underlines = List<Underline>(), turn: Underline? = none
+    for underline in piece.underlines {
+      is_last = not pieces[at + 1..].any(
+        later => later.underlines.any(each => each.label == underline.label)
+      )
+      part = Underline { ..underline, lines: if is_last { underline.lines } else { [] } }
+      if underline.label != rail?.label {
+        underlines.push(part)
       } else if is_last or margin == clear {
         turn = part
-      } else if mark.start < mark.end {
-        marks.insert(0, part)
+      } else if underline.start < underline.end {
+        underlines.insert(0, part)
       }
     }
 
-    rows += underline_rows(marks, room).map(row => "  | {margin}{row}")
-    if turn is some(mark) {
+    rows += underline_rows(underlines, room).map(row => "  | {margin}{row}")
+    if turn is some(underline) {
       corner = if margin == clear { " _" } else { "|_" }
       margin = if margin == clear { "| " } else { clear }
-      for index, row in mark.alone("_", room) {
+      for index, row in underline.alone("_", room) {
         rows.push("  | {if index == 0 { corner } else { margin }}{row}")
       }
     }
@@ -332,7 +343,7 @@ fn expect_as_drawn(
   }
 
   // Only the first span may have several lines.
-  var labels = List<Label<Color>>(), spans = List<Mark>(), rail: Mark? = none
+  var labels = List<Label<Color>>(), spans = List<Underline>(), rail: Underline? = none
   for label, Pick { from, to, is_primary, message } in picks {
     start = offsets[Int(from) % (offsets.size - 1)]
     line_end = start + text.bytes[start..].find_or_end('\n') + 1
@@ -345,7 +356,7 @@ fn expect_as_drawn(
     })
 
     cells = message.map(each => each.map(runs => symbols_of(runs).map(cell_of))) else []
-    spans.push(Mark { label, is_primary, start, end, lines: cells })
+    spans.push(Underline { label, is_primary, start, end, lines: cells })
     if end > line_end { rail = spans[label] }
   }
 

@@ -5,7 +5,7 @@ import ./helpers {
   bytes, change, fix_of, folded, listing, primary, report_of, secondary, span_of, trimmed,
 }
 
-test "a span that crosses a fold is underlined on each piece, and a mark at one goes on the later" {
+test "a span that crosses a fold is underlined on each piece, and an empty one on the later" {
   labels = [primary(bytes(19, 27), "these"), secondary(bytes(24, 24), "gap")]
   expect folded("one two three four five six seven\n", labels, 30) == """
     1 | one two three four five
@@ -27,7 +27,7 @@ test "wide symbols, escapes and tabs aren't split, and keep their widths" {
     """
 }
 
-test "a mark past the end of a line is folded as one more symbol" {
+test "a backslash past the end of a line is folded as one more symbol" {
   text = "aaaa bbbb cccc ddddd\n"
   page_width = each(24, 0)
   expect folded(text, [primary(bytes(0, 4))], page_width) == "1 | aaaa bbbb cccc ddddd\n  | ^^^^"
@@ -38,7 +38,7 @@ test "a mark past the end of a line is folded as one more symbol" {
     """
 }
 
-test "such a mark may have a piece to itself, even if it opens a rail" {
+test "such a backslash may have a piece to itself, even if it opens a rail" {
   line = "a".repeat(20)
   expect folded(line, [primary(bytes(20, 20), "end")], 24) == "1 | {line}\n. |\n  | \\ end"
   expect folded("{line}\nb", [primary(bytes(20, 22))], 26) == """
@@ -50,7 +50,7 @@ test "such a mark may have a piece to itself, even if it opens a rail" {
     """
 }
 
-test "the mark of an invisible symbol at the end of a full piece goes on the next" {
+test "the backslash of an invisible symbol at the end of a full piece goes on the next" {
   line = "{"a".repeat(20)}\u{200b}"
   labels = [primary(bytes(20, 23), "hidden")]
   expect folded("{line}b", labels, 24) == "1 | {line}\n. | b\n  | \\ hidden"

@@ -171,11 +171,11 @@ test "the user's width function measures the indent" {
 
 test "a label in the indent keeps what it points at, even if it's empty" {
   text = "{spaces(8)}a = 1\n{spaces(4)}\tb = 2\n{spaces(8)}c\n"
-  (end, mark) = each((19, "^^^^"), (18, `\`))
+  (end, underline) = each((19, "^^^^"), (18, `\`))
   expect listing(text, [primary(bytes(18, end), "a tab")], flush) == """
     1 |     a = 1
     2 |     b = 2
-      | {mark} a tab
+      | {underline} a tab
     3 |     c
     """
 }
