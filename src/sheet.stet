@@ -119,7 +119,7 @@ pub fn padding(columns: Size) -> Segment {
   Segment(spaces, :padding)
 }
 
-// Spells out, as in "<U+001B>", each character that could move the cursor, reorder the row or send
+// Escapes, as in "<U+001B>", each character that could move the cursor, reorder the row or send
 // a command to a terminal.
 pub fn escaped(text: Str) -> Text {
   claim is_safe(result)

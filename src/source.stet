@@ -75,7 +75,7 @@ internal fn Source.line(self, line: Size) -> Str {
 }
 
 // Returns "name:line:column" as editors expect it: both count from 1, and the column in characters.
-// They hide a byte order mark, so it isn't counted.
+// They don't show a byte order mark, so it isn't counted.
 internal fn Source.location(self, offset: Int) -> Text {
   proved require @text.is_boundary(offset)
 

@@ -53,24 +53,31 @@ fn main() {
   check("5,000 labels on a word", wide, labelled(spans(5000, 0, 4)), "HERE", 5000)
   check("50,000 edits on a line", wide, fixing(spans(50_000, 100, 4)), "NEW", 50_000)
 
-  hidden = Source("hidden", "\u{200b}".repeat(1_000_000))
-  check("50,000 invisible edits", hidden, fixing(spans(50_000, 60, 3)), "<U+200B>", 50_000)
+  invisible = Source("invisible", "\u{200b}".repeat(1_000_000))
+  check("50,000 invisible edits", invisible, fixing(spans(50_000, 60, 3)), "<U+200B>", 50_000)
 
   joined = Source("joined", "語" + "\u{200d}".repeat(1_000_000))
   check("50,000 edits in one symbol", joined, fixing(spans(50_000, 60, 3)), "<U+200D>", 49_999)
   check("a million joiners", joined, fixing(spans(1, 0, joined.text.size)), "<U+200D>", 1_000_000)
 
-  check_folding(wide, hidden)
+  check_folding(wide, invisible)
   check_indents(tall, wide)
 }
 
-fn check_folding(wide: Source, hidden: Source) {
+fn check_folding(wide: Source, invisible: Source) {
   narrow = Options { page_width: 80, shorten_over: none }
   whole = spans(1, 0, wide.text.size)
   check("folding 5 MB", wide, labelled(whole), "word", 1_000_000, narrow)
   check("folding 50,000 labels", wide, labelled(spans(50_000, 100, 4)), "HERE", 50_000, narrow)
   check("folding 50,000 edits", wide, fixing(spans(50_000, 100, 4)), "NEW", 50_000, narrow)
-  check("folding invisible edits", hidden, fixing(spans(50_000, 60, 3)), "<U+200B>", 50_000, narrow)
+  check(
+    "folding invisible edits",
+    invisible,
+    fixing(spans(50_000, 60, 3)),
+    "<U+200B>",
+    50_000,
+    narrow,
+  )
 
   for name, unit in Map.of_pairs([("words", "word "), ("letters", "aaaaa"), ("spaces", "     ")]) {
     text = "{unit.repeat(1_000_000)} END"

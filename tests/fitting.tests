@@ -4,7 +4,7 @@
 
 import excerpt { Fix, Label, Options, Page, Role, Segment }
 import ./helpers { Color, Report, bytes, change, odd_width, page_of, primary, texts_of }
-import ./mixed_text { PageWidth, Picks, Reach, Runs, TabStop, spelled }
+import ./mixed_text { PageWidth, Picks, Reach, Runs, TabStop, text_of }
 
 fn columns(row: [Segment<Color>]) -> Size {
   row.sum(segment => segment.text.char_list().sum(c => odd_width("{c}")))
@@ -76,11 +76,11 @@ test "no row is wider than the page, and nothing is lost" (
   tab_width: TabStop,
   reach: Reach?,
 ) {
-  text = "a{spelled(runs)}"
+  text = "a{text_of(runs)}"
   var labels = picks.map(pick => {
     Label<Color> {
       span: pick.span_in(text),
-      message: spelled(pick.text),
+      message: text_of(pick.text),
       is_primary: pick.is_primary,
     }
   })
@@ -88,11 +88,11 @@ test "no row is wider than the page, and nothing is lost" (
   labels.push(primary(bytes(0, 1)))
   fixes = picks.map(pick => {
     span = pick.span_in(text)
-    Fix { message: spelled(message), edits: [change(span.start, span.end, spelled(pick.text))] }
+    Fix { message: text_of(message), edits: [change(span.start, span.end, text_of(pick.text))] }
   })
 
-  notes = [spelled(message)].list()
-  report = Report { severity: :error, message: spelled(message), labels, notes, fixes }
+  notes = [text_of(message)].list()
+  report = Report { severity: :error, message: text_of(message), labels, notes, fixes }
   options = Options {
     tab_width,
     width: odd_width,

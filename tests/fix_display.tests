@@ -7,7 +7,7 @@ import ./helpers { Color, Draft, fix_of, fixing, joined, odd_width, report_of }
 table Character | text: Str {
   letter        | "a"
   greek         | "α"
-  hidden        | "ω"
+  invisible     | "ω"
   space         | " "
   tab           | "\t"
   cr            | "\r"
@@ -25,7 +25,7 @@ type Reach = Size where it <= 2
 data Placed { character: Character, is_changed: Bool }
 data Story { before: List<Placed>, after: List<Placed>, edits: List<Edit> = [] }
 
-fn spelled(text: [Placed]) -> Text { text.map(each => copy each.character.text).join("") }
+fn text_of(text: [Placed]) -> Text { text.map(each => copy each.character.text).join("") }
 
 fn placed(run: [Character], is_changed: Bool) -> List<Placed> {
   run.map(character => Placed { character, is_changed })
@@ -35,12 +35,12 @@ fn story_of(steps: [Step], source: Int) -> Story {
   var before = List<Placed>(), after = List<Placed>(), draft = Draft { source }
   for step in steps {
     kept = placed(step.kept, false)
-    draft.keep(spelled(kept))
+    draft.keep(text_of(kept))
     before.extend(kept)
     after.extend(kept)
 
     (taken, given) = (placed(step.taken, true), placed(step.given, true))
-    if not draft.swap(spelled(taken), spelled(given)) { continue }
+    if not draft.swap(text_of(taken), text_of(given)) { continue }
     before.extend(taken)
     after.extend(given)
   }
@@ -78,7 +78,7 @@ fn lines_of(text: [Placed], tab_width: Size) -> List<Whole> {
     shown: Text = match character {
       :tab => " ".repeat(tab_width - columns(line.shown) % tab_width)
       :cr => "<U+000D>"
-      :hidden if is_changed => "<U+03C9>"
+      :invisible if is_changed => "<U+03C9>"
       else => character.text
     }
 
@@ -168,7 +168,7 @@ test "a fix's rows, marks and remarks are as the model draws them" (
   context_columns: Reach,
 ) {
   stories = List.filled_by(all_steps.size, source => story_of(all_steps[source], source))
-  sources = List.filled_by(stories.size, at => Source("{at}", spelled(stories[at].before)))
+  sources = List.filled_by(stories.size, at => Source("{at}", text_of(stories[at].before)))
   fix = fix_of(stories.flat_map(story => story.edits).reversed())
   limit = shorten_over.map(most => Size(most))
   options = Options { tab_width, width: odd_width, shorten_over: limit, context_columns }
@@ -177,7 +177,7 @@ test "a fix's rows, marks and remarks are as the model draws them" (
 
   expect seen.map(row => row.source).is_sorted()
   for source, story in stories {
-    expect seen.any(row => row.source == source) == (spelled(story.before) != spelled(story.after))
+    expect seen.any(row => row.source == source) == (text_of(story.before) != text_of(story.after))
   }
 
   for run in seen.chunks_by(row => row.run) {
@@ -248,7 +248,7 @@ test "every difference between a run's - and + rows is marked, and is never left
   cuts: Cuts,
 ) {
   story = story_of(each(steps, steps_among_twins(line, cuts)), 0)
-  sources = [Source("0", spelled(story.before))]
+  sources = [Source("0", text_of(story.before))]
   report = fixing(story.edits)
   whole = read_rows(render(sources, report, Options { shorten_over: none }).rows[2..])
   for run in whole.chunks_by(row => row.run) {

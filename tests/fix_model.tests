@@ -18,14 +18,14 @@ type Step = keep(Run) | swap(Run, Run)
 
 data Story { before: Text = "", after: Text = "", edits: List<Edit> = [] }
 
-fn spelled(run: Run) -> Text { run.map(character => copy character.text).join("") }
+fn text_of(run: Run) -> Text { run.map(character => copy character.text).join("") }
 
 fn story_of(steps: [Step]) -> Story {
   var story = Story {}
   for step in steps {
     (taken, given) = match step {
-      :keep(run) => (spelled(run), spelled(run))
-      :swap(from, to) => (spelled(from), spelled(to))
+      :keep(run) => (text_of(run), text_of(run))
+      :swap(from, to) => (text_of(from), text_of(to))
     }
 
     start = story.before.size

@@ -52,9 +52,9 @@ test "such a backslash may have a piece to itself, even if it opens a rail" {
 
 test "the backslash of an invisible symbol at the end of a full piece goes on the next" {
   line = "{"a".repeat(20)}\u{200b}"
-  labels = [primary(bytes(20, 23), "hidden")]
-  expect folded("{line}b", labels, 24) == "1 | {line}\n. | b\n  | \\ hidden"
-  expect folded(line, labels, 24) == "1 | {line}\n. |\n  | \\ hidden"
+  labels = [primary(bytes(20, 23), "invisible")]
+  expect folded("{line}b", labels, 24) == "1 | {line}\n. | b\n  | \\ invisible"
+  expect folded(line, labels, 24) == "1 | {line}\n. |\n  | \\ invisible"
 }
 
 test "a piece that has no columns has no underline" {

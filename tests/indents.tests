@@ -5,7 +5,7 @@ import excerpt { Fix, Options, Source, Span, render }
 import ./helpers {
   bytes, change, listing, odd_width, primary, report_of, secondary, span_of, trimmed,
 }
-import ./mixed_text { Count, PageWidth, Picks, Reach, Runs, TabStop, spelled }
+import ./mixed_text { Count, PageWidth, Picks, Reach, Runs, TabStop, text_of }
 
 const flush = Options { indent_limit: 0 }
 
@@ -229,10 +229,10 @@ test "an excerpt whose indent is dropped is as if it had never been indented" (
 ) {
   // The indent is a whole number of tab stops, so that later tabs are as wide in both texts.
   indent = "{" ".repeat(depth)}\t"
-  text = "a{spelled(runs)}a"
+  text = "a{text_of(runs)}a"
   nested = indent + text.replace("\n", "\n{indent}")
   var labels = [primary(bytes(0, 1))].list()
-    + picks.map(pick => primary(pick.span_in(text), spelled(pick.text)))
+    + picks.map(pick => primary(pick.span_in(text), text_of(pick.text)))
 
   // If a span ends with an empty line, its last symbol would be in the indent, which then stays.
   // fitting_model.tests and indent_spans.tests have those.

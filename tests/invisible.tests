@@ -86,10 +86,10 @@ data Side {
   stretches: List<Text> = [""],
 }
 
-fn spelled(run: Run) -> Text { run.map(character => copy character.text).join("") }
+fn text_of(run: Run) -> Text { run.map(character => copy character.text).join("") }
 
 fn Side.add(edit self, run: Run, is_edited: Bool) {
-  @text.add(spelled(run))
+  @text.add(text_of(run))
   @is_edited.grow_to(@text.size, is_edited)
   if is_edited { @edited.extend(run) }
   for character in run {
@@ -112,8 +112,8 @@ fn Side.expect_to_be_in(self, rows: [List<Segment<Color>>], role: Role, mark: St
   for symbol in @stretches.flat_map(text => unicode.graphemes(text).map(each => copy each)) {
     is_changed = @is_edited[offset..offset + symbol.size].has(true)
     offset += symbol.size
-    is_unseen = default_width(symbol) == 0 or hidden.any(character => character.text == symbol)
-    drawn: Text = if is_changed and is_unseen { escapes(symbol) } else { symbol }
+    needs_spelling = default_width(symbol) == 0 or hidden.any(character => character.text == symbol)
+    drawn: Text = if is_changed and needs_spelling { escapes(symbol) } else { symbol }
     shown.add(drawn)
     if is_changed { changed.add(drawn) }
     marks.add((if is_changed { mark } else { " " }).repeat(default_width(drawn)))
@@ -150,8 +150,8 @@ fn expect_changes_to_show(steps: Steps) {
       after.add([character], is_moved and at == 0)
     }
 
-    draft.keep(spelled(step.kept))
-    if not draft.swap(spelled(step.taken), spelled(step.given)) { continue }
+    draft.keep(text_of(step.kept))
+    if not draft.swap(text_of(step.taken), text_of(step.given)) { continue }
     before.add(step.taken, true)
     after.add(step.given, true)
   }

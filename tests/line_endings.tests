@@ -2,7 +2,7 @@
 
 import ./helpers { change, fixing, page_of, preview }
 
-test "a change to a line ending is spelled out" {
+test "a change to a line ending has a remark" {
   expect preview("a", [change(1, 1, "\n")]) == "1 - a\n  \\ the line has no ending\n1 + a"
   expect preview("a\r\n", [change(1, 2, "")]) == "1 - a\n  \\ the line ends with CR LF\n1 + a"
   expect preview("a\r\n", [change(0, 1, "b")]) == "1 - a\n1 + b"

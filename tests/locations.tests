@@ -98,17 +98,17 @@ data Step { kept: Run, taken: Run, is_rewritten: Bool, given: Run }
 type Run = List<Character> where it.size <= 3
 type Steps = List<Step> where it.size <= 5
 
-fn spelled(run: Run) -> Text { run.map(character => copy character.text).join("") }
+fn text_of(run: Run) -> Text { run.map(character => copy character.text).join("") }
 
 test "any fix is located at its first row, and at the earliest edit on that line" (steps: Steps) {
   var draft = Draft {}, places = List<(Int, Int)>()
   for step in steps {
-    draft.keep(spelled(step.kept))
+    draft.keep(text_of(step.kept))
     lines = draft.text.trim_prefix("\u{feff}").split('\n').list()
     place = (lines.size, lines[lines.size - 1].char_count() + 1)
 
-    taken = spelled(step.taken)
-    given = if step.is_rewritten { taken + spelled(step.given) } else { spelled(step.given) }
+    taken = text_of(step.taken)
+    given = if step.is_rewritten { taken + text_of(step.given) } else { text_of(step.given) }
     if draft.swap(taken, given) { places.push(place) }
   }
 

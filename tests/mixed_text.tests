@@ -8,7 +8,7 @@ pub table Character | text: Str {
   letter            | "a"
   space             | " "
   greek             | "α"
-  hidden            | "ω"
+  invisible         | "ω"
   escape            | "\u{1b}"
   tab               | "\t"
   lf                | "\n"
@@ -19,7 +19,7 @@ pub type Count = Size where 1 <= it <= 11
 pub data Run { character: Character, count: Count }
 pub type Runs = List<Run> where it.size <= 10
 
-pub fn spelled(runs: Runs) -> Text {
+pub fn text_of(runs: Runs) -> Text {
   runs.map(run => run.character.text.repeat(run.count)).join("")
 }
 

@@ -67,7 +67,7 @@ type Header = List<Character> where 1 <= it.size <= 3
 data Step { kept: Run, taken: Run, given: Run }
 type Steps = List<Step> where it.size <= 2
 
-fn spelled(run: [Character]) -> Text { run.map(character => copy character.text).join("") }
+fn text_of(run: [Character]) -> Text { run.map(character => copy character.text).join("") }
 
 // Whether the page spells out the mark that follows `header`, in the row with this sign.
 fn shows_mark(page: Str, sign: Str, header: Str) -> Bool {
@@ -81,12 +81,12 @@ test "wherever an insertion moves the mark, it's spelled out there and where it 
   header: Header,
   steps: Steps,
 ) {
-  var draft = Draft { text: mark, edits: [change(0, 0, spelled(header))] }
-  var after = spelled(header) + mark
+  var draft = Draft { text: mark, edits: [change(0, 0, text_of(header))] }
+  var after = text_of(header) + mark
   for step in steps {
-    draft.keep(spelled(step.kept))
-    after.add(spelled(step.kept))
-    if draft.swap(spelled(step.taken), spelled(step.given)) { after.add(spelled(step.given)) }
+    draft.keep(text_of(step.kept))
+    after.add(text_of(step.kept))
+    if draft.swap(text_of(step.taken), text_of(step.given)) { after.add(text_of(step.given)) }
   }
 
   Draft { text: before, edits, .. } = draft
@@ -95,7 +95,7 @@ test "wherever an insertion moves the mark, it's spelled out there and where it 
   page = "{page_of(before, report_of(fixes: fixes), each(Options {}, shortest))}"
   expect (page == "error:\nhelp: it") == (before == after)
   if before == after { return }
-  expect shows_mark(page, "-", "") and shows_mark(page, "+", spelled(header))
+  expect shows_mark(page, "-", "") and shows_mark(page, "+", text_of(header))
 }
 
 test "a fix that moves the mark, but changes nothing, shows only its message" {

@@ -27,7 +27,7 @@ table Line | text: Str {
 type Lines = List<Line> where it.size <= 3
 type Block = List<Line> where 1 <= it.size <= 3
 
-fn spelled(lines: [Line], ending: Str) -> Text { lines.map(line => line.text + ending).join("") }
+fn text_of(lines: [Line], ending: Str) -> Text { lines.map(line => line.text + ending).join("") }
 
 // The rows that the page should have for a block of lines are known. Most lines have twins, and a
 // diff that showed those would lead to the same text.
@@ -38,7 +38,7 @@ test "a fix shows the very lines that it adds or removes" (
 ) {
   ending = each("\n", "\r\n")
   is_removal = each(false, true)
-  var start = spelled(above, ending).size, edited = spelled(block, ending)
+  var start = text_of(above, ending).size, edited = text_of(block, ending)
 
   // An edit may have the ending before each of its lines, in place of the one after. If that's from
   // one blank line to another, it's the very same edit as for the block one line higher.
@@ -48,7 +48,7 @@ test "a fix shows the very lines that it adds or removes" (
     edited = ending + edited.trim_suffix(ending)
   }
 
-  text = spelled(if is_removal { above + block + below } else { above + below }, ending)
+  text = text_of(if is_removal { above + block + below } else { above + below }, ending)
   only = if is_removal {
     change(start, start + edited.size, "")
   } else {
