@@ -6,10 +6,10 @@ import ./edits {
   Edit, can_apply, edited, fit_between, group_splices, is_group_of, splice, splice_in_two, spliced,
 }
 import ./order_mark
+import ./ranges { Range, are_in_order }
 import ./source {
   Source, later_is_no_higher, line_of, lines_are_in_order, starts_line, without_ending,
 }
-import ./symbols { Range, are_in_order }
 
 // A line with its ending. `changes` has the bytes that each edit took from it or put in it, and an
 // empty range where an edit only touched it. What's outside them is the same on both sides of a

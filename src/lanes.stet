@@ -1,7 +1,7 @@
 // Keeps ranges apart by putting them in numbered lanes. It's used both for underlines, whose lanes
 // are rows, and for the rails beside spans of several lines, whose lanes are columns.
 
-import ./symbols { Range }
+import ./ranges { Range }
 
 // Returns a lane for each range. Ranges that come in order of their starts take the fewest lanes.
 pub fn assign_lanes(ranges: [Range]) -> List<Size> {

@@ -2,9 +2,10 @@
 
 import ./lanes { assign_lanes, lane_count }
 import ./rails { Rails }
+import ./ranges { Range }
 import ./sheet { Room, Segment, Sheet }
 import ./source { Source, Span, later_is_no_higher, line_of, lines_are_in_order }
-import ./symbols { Line, Measure, Piece, Range, max_columns }
+import ./symbols { Line, Measure, Piece, max_columns }
 import ./underlines { Underline, leader_rows, underline_rows }
 
 // A label whose span has been checked, and its position among the diagnostic's labels.

@@ -2,7 +2,7 @@
 // stray character, so its line has changed, even if it has the same bytes as before.
 
 import ./edits { Edit }
-import ./symbols { Range }
+import ./ranges { Range }
 
 const mark = "\u{feff}"
 

@@ -4,9 +4,10 @@ import ./edits { Edit, fit_between }
 import ./hunks { ChangedLine, Hunk, find_hunks }
 import ./messages { wrapped }
 import ./pen { Pen }
+import ./ranges { Range, are_in_order, overlapping }
 import ./sheet { Gutter, Role, Segment, Sheet }
 import ./source { Source, without_ending }
-import ./symbols { Line, Measure, Piece, Range, are_in_order, overlapping }
+import ./symbols { Line, Measure, Piece }
 
 table Side | gutter: Gutter | role: Role | mark: Str {
   before   | :removed       | :removed   | "-"

@@ -3,6 +3,7 @@
 part folding, hidden, indent, proofs/symbols
 
 import unicode
+import ./ranges { Range, are_in_order, overlapping }
 import ./sheet {
   Role, Room, Segment, escaped, is_safe, part_is_safe, printable_is_safe, spelled_out,
 }
@@ -21,17 +22,6 @@ pub data Measure {
 }
 
 pub type TabWidth = Size where it >= 1
-
-// From `start` up to but not including `end`.
-pub data Range { start: Size, end: Size } where start <= end
-
-// Returns the ranges that end after `other` starts, and start before it ends.
-pub fn overlapping(ranges: [Range], other: Range) -> [Range] {
-  proved require are_in_order(ranges)
-
-  rest = ranges[ranges.partition_point(range => range.end <= other.start)..]
-  rest[..rest.partition_point(range => range.start < other.end)]
-}
 
 // Where a symbol begins: in the line's own bytes, in the bytes that are shown, and on the display.
 // A stretch that's left out counts as one symbol.
@@ -341,12 +331,6 @@ spec fn Line.shown_of(self, symbol: Int) -> [u8] {
     @shown.bytes[@edges[symbol].shown_at..@edges[symbol + 1].shown_at]
   } else {
     []
-  }
-}
-
-pub spec fn are_in_order(ranges: [Range]) -> Bool {
-  every j in 0..ranges.size {
-    every i in 0..j { ranges[i].end <= ranges[j].start }
   }
 }
 

@@ -8,8 +8,9 @@
 import ./lanes { assign_lanes, lane_count }
 import ./messages { fits, wrapped }
 import ./pen { Pen, has_stroke }
+import ./ranges { Range }
 import ./sheet { Room, Segment, is_safe, min_room }
-import ./symbols { Measure, Piece, Range, max_columns, piece_at }
+import ./symbols { Measure, Piece, max_columns, piece_at }
 
 // The part of a label that's on one line, or on one piece of it.
 pub data Underline { label: Size, is_primary: Bool, columns: Range, message: Str }
