@@ -2,25 +2,21 @@
 
 part proofs/hunks
 
+import ./changes { Changes, find_changes }
 import ./edits {
   Edit, can_apply, edited, fit_between, group_splices, is_group_of, splice, splice_in_two, spliced,
 }
-import ./order_mark
-import ./ranges { Range, are_in_order }
 import ./source {
   Source, later_is_no_higher, line_of, lines_are_in_order, starts_line, without_ending,
 }
 
-// A line with its ending. `changes` has the bytes that each edit took from it or put in it, and an
-// empty range where an edit only touched it. What's outside them is the same on both sides of a
-// hunk. `moved_mark` is where the line has a byte order mark that the fix moves.
+// A line with its ending. What's outside its changes is the same on both sides of a hunk.
 pub type ChangedLine {
   pub readonly number: Size,
   pub readonly text: Text,
-  pub readonly changes: List<Range>,
-  pub readonly moved_mark: Size?,
+  pub readonly changes: Changes,
 }
-  claim are_in_order(@changes) and every change in @changes { change.end <= @text.size }
+  claim every range in @changes.ranges { range.end <= @text.size }
 
 // Removed lines are numbered as in the original text, and added ones as in the fixed text.
 pub data Hunk { removed: List<ChangedLine>, added: List<ChangedLine> }
@@ -121,31 +117,9 @@ fn hunk_of(
   )
 
   fixed = splice(text, start, end, edits)
-  var taken = List<Range>(), given = List<Range>(), done: Int = start, written = 0
-  for at, change in edits {
-    invariant done == if at == 0 { start } else { edits[at - 1].span.end }
-    invariant written == spliced(text, start, done, edits[..at]).size
-    invariant are_in_order(taken) and every range in taken { range.end <= done - start }
-    invariant are_in_order(given) and every range in given { range.end <= written }
-
-    // What's written so far is the start of `fixed`, so its size is in range.
-    proof splice_in_two(text, start, change.span.end, end, edits, at + 1)
-    prove edits[..at + 1][..at] == edits[..at]
-    prove spliced(text, start, change.span.start, edits[..at]).size
-      == written + change.span.start - done
-    prove spliced(text, start, change.span.end, edits[..at + 1]).size
-      == written + change.span.start - done + change.replacement.size
-
-    taken.push(Range { start: change.span.start - start, end: change.span.end - start })
-    written += change.span.start - done
-    given.push(Range { start: written, end: written + change.replacement.size })
-    written += change.replacement.size
-    done = change.span.end
-  }
-
-  moved = if start == 0 { order_mark.find_move(text[..end], edits, fixed) } else { none }
-  before = split_lines(text[start..end], first_removed, taken, moved?.before)
-  after = split_lines(fixed, first_added, given, moved?.after)
+  (taken, given) = find_changes(text, start, end, edits, fixed)
+  before = split_lines(text[start..end], first_removed, taken)
+  after = split_lines(fixed, first_added, given)
   hunk = without_unchanged_ends(before, after)
   proof trimmed_is_hunk(
     lines_of(text[start..end]),
@@ -157,8 +131,12 @@ fn hunk_of(
     hunk,
   )
 
-  // An edit may reach into a line that was dropped. Then a row can have text that no edit wrote,
-  // but that the other side lacks, and which would look as if it had been there all along.
+  with_every_difference(hunk)
+}
+
+// An edit may reach into a line that was dropped. Then a row can have text that no edit wrote, but
+// that the other side lacks, and which would look as if it had been there all along.
+fn with_every_difference(take hunk: Hunk) -> Hunk {
   if unchanged_bytes(hunk.removed) == unchanged_bytes(hunk.added) { return hunk }
   Hunk { removed: wholly_changed(hunk.removed), added: wholly_changed(hunk.added) }
 }
@@ -167,9 +145,9 @@ fn unchanged_bytes(lines: [ChangedLine]) -> List<u8> {
   var bytes = List<u8>()
   for line in lines {
     var done = 0
-    for change in line.changes {
-      bytes.extend(line.text.bytes[done..change.start])
-      done = change.end
+    for range in line.changes.ranges {
+      bytes.extend(line.text.bytes[done..range.start])
+      done = range.end
     }
 
     bytes.extend(line.text.bytes[done..])
@@ -183,19 +161,12 @@ fn wholly_changed(lines: [ChangedLine]) -> List<ChangedLine> {
     line.number == lines[i].number and line.text == lines[i].text
   }
 
-  lines.map(line => ChangedLine { ..line, changes: [Range { start: 0, end: line.text.size }] })
+  lines.map(line => ChangedLine { ..line, changes: line.changes.widened_to(line.text.size) })
 }
 
-fn split_lines(
-  text: Str,
-  first_number: Size,
-  edited_bytes: [Range],
-  moved_mark: Range?,
-) -> List<ChangedLine> {
-  proved require are_in_order(edited_bytes)
+fn split_lines(text: Str, first_number: Size, changes: Changes) -> List<ChangedLine> {
   claim result.size == lines_of(text).size and are_run_of(result, lines_of(text), first_number, 0)
 
-  changes = if moved_mark is some(mark) { including(edited_bytes, mark) } else { copy edited_bytes }
   var lines = List<ChangedLine>(), start = 0
   while start < text.size {
     invariant lines.size <= lines_of(text).size
@@ -203,44 +174,11 @@ fn split_lines(
 
     end = if text[start..].find('\n') is some(at) { start + at + 1 } else { text.size }
     number = line_number(first_number + lines.size)
-    lines.push(ChangedLine {
-      number,
-      text: text[start..end],
-      changes: changes_on(changes, start, end),
-      moved_mark: if moved_mark?.start is some(at) and start <= at < end {
-        at - start
-      } else {
-        none
-      },
-    })
-
+    lines.push(ChangedLine { number, text: text[start..end], changes: changes.on_line(start, end) })
     start = end
   }
 
   lines
-}
-
-// Adds one character's bytes to the changes, unless they already have it.
-fn including(changes: [Range], bytes: Range) -> List<Range> {
-  proved require are_in_order(changes)
-  claim are_in_order(result)
-
-  var all = copy changes
-  at = changes.partition_point(change => change.end <= bytes.start)
-  if at == changes.size or bytes.end <= changes[at].start { all.insert(at, bytes) }
-  all
-}
-
-// Returns the part of each change that's on a line, counted from the line's start.
-fn changes_on(changes: [Range], start: Size, end: Size) -> List<Range> {
-  proved require are_in_order(changes) and start <= end
-  claim are_in_order(result) and every change in result { change.end <= end - start }
-
-  first = changes.partition_point(change => change.end < start)
-  last = changes.partition_point(change => change.start <= end)
-  changes[first..last].map(change => {
-    Range { start: max(change.start, start) - start, end: min(change.end, end) - start }
-  })
 }
 
 // Adding or removing whole lines touches a neighbor, but leaves it as it was.
@@ -267,12 +205,14 @@ fn without_unchanged_ends(before: [ChangedLine], after: [ChangedLine]) -> Hunk {
 }
 
 fn are_same(before: ChangedLine, after: ChangedLine) -> Bool {
-  before.text == after.text and before.moved_mark is none and after.moved_mark is none
+  before.text == after.text
+    and not before.changes.has_moved_mark()
+    and not after.changes.has_moved_mark()
 }
 
 // A blank line's end is also its start, where an edit is taken to be about the line itself.
 fn ChangedLine.is_changed_only_at_end(self) -> Bool {
-  @changes.first() is some(change) and 0 < without_ending(@text).size <= change.start
+  @changes.ranges.first() is some(range) and 0 < without_ending(@text).size <= range.start
 }
 
 // The hunks for a source's edits lead to the lines of `edited`, which is what `Fix.apply` returns.

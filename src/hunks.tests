@@ -49,6 +49,6 @@ test "each line knows which of its bytes changed" {
   ]
 
   [hunk] = find_hunks(Source("a", "abcd"), edits) else panic("there should be one hunk")
-  changes = (hunk.removed + hunk.added).map(line => line.changes.map(c => (c.start, c.end)))
+  changes = (hunk.removed + hunk.added).map(line => line.changes.ranges.map(c => (c.start, c.end)))
   expect "{changes}" == "[[(0, 1), (2, 3)], [(0, 0), (1, 3)], [(0, 2)]]"
 }

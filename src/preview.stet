@@ -70,12 +70,12 @@ fn add_line(
   measure: Measure,
 ) {
   content = without_ending(changed.text)
-  var line = Line(content, measure, changed.changes, changed.moved_mark)
-  line.shorten(changed.changes, measure)
+  var line = Line(content, measure, changed.changes)
+  line.shorten(changed.changes.ranges, measure)
   ends_with_space = content.ends_with(" ") or content.ends_with("\t")
-  marks = marked_columns(line, changed.changes, ends_with_space)
+  marks = marked_columns(line, changed.changes.ranges, ends_with_space)
   for at, piece in line.fold(sheet.room(side.gutter)) {
-    segments = line.segments(piece.symbols, changed.changes, side.role)
+    segments = line.segments(piece.symbols, changed.changes.ranges, side.role)
     sheet.add(side.gutter, segments, changed.number, is_continued: at > 0)
     add_marks(edit sheet, marks, piece, side)
   }

@@ -1,8 +1,9 @@
 // Works out how a line of text is shown, and which columns each part of it occupies.
 
-part folding, hidden, indent, proofs/symbols
+part folding, indent, proofs/symbols
 
 import unicode
+import ./changes { Changes }
 import ./ranges { Range, are_in_order, overlapping }
 import ./sheet {
   Role, Room, Segment, escaped, is_safe, part_is_safe, printable_is_safe, spelled_out,
@@ -32,81 +33,74 @@ data Edge { offset: Size, shown_at: Size, column: Size, is_omitted: Bool = false
 pub type Line { shown: Text, edges: List<Edge> }
   claim is_safe(@shown) and are_edges_of(@shown, @edges)
 
-// An invisible symbol or a hidden character is spelled out if it has one of the `changes` bytes. So
-// is the byte order mark at `moved_mark`, even if the width function gives it columns.
-pub fn Line.new(
-  text: Str,
-  measure: Measure,
-  changes: [Range] = [],
-  moved_mark: Size? = none,
-) -> Line {
-  proved require are_in_order(changes)
-
+// For a row of a fix, `changes` says which symbols are set apart, and which are spelled out.
+pub fn Line.new(text: Str, measure: Measure, changes: Changes = Changes()) -> Line {
   // The symbols make up the whole text, and each takes the columns that the display gives it.
   claim result.offset(0) == 0 and result.offset(result.count()) == text.size
-  claim every i in 0..result.count() { result.is_measured(i, text, measure, changes, moved_mark) }
+  claim every i in 0..result.count() { result.is_measured(i, text, measure, changes) }
   claim result.sets_hidden_changes_apart(text, changes)
 
-  var line = Line.empty_at(0)
-  var symbols = unicode.graphemes(text[..0]), is_at_hidden = false, offset = 0
+  var line = Line.empty_at(0), offset = 0
   while offset < text.size {
-    invariant offset == line.offset(line.count())
-      and text.slice(offset, offset + symbols.rest.size) == symbols.rest
-    invariant if not symbols.rest.is_empty() {
-      is_stretch(text, offset, offset + symbols.rest.size, changes)
-        and is_at_hidden == is_hidden_change(text, offset, changes)
+    invariant line.is_measured_up_to(offset, text, measure, changes)
+
+    var symbols = unicode.graphemes(changes.stretch_at(text, offset))
+    while not symbols.rest.is_empty() {
+      invariant line.is_measured_up_to(offset, text, measure, changes)
+      invariant text.slice(offset, offset + symbols.rest.size) == symbols.rest
+        and changes.is_stretch(text, offset, offset + symbols.rest.size)
+
+      symbol = symbols.next() else panic("text that isn't empty has a symbol")
+      spec before = line
+      line.push_symbol(symbol, text, offset, measure, changes)
+      offset += symbol.size
+
+      // The symbols before the new one are as they were.
+      prove every i in 0..before.count() { line.is_measured(i, text, measure, changes) }
     }
-
-    invariant every i in 0..line.count() { line.is_measured(i, text, measure, changes, moved_mark) }
-    invariant line.sets_hidden_changes_apart(text, changes)
-
-    if symbols.rest.is_empty() {
-      symbols = unicode.graphemes(stretch_at(text, offset, changes))
-      is_at_hidden = hidden_change_at(text, offset, changes) is not none
-    }
-
-    symbol = symbols.next() else panic("text that isn't empty has a symbol")
-    prove symbol == text[offset..offset + symbol.size]
-    spec before = line
-    spec is_changed = has_changed_byte(changes, offset, offset + symbol.size)
-    must_spell = is_at_hidden or moved_mark == offset
-    offset += symbol.size
-    if symbol == "\t" {
-      width = measure.tab_width - line.width() % measure.tab_width
-      spaces = " ".repeat(width)
-      line.push(spaces, width, offset)
-    } else if symbol.chars.any(c => c.is_unsafe_to_print()) {
-      escape = escaped(symbol)
-      line.push(escape, measure.width_of_all(escape), offset)
-    } else {
-      width = measure.width(symbol)
-      if (width == 0 or must_spell) and has_change(changes, offset - symbol.size, offset) {
-        escape = spelled_out(symbol)
-        line.push(escape, measure.width_of_all(escape), offset)
-      } else {
-        line.push(symbol, width, offset)
-      }
-    }
-
-    prove line.is_measured(line.count() - 1, text, measure, changes, moved_mark)
-    prove every i in 0..before.count() { line.is_measured(i, text, measure, changes, moved_mark) }
   }
 
   line
 }
 
-fn Line.empty_at(offset: Size) -> Line {
-  Line { shown: "", edges: [Edge { offset, shown_at: 0, column: 0 }] }
+// Adds the symbol that's at `start` in the text, as spaces, as an escape, spelled out or as it is.
+// It runs for every symbol, so it's inline, and so is what it asks of `changes`.
+inline fn Line.push_symbol(
+  edit self,
+  symbol: Str,
+  text: Str,
+  start: Size,
+  measure: Measure,
+  changes: Changes,
+) {
+  proved require symbol.size > 0 and text.slice(start, start + symbol.size) == symbol
+  proved require @offset(@count()) == start
+  claim @count() == (old self).count() + 1 and @offset(@count()) == start + symbol.size
+  claim @edges[..@edges.size - 1] == old @edges
+    and every i in 0..@count() - 1 { @shown_of(i) == (old self).shown_of(i) }
+  claim @is_measured(@count() - 1, text, measure, changes)
+
+  end = start + symbol.size
+  if symbol == "\t" {
+    width = measure.tab_width - @width() % measure.tab_width
+    spaces = " ".repeat(width)
+    @push(spaces, width, end)
+  } else if symbol.chars.any(c => c.is_unsafe_to_print()) {
+    escape = escaped(symbol)
+    @push(escape, measure.width_of_all(escape), end)
+  } else {
+    width = measure.width(symbol)
+    if changes.spells_out(text, start, end, width) {
+      spelled = spelled_out(symbol)
+      @push(spelled, measure.width_of_all(spelled), end)
+    } else {
+      @push(symbol, width, end)
+    }
+  }
 }
 
-// A line may have many changes and many invisible symbols, so this only looks at those nearby.
-fn has_change(changes: [Range], start: Size, end: Size) -> Bool {
-  proved require are_in_order(changes) and start < end
-  claim result == has_changed_byte(changes, start, end)
-
-  first = changes.partition_point(change => change.end <= start)
-  last = changes.partition_point(change => change.start < end)
-  changes[first..last].any(change => change.start < change.end)
+fn Line.empty_at(offset: Size) -> Line {
+  Line { shown: "", edges: [Edge { offset, shown_at: 0, column: 0 }] }
 }
 
 fn Measure.width_of_all(self, text: Str) -> Size {
@@ -123,14 +117,14 @@ fn column_after(column: Size, width: Size) -> Size {
   column + width
 }
 
-// Returns what's shown of these symbols. Each that has one of the `changes` bytes is given `role`.
+// Returns what's shown of these symbols. Each that has one of the `edited` bytes is given `role`.
 pub fn Line.segments(
   self,
   symbols: Range,
-  changes: [Range] = [],
+  edited: [Range] = [],
   role: Role = :source,
 ) -> List<Segment> {
-  proved require symbols.end <= @count() and are_in_order(changes)
+  proved require symbols.end <= @count() and are_in_order(edited)
   spec begin = @edges[symbols.start].shown_at
   claim result.flat_map(segment => segment.text.bytes)
     == @shown.bytes[begin..@edges[symbols.end].shown_at]
@@ -139,8 +133,8 @@ pub fn Line.segments(
   var roles =
     @edges[first..symbols.end].map(edge => if edge.is_omitted { Role.omitted } else { :source })
   bytes = Range { start: @edges[first].offset, end: @edges[symbols.end].offset }
-  for change in overlapping(changes, bytes) {
-    changed = @symbols(change)
+  for range in overlapping(edited, bytes) {
+    changed = @symbols(range)
     for index in max(changed.start, first)..min(changed.end, symbols.end) {
       roles[index - first] = role
     }
@@ -334,45 +328,59 @@ spec fn Line.shown_of(self, symbol: Int) -> [u8] {
   }
 }
 
-spec fn has_changed_byte(changes: [Range], start: Int, end: Int) -> Bool {
-  any change in changes { max(start, change.start) < min(end, change.end) }
-}
-
-spec fn Line.is_measured(
+spec fn Line.is_measured_up_to(
   self,
-  i: Int,
+  end: Int,
   text: Str,
   measure: Measure,
-  changes: [Range],
-  moved_mark: Size?,
+  changes: Changes,
 ) -> Bool {
-  symbol = text.slice(@offset(i), @offset(i + 1)) else return false
-  is_changed = has_changed_byte(changes, @offset(i), @offset(i + 1))
-  must_spell = is_hidden_change(text, @offset(i), changes) or moved_mark == @offset(i)
-  is_shown_as(symbol, is_changed, must_spell, @shown_of(i), @column(i), @column(i + 1), measure)
+  @offset(0) == 0
+    and @offset(@count()) == end
+    and every i in 0..@count() { @is_measured(i, text, measure, changes) }
+    and @sets_hidden_changes_apart(text, changes)
 }
 
-// Whether a symbol that begins at column `start` should be shown like this, and end at column
-// `end`.
+spec fn Line.sets_hidden_changes_apart(self, text: Str, changes: Changes) -> Bool {
+  every i in 0..@count() { changes.is_stretch(text, @offset(i), @offset(i + 1)) }
+}
+
+spec fn Line.is_measured(self, i: Int, text: Str, measure: Measure, changes: Changes) -> Bool {
+  is_shown_as(
+    text,
+    @offset(i),
+    @offset(i + 1),
+    @shown_of(i),
+    @column(i),
+    @column(i + 1),
+    measure,
+    changes,
+  )
+}
+
+// Whether the symbol with the bytes from `start` to `end` should be shown like this, in the columns
+// from `left` to `right`.
 spec fn is_shown_as(
-  symbol: Str,
-  is_changed: Bool,
-  must_spell: Bool,
-  shown: [u8],
+  text: Str,
   start: Int,
   end: Int,
+  shown: [u8],
+  left: Int,
+  right: Int,
   measure: Measure,
+  changes: Changes,
 ) -> Bool {
   opaque
 
-  width = end - start
+  symbol = text.slice(start, end) else return false
+  width = right - left
   if symbol == "\t" {
     0 < width <= measure.tab_width
-      and end % measure.tab_width == 0
+      and right % measure.tab_width == 0
       and shown == repeated_byte(' ', width)
   } else if not is_safe(symbol) {
     shown == escaped(symbol) and width == measure.width_of_all(escaped(symbol))
-  } else if is_changed and (must_spell or measure.width(symbol) == 0) {
+  } else if changes.should_spell_out(text, start, end, measure.width(symbol)) {
     shown == spelled_out(symbol) and width == measure.width_of_all(spelled_out(symbol))
   } else {
     shown == symbol and width == measure.width(symbol)
