@@ -11,7 +11,8 @@ import unicode
 import ./src/edits {
   can_apply, edited, edits_by_source, edits_fault, first_span, group_splices, have_fault, splice,
 }
-import ./src/listing { Marker, add_listing, last_listed_line }
+import ./src/listing { add_listing, last_listed_line }
+import ./src/markers { Marker }
 import ./src/messages { add_titled }
 import ./src/preview { add_preview, last_previewed_line }
 import ./src/sheet { Bounds, Sheet, escaped, is_safe }
