@@ -8,10 +8,11 @@ pub module
 must only panic explicitly
 
 import unicode
+import ./src/context { last_shown_line }
 import ./src/edits {
   can_apply, edited, edits_by_source, edits_fault, first_span, group_splices, have_fault, splice,
 }
-import ./src/listing { add_listing, last_listed_line }
+import ./src/listing { add_listing }
 import ./src/markers { Marker }
 import ./src/messages { add_titled }
 import ./src/preview { add_preview, last_previewed_line }
@@ -200,9 +201,7 @@ fn last_line(
 
   var lines = List<Size>()
   for position, markers in groups {
-    if last_listed_line(sources[position], markers, context_lines) is some(line) {
-      lines.push(line)
-    }
+    if last_shown_line(sources[position], markers, context_lines) is some(line) { lines.push(line) }
   }
 
   for fix in fixes {

@@ -33,7 +33,8 @@ pub fn fold_with_markers(
   closing = on_line.closing.map(railed => turn_of(railed, source, number, line))
   opening = on_line.opening.map(railed => turn_of(railed, source, number, line))
   has_end_backslash = whole.any(underline => underline.columns.start == line.width())
-    or (closing + opening).any(turn => turn.underline.columns.start == line.width())
+    or closing.any(turn => turn.underline.columns.start == line.width())
+    or opening.any(turn => turn.underline.columns.start == line.width())
   pieces = line.fold(room, has_end_backslash)
 
   var folded = pieces.map(piece => (piece, Below {}))

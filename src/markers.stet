@@ -1,7 +1,7 @@
 // Finds the lines where each label's span begins and ends, and the lanes of their rails.
 
 import ./lanes { assign_lanes, lane_count }
-import ./ranges { Range }
+import ./ranges { Range, empty_range }
 import ./source { Source, Span, line_of }
 
 // A label whose span has been checked, and its position among the diagnostic's labels.
@@ -47,10 +47,16 @@ pub fn LineMarkers.ends(self, source: Source, number: Size) -> List<Range> {
   proved require number < source.line_count() and @are_on(source, number)
 
   line_start = source.line_start(number)
-  offsets = @whole.flat_map(marker => [marker.bytes.start, marker.bytes.end])
-    + @closing.map(railed => railed.marker.bytes.end)
-    + @opening.map(railed => railed.marker.bytes.start)
-  offsets.map(offset => Range { start: offset - line_start, end: offset - line_start })
+  var ends = @whole.flat_map(marker => {
+    [empty_range(marker.bytes.start - line_start), empty_range(marker.bytes.end - line_start)]
+  })
+
+  for railed in @closing { ends.push(empty_range(railed.marker.bytes.end - line_start)) }
+  for railed in @opening {
+    ends.push(empty_range(railed.marker.bytes.start - line_start))
+  }
+
+  ends
 }
 
 // Files the markers by line, and returns the number of lanes that their rails need. Outer spans

@@ -3,6 +3,8 @@
 // From `start` up to but not including `end`.
 pub data Range { start: Size, end: Size } where start <= end
 
+pub fn empty_range(at: Size) -> Range { Range { start: at, end: at } }
+
 // Returns the ranges that end after `other` starts, and start before it ends.
 pub fn overlapping(ranges: [Range], other: Range) -> [Range] {
   proved require are_in_order(ranges)

@@ -4,7 +4,7 @@ part folding, indent, proofs/symbols
 
 import unicode
 import ./changes { Changes }
-import ./ranges { Range, are_in_order, overlapping }
+import ./ranges { Range, are_in_order, empty_range, overlapping }
 import ./sheet {
   Role, Room, Segment, escaped, is_safe, part_is_safe, printable_is_safe, spelled_out,
 }
@@ -172,6 +172,18 @@ pub fn Line.columns(self, bytes: Range) -> Range {
   Range { start: @edges[symbols.start].column, end: @edges[symbols.end].column }
 }
 
+// Returns the column of the symbol that has this byte, or none if it's past the line's end.
+fn Line.column_at(self, offset: Size) -> Size? {
+  symbol = @symbols(empty_range(offset)).start
+  if symbol == @edges.size - 1 { none } else { @edges[symbol].column }
+}
+
+// Returns the column of the last symbol that begins before this byte, if any does.
+fn Line.column_before(self, offset: Size) -> Size? {
+  end = @symbols(Range { start: 0, end: offset }).end
+  if end == 0 { none } else { @edges[end - 1].column }
+}
+
 fn Line.symbols(self, bytes: Range) -> Range {
   claim result.end <= @count()
   claim @offset(result.start) <= max(bytes.start, @offset(0))
@@ -181,7 +193,7 @@ fn Line.symbols(self, bytes: Range) -> Range {
   }
 
   start = @edges[1..].partition_point(edge => edge.offset <= bytes.start)
-  if bytes.start == bytes.end { return Range { start, end: start } }
+  if bytes.start == bytes.end { return empty_range(start) }
   end = @edges[..@edges.size - 1].partition_point(edge => edge.offset < bytes.end)
   Range { start, end }
 }
@@ -249,11 +261,11 @@ fn Line.symbols_to_keep(self, wanted: [Range], reach: Size) -> List<Range> {
   }
 
   var kept = wanted.map(bytes => @symbols_near(bytes, reach))
-  if kept.is_empty() { kept.push(@symbols_near(Range { start: 0, end: 0 }, reach)) }
+  if kept.is_empty() { kept.push(@symbols_near(empty_range(0), reach)) }
   kept.sort_by(symbols => symbols.start)
 
   count = @edges.size - 1
-  kept.push(Range { start: count, end: count })
+  kept.push(empty_range(count))
   kept
 }
 
