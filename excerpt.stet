@@ -215,6 +215,7 @@ fn last_line(
   lines.max()
 }
 
+// This isn't generic, so that its guard can rely on claims. See the top of this file.
 fn source_at(sources: [Source], position: Int) -> read Source {
   proved require 0 <= position < sources.size
 

@@ -127,6 +127,7 @@ fn in_order(edits: [Edit]) -> List<Edit> {
   positions_in_order(edits).map(position => edits[position])
 }
 
+// This isn't generic, so that its guard can rely on claims. See the top of excerpt.stet.
 pub fn first_span(edits: [Edit]) -> Span {
   proved require edits.size > 0
 

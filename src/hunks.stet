@@ -6,9 +6,7 @@ import ./changes { Changes, find_changes }
 import ./edits {
   Edit, can_apply, edited, fit_between, group_splices, is_group_of, splice, splice_in_two, spliced,
 }
-import ./source {
-  Source, later_is_no_higher, line_of, lines_are_in_order, starts_line, without_ending,
-}
+import ./source { Source, later_is_no_higher, line_of, starts_line, without_ending }
 
 // A line with its ending. What's outside its changes is the same on both sides of a hunk.
 pub type ChangedLine {

@@ -5,7 +5,7 @@ import ./context { shown_lines }
 import ./markers { LineMarkers, Marker, place }
 import ./rails { Rails }
 import ./sheet { Room, Segment, Sheet }
-import ./source { Source, later_is_no_higher, lines_are_in_order }
+import ./source { Source }
 import ./symbols { Line, Measure, excess_indent }
 import ./underlines { Underline, leader_rows, underline_rows }
 
@@ -66,6 +66,7 @@ fn add_below(
   }
 }
 
+// This takes no Measure, so that its guards can rely on claims. See the top of excerpt.stet.
 fn first_location(source: Source, markers: [Marker]) -> Text {
   proved require markers.size > 0 and markers[0].is_in(source)
 

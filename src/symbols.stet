@@ -5,9 +5,7 @@ part folding, indent, proofs/symbols
 import unicode
 import ./changes { Changes }
 import ./ranges { Range, are_in_order, empty_range, overlapping }
-import ./sheet {
-  Role, Room, Segment, escaped, is_safe, part_is_safe, printable_is_safe, spelled_out,
-}
+import ./sheet { Role, Room, Segment, escaped, is_safe, part_is_safe, spelled_out }
 
 const ellipsis = "..."
 

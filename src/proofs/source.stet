@@ -10,6 +10,7 @@ pub proof fn later_is_no_higher(text: [u8], earlier: Int, later: Int) {
   }
 }
 
+// No other proof needs this. It's a claim about a Source in its own right.
 pub proof fn lines_are_in_order(source: Source) {
   claim source.line_start(0) == 0
   claim every j in 0..source.line_count() {
