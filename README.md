@@ -1,10 +1,18 @@
 # excerpt
 
-Draws labelled spans, notes and suggested fixes beneath excerpts of any text. Underlines stay
-aligned through tabs, wide symbols and accents, and labels stay clear of each other. Spans may
-overlap, cover several lines or come from different files. It reads and writes nothing itself.
+This package shows people where a problem is in their text. You give it the text and a diagnostic,
+which is a message with labelled spans, notes and suggested fixes. It returns a page with a numbered
+excerpt, an underline below each span, the notes, and each fix as edited lines. A compiler could use
+it to explain a type error, and a prose checker to flag a repeated word.
 
-Add it to a project with `stet add PATH/TO/THIS/FOLDER local/excerpt`, and then:
+Underlines stay aligned through tabs, wide symbols and accents, and labels stay clear of each other.
+Spans may overlap, cover several lines or come from different files. The package reads and writes
+nothing itself.
+
+## Rendering a diagnostic
+
+Add the package to your project with `stet add PATH/TO/THIS/FOLDER local/excerpt`. Then save this
+program as src/main.stet, and run it with `stet run src/main.stet`.
 
 ```stet
 import local/excerpt { Diagnostic, Edit, Fix, Label, Source, Span, render }
@@ -31,6 +39,8 @@ fn main() {
   Console.print("{page}")
 }
 ```
+
+It prints this:
 
 ```text
 warning: repeated word
@@ -66,11 +76,9 @@ help: remove one
 | `span.fault(sources)` | Says why a span would be refused, if it would. |
 
 A `Span` is in **bytes**, from `start` up to but not including `end`. Those are bytes of the whole
-text, with any byte order mark, though a location's column leaves the mark out. Its `source` is a
+text, with any byte order mark, though a location's column leaves that out. Its `source` is a
 position in `sources`, and is 0 if you leave it out. A severity may be of any type that prints in a
 string.
-
-Sources are told apart by position, never by name, so pass each file once.
 
 | Option | Default | What it sets |
 |-|-|-|
@@ -84,6 +92,8 @@ Sources are told apart by position, never by name, so pass each file once.
 
 ## Reading a page
 
+A primary label is underlined with `^`, and any other with `-`.
+
 ```text
 1 |   label = price(if is_free {
   |  _______________^^^^^^^^^^^^
@@ -95,22 +105,14 @@ Sources are told apart by position, never by name, so pass each file once.
   | |_^^^^^^^^^^^^ a rail joins the ends of a span of several lines
 ```
 
-The columns line up if the width function gives printable ASCII one column, and the display agrees
-with it and doesn't wrap or reorder the row, as some do for right-to-left scripts.
+A fix has a `-` row for each line that it removes, and a `+` row for each that it adds. Its location
+is on the line of its first row. Marks below a row show which part changes. A wholly changed line
+has none, unless it ends with a space or a tab.
 
-If a fix removes or adds a symbol that takes no columns, its rows spell that out, as in
-`pass<U+200B>word`. They do the same for a hidden character, such as a joiner, a variation selector
-or a tag, even inside an emoji. [NOTES.md](NOTES.md) lists those. A byte order mark counts as
-changed if a fix inserts text before it, so its line is shown, with the mark spelled out.
-
-A fix's location is on the line of its first row. A wholly changed line has no marks, unless it ends
-with a space or a tab.
-
-The rows mention line endings where those of one run of rows differ, and where a run only adds lines
-and one doesn't have the source's usual ending, which is its first line's, or else LF.
-
-A fix's rows show tabs as spaces, and may be shortened, so they aren't always safe to copy. Use
-`fix.apply` for the exact text. A fix may also show lines that end up the same.
+A fix's rows spell out a change that couldn't otherwise be seen, as in `pass<U+200B>word`. They do
+that for an invisible symbol, which takes no columns, for a hidden character, such as a joiner, a
+variation selector or a tag, and for a byte order mark that the fix moves. They also remark on a
+line ending that's changed or unusual. [NOTES.md](NOTES.md) has the exact rules.
 
 ## Fitting a terminal
 
@@ -172,6 +174,19 @@ and the room for labels go by what's left. Locations don't change, and nor do a 
 No span loses either end. If one begins or ends in the indent, the whole excerpt stops short of that
 symbol, so a label on a stray tab still points at it.
 
+## Limits
+
+- The columns only line up if the width function gives printable ASCII one column, and the display
+  agrees with it and doesn't wrap or reorder the row, as some do for right-to-left scripts.
+- `default_width` gives no column to a few signs that are visible, such as the Arabic end of a
+  verse, U+06DD. If the display gives one a column, later underlines on its row are too far left.
+- A long line of context keeps only its beginning, so it may be shortened to just its indent and
+  `...`. An indent limit doesn't help if another line of the excerpt has no indent.
+- A fix's rows show tabs as spaces, and may be shortened, so they aren't always safe to copy. Use
+  `fix.apply` for the exact text.
+- A fix may show lines that end up the same.
+- Sources are told apart by position, never by name, so pass each file once.
+
 ## What it costs
 
 - Each line that's shown is measured whole, even if it's then shortened, by every `render` and again
@@ -184,58 +199,51 @@ symbol, so a label on a stray tab still points at it.
 - A tab is held as spaces, so check a `tab_width` that comes from someone else's settings. A billion
   takes 6 GB for one tab.
 
-## What's proved, and what's tested
+## How it's checked
 
-Proved of `render` and `apply`, for every call that returns:
-- **Refusals.** `render` refuses a diagnostic exactly when one of its spans isn't a run of whole
-  characters in a source, or two edits of one fix conflict. It names the first bad label, or else
-  the first bad fix, and the fault that it gives is true of it. `apply` refuses by the same rule,
-  with a true fault too. The wording of a reason is only tested.
+[SPEC.md](SPEC.md) makes four promises. The two sections after this table have the details.
+
+| The promise | What's proved | What's only tested |
+|-|-|-|
+| Each underline covers exactly its characters' columns. | Three steps are proved: symbols are given their widths, an underline is given its span's columns, and it's drawn in just those. | The finished page is compared with a model (tests/label_model.tests). |
+| Every label appears once, and none overwrites another. | Every underline of a line is drawn whole, and nothing is drawn over it. | Each label's text appears once, at its underline (tests/label_model.tests). |
+| A displayed fix matches what applying it produces. | The lines that are found for a fix agree with the text that `apply` returns. | Patching a text by the finished page's rows gives the fixed text, apart from its line endings (tests/fix_model.tests). |
+| Bad spans and conflicting edits are refused with a reason. | `render` and `apply` refuse exactly those, and the fault that they give is true. | The reasons are worded as expected (tests/refusals.tests). |
+
+### What's proved
+
+These hold for every call of `render` or `apply` that returns:
+- **Refusals.** A call is refused exactly when a span isn't a run of whole characters in a source,
+  or two edits of one fix conflict. `render` names the first bad label, or else the first bad fix.
 - **Applying a fix.** `apply` returns one text for each source that's edited, in order. It has every
   byte that no edit takes, and each replacement where its span was.
 - **The terminal.** No segment of a page has a character that std calls unsafe to print, such as a
-  control character or one that changes the direction of text. Escaping doesn't change text that
-  has none. Joining the segments, as `paint` does, is only tested.
+  control character. Escaping doesn't change text that has none.
 
-The rules below are each proved of one step in laying out a page. Joining those steps is only
-tested: that each is run on the right line's text, with your options and spans, and that its answer
-reaches the page unchanged.
+Each of these holds for one step in laying out a page:
 - **The lines of a fix.** Each `-` line is the original's line of that number, and each `+` line is
-  that line of the text that `apply` returns. All other lines are the same in both. Showing just the
-  edited lines, and not extra or identical ones, and marking what differs in them are only tested.
+  that line of the text that `apply` returns. All other lines are the same in both.
 - **Columns.** A tab reaches the next stop, and a printable symbol takes the columns that the width
-  function gives it. One that takes none is spelled out exactly when a fix changes it. An underline
-  is given all the columns of the symbols that have a byte of its span, and no others. So is the
-  shared underline between a rail's ends, even on a folded line. Splitting a line into symbols,
-  spelling and measuring an escape, and finding which spans share an underline are only tested.
-- **Hidden characters.** Each one in a line's changed bytes is a symbol by itself, and is spelled
-  out whatever the width function says. Which characters are hidden, which bytes count as changed,
-  and showing a byte order mark that moves are only tested.
-- **Underlines.** Each underline is drawn whole, in exactly the columns that it's given, and nothing
-  is drawn over it. Choosing the lines and their underlines, keeping the margin as wide on every
-  row, and placing the labels are only tested.
-- **Lanes.** Underlines that overlap or touch are given different rows, and such rails are given
-  different columns, or lanes. Drawing the rails there is only tested.
-- **Indent.** Dropping indent moves a line left by exactly the columns that were chosen for its
-  excerpt, or empties a blank line that's shorter. Only spaces and tabs that begin the line go, and
-  the rest is unchanged, apart from a tab that the cut goes through. With no limit, no columns are
-  chosen. Those that are chosen have nothing from a span's start on, on the line where it begins,
-  and no part of its last symbol. That each line is asked about all of its spans, that all of an
-  excerpt's lines move together and as far as they may, and that locations and fixes are left alone
-  are only tested.
-- **Long lines.** Shortening a line changes no symbol that it keeps, and no `...` covers or touches
-  the bytes that it's asked to keep. That it's asked to keep each span's ends and each edit, and how
-  much it leaves out, are only tested.
-- **Folding.** A line's pieces have each of its symbols once, in order. Each fits the room that it's
-  given, or is one symbol, and the last leaves a column for a `\` past the end if it's asked to. A
-  piece's part of an underline or a mark is just the columns that they share. Where the folds go,
-  working out the room, and handing each piece its underlines, marks and rails are only tested.
-- **Wrapping.** Wrapping a line of a message keeps each of its symbols once, in order, apart from
-  spaces at the end of a row. Each row fits the room that it's given, or is one symbol. Keeping
-  words whole and working out the room are only tested.
+  function gives it, unless it's spelled out. An underline is given all the columns of the symbols
+  that have a byte of its span, and no others. So is one that several long spans share.
+- **Spelling out.** A printable symbol is spelled out exactly when it counts as changed and is
+  invisible, hidden or a moved byte order mark. A changed hidden character is a symbol by itself.
+- **Underlines.** Each is drawn whole, in the columns that it's given, with nothing over it. Those
+  that overlap or touch are given different rows, and such rails are given different columns.
+- **Indent.** A line moves left by exactly the columns that were chosen, or is emptied if it's blank
+  and shorter. Only spaces and tabs that begin it go, and the rest is unchanged, apart from a tab
+  that's cut. With no limit, no columns are chosen. Those that are have nothing from a span's start
+  on, on the line where it begins, and no part of its last symbol.
+- **Long lines.** Shortening changes no symbol that it keeps, and no `...` covers or touches the
+  bytes that it's asked to keep.
+- **Folding.** A line's pieces have each of its symbols once, in order. Each fits its room, or is
+  one symbol, and the last leaves a column for a `\` if it's asked to. A piece's part of an
+  underline or a mark is just the columns that they share.
+- **Wrapping.** A message's line keeps each of its symbols once, in order, apart from spaces at the
+  end of a row. Each row fits its room, or is one symbol.
 
-It's also proved that no index, sum or contract in the package can fail, apart from a count that
-passes 64 bits. That leaves six calls of `panic`, which are checked on every call:
+No index, sum or contract in the package can fail, apart from a count that passes 64 bits. That
+leaves six calls of `panic`, whose conditions are checked on every call:
 
 | It panics if | Which takes |
 |-|-|
@@ -250,31 +258,27 @@ The proofs assume the claims of std and `unicode`. They don't cover running out 
 program's first `stet prove` or release proves part of this again for your types, which takes about
 half a minute.
 
-Only tested, by comparing generated pages with separate models:
-- Each label appears once, at its underline, and each underline is under its span on the finished
-  page (tests/label_model.tests).
-- The order of the sources, the lines that are shown, the rails, shared underlines, and the ends of
-  spans on shortened lines (tests/listing_model.tests).
-- A location has the line and column that an editor gives, with or without a byte order mark, and a
-  fix's is on the line of its first row (tests/locations.tests).
-- Patching a text by a page's `-` and `+` rows gives the fixed text, apart from its line endings
-  (tests/fix_model.tests). Lines that are added or removed whole have their own numbers, even among
-  twins, and the page tells how each such added line ends (tests/whole_lines.tests).
-- A fix's rows, marks and remarks follow the options in every source, and no difference between its
-  rows is inside a `...` (tests/fix_display.tests).
-- Every symbol that a fix removes or adds takes room, and has marks in just its columns, even among
-  accents and joiners (tests/invisible.tests). A byte order mark that an insertion moves is spelled
-  out on both sides (tests/order_marks.tests).
-- With a page width, no row is too wide, and the lines, marks and messages are those of the page
-  with none (tests/fitting.tests). Folds, breaks and cramped labels are where the rules put them
-  (tests/fitting_model.tests).
-- With an indent limit, just the excess that the labels can spare is dropped
-  (tests/fitting_model.tests), and what's left is shortened, folded and labelled as if it had never
-  been indented (tests/fitting.tests). A span within one line has as wide an underline as with no
-  limit, and a longer one keeps both ends (tests/indent_spans.tests).
+### What's only tested
+
+Joining the proved steps is only tested: that each is run on the right text, with your options and
+spans, and that its answer reaches the page and `paint` unchanged. So is each job below. Most are
+checked by comparing generated pages with a separate model, in the files of tests/ that are named.
+
+| The job | Its tests |
+|-|-|
+| Splitting a line into symbols, writing and measuring an escape, placing labels, and keeping the margin even | label_model |
+| Ordering the sources, choosing the lines, drawing rails, and finding which spans share an underline | listing_model |
+| Asking to keep each span's ends and each edit on a long line, and how much is left out | listing_model, long_lines, fix_display |
+| Giving a location the line and column that an editor would | locations |
+| Showing just the lines that a fix edits, even among twins, and remarking on their endings | fix_model, whole_lines, line_endings |
+| Finding which bytes a fix changes, and marking every difference between its rows | fix_display, invisible |
+| Knowing which characters are hidden, and finding and showing a byte order mark that moves | hidden, order_marks |
+| Working out the room, choosing folds and breaks, and giving each piece its underlines, marks and rails | fitting, fitting_model |
+| Asking about every span's ends before dropping indent, moving all of an excerpt's lines as far as they may go, and leaving locations and fixes alone | indents, indent_spans, fitting_model |
 
 test/large.stet renders a million lines, a line of 5 MB, 50,000 labels and 50,000 edits, and
 spells out 50,000 of a million invisible symbols, and a million joiners. It also folds lines of
 5 MB, wraps notes and labels of that size, and drops that much indent.
+
 slow/as_user.sh adds the package to a new program, and releases that. It can take two minutes, so
 the gate leaves it out. Run it from this folder after you change the code or a claim.
